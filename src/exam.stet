@@ -1,0 +1,50 @@
+// What a teacher enters, and the rule for what a group has been taught.
+
+pub type Positive = Int where it >= 1
+pub type Hundredths = Decimal(2)
+pub type Percent = Hundredths where 0 <= it <= 100
+
+// A pupil's assumed chances of answering a question correctly.
+pub data Rates { taught: Percent, untaught: Percent } where untaught <= taught
+
+pub data Question { marks: Positive, pool: Text?, needs: List<Text>, rates: Rates }
+
+// Pupils who have covered the same topics.
+pub data Group { name: Text, pupils: Positive, covered: Set<Text> }
+
+// A part of a paper, which offers `draw` questions and has a pupil answer `answer` of them. They
+// all carry the same marks, so a pupil does best by choosing the ones with the highest rates.
+pub data Section {
+  marks: Positive,
+  pools: List<Text>?,  // None stands for the whole bank.
+  draw: Positive,
+  answer: Positive,
+} where answer <= draw
+
+pub data Plan { name: Text, pass_mark: Int, sections: List<Section> }
+
+pub data Exam { topics: List<Text>, bank: List<Question>, groups: List<Group>, plans: List<Plan> }
+  where groups.size > 0, plans.size > 0
+
+pub fn Group.was_taught(self, question: Question) -> Bool {
+  claim result == every topic in question.needs { @covered.has(topic) }
+
+  question.needs.all(topic => @covered.has(topic))
+}
+
+pub fn Group.success_rate(self, question: Question) -> Percent {
+  claim if @was_taught(question) { result == question.rates.taught }
+
+  // One missed prerequisite is enough, however many others were covered.
+  claim every topic in question.needs { @covered.has(topic) or result == question.rates.untaught }
+
+  if @was_taught(question) { question.rates.taught } else { question.rates.untaught }
+}
+
+pub fn Section.can_draw(self, question: Question) -> Bool {
+  if question.marks != @marks { return false }
+  pools = @pools else return true
+  question.pool is some(pool) and pools.has(pool)
+}
+
+pub fn Plan.full_marks(self) -> Int { @sections.sum(section => section.marks * section.answer) }
