@@ -1,0 +1,45 @@
+// Exact fractions of any size, which are rounded only when they're printed.
+import big { Nat }
+
+// It needn't be in lowest terms, so compare fractions with `compare` and not with `==`.
+pub data Fraction { numerator: Nat, denominator: Nat } where not denominator.is_zero()
+
+pub fn nat(number: Int) -> Nat {
+  require number >= 0
+  claim result.value() == number
+
+  Nat.from_u64(u64(number))
+}
+
+pub fn Fraction.new(numerator: Int, denominator: Int = 1) -> Fraction {
+  Fraction { numerator: nat(numerator), denominator: nat(denominator) }
+}
+
+pub spec fn Fraction.is_at_most(self, other: Fraction) -> Bool {
+  @numerator.value() * other.denominator.value() <= other.numerator.value() * @denominator.value()
+}
+
+// Returns -1, 0 or 1, as this fraction is less than, equal to or greater than the other.
+pub fn Fraction.compare(self, other: Fraction) -> Int {
+  claim (result <= 0) == @is_at_most(other)
+  claim (result >= 0) == other.is_at_most(self)
+
+  @numerator.mul(other.denominator).compare(other.numerator.mul(@denominator))
+}
+
+fn quotient(dividend: Nat, divisor: Nat) -> Nat {
+  division = dividend.div_rem(divisor) else panic("a denominator and its factors aren't zero")
+  division.quotient
+}
+
+fn Fraction.reduced(self) -> Fraction {
+  common = @numerator.gcd(@denominator)
+  Fraction { numerator: quotient(@numerator, common), denominator: quotient(@denominator, common) }
+}
+
+pub Fraction is Shown {
+  fn text(self) -> Text {
+    Fraction { numerator, denominator } = @reduced()
+    if denominator == nat(1) { "{numerator}" } else { "{numerator}/{denominator}" }
+  }
+}

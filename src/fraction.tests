@@ -1,0 +1,11 @@
+test "a fraction prints in lowest terms" {
+  expect "{Fraction(6, 8)}" == "3/4"
+  expect "{Fraction(0, 8)}" == "0"
+  expect "{Fraction(8, 8)}" == "1"
+}
+
+test "fractions compare by value" {
+  expect Fraction(1, 2).compare(Fraction(2, 4)) == 0
+  expect Fraction(1, 3).compare(Fraction(1, 2)) == -1
+  expect Fraction(2, 3).compare(Fraction(3, 5)) == 1
+}

@@ -1,0 +1,107 @@
+// Exact distributions of a pupil's score.
+import big { Nat }
+import ./exam { Percent }
+import ./fraction { Fraction, nat }
+
+// A success rate of 100%, in a Percent's units.
+pub const certainty = 10_000
+
+// A score's chance is its weight divided by `total`. Weights are never reduced, so distributions
+// for the same number of answers can be merged, and each counts by how many papers it stands for.
+pub type Scores { weights: Map<Int, Nat>, total: Nat }
+  // The chances total exactly one. `total` is worked out separately, and never by adding them up.
+  claim weight_sum(@weights) == @total.value()
+  claim @total.value() > 0
+
+pub data ScoreChance { score: Int, chance: Fraction }
+
+spec fn weight_sum(weights: Map<Int, Nat>) -> Int { weights.values().sum(weight => weight.value()) }
+
+spec fn entry_sum(entries: [MapEntry<Int, Nat>]) -> Int {
+  entries.sum(entry => entry.value.value())
+}
+
+fn add_weight(edit weights: Map<Int, Nat>, score: Int, extra: Nat) {
+  claim weight_sum(weights) == weight_sum(old weights) + extra.value()
+
+  if extra.is_zero() { return }
+  edit held = weights.get_or_insert(score, Nat.zero())
+  held = held.add(extra)
+}
+
+// The score on each of `papers` papers, before any question is answered.
+pub fn Scores.blank(papers: Nat) -> Scores {
+  require not papers.is_zero()
+
+  var weights = Map<Int, Nat>()
+  add_weight(edit weights, 0, papers)
+  Scores { weights, total: papers }
+}
+
+pub fn Scores.of_answer(marks: Int, rate: Percent) -> Scores {
+  var weights = Map<Int, Nat>()
+  add_weight(edit weights, 0, nat(certainty - rate.units))
+  add_weight(edit weights, marks, nat(rate.units))
+  Scores { weights, total: nat(certainty) }
+}
+
+// The sum of two independent scores.
+pub fn Scores.followed_by(self, other: Scores) -> Scores {
+  var weights = Map<Int, Nat>()
+  firsts = @weights.entry_list()
+  seconds = other.weights.entry_list()
+  for i, first in firsts {
+    invariant weight_sum(weights) == entry_sum(firsts[..i]) * other.total.value()
+
+    spec earlier = weight_sum(weights)
+    for j, second in seconds {
+      invariant weight_sum(weights) == earlier + first.value.value() * entry_sum(seconds[..j])
+
+      add_weight(edit weights, first.key + second.key, first.value.mul(second.value))
+    }
+  }
+
+  Scores { weights, total: @total.mul(other.total) }
+}
+
+// Takes in other papers that might have been drawn instead.
+pub fn Scores.merge(edit self, other: Scores) {
+  entries = other.weights.entry_list()
+  for i, entry in entries {
+    invariant weight_sum(@weights) == @total.value() + entry_sum(entries[..i])
+
+    add_weight(edit @weights, entry.key, entry.value)
+  }
+
+  @total = @total.add(other.total)
+}
+
+// Lists the scores that can occur, from the lowest up.
+pub fn Scores.chances(self) -> List<ScoreChance> {
+  // They share a denominator, which their numerators add up to.
+  claim result.size > 0
+  claim every row in result {
+    row.chance.denominator.value() == result.sum(each => each.chance.numerator.value())
+  }
+
+  var rows = @weights.entry_list().map(entry => ScoreChance {
+    score: entry.key,
+    chance: Fraction { numerator: entry.value, denominator: @total },
+  })
+
+  rows.sort_by(row => row.score)
+  rows
+}
+
+pub fn Scores.chance_of_at_least(self, mark: Int) -> Fraction {
+  claim result.denominator == @total
+  claim result.numerator.value()
+    == @weights.entry_list().sum(entry => if entry.key >= mark { entry.value.value() } else { 0 })
+
+  var numerator = Nat.zero()
+  for score, weight in @weights {
+    if score >= mark { numerator = numerator.add(weight) }
+  }
+
+  Fraction { numerator, denominator: @total }
+}
