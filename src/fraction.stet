@@ -27,8 +27,8 @@ pub fn Fraction.compare(self, other: Fraction) -> Int {
   @numerator.mul(other.denominator).compare(other.numerator.mul(@denominator))
 }
 
-fn quotient(dividend: Nat, divisor: Nat) -> Nat {
-  division = dividend.div_rem(divisor) else panic("a denominator and its factors aren't zero")
+pub fn quotient(dividend: Nat, divisor: Nat) -> Nat {
+  division = dividend.div_rem(divisor) else panic("callers never divide by zero")
   division.quotient
 }
 

@@ -2,6 +2,7 @@
 import big { Nat }
 import ./exam { Percent }
 import ./fraction { Fraction, nat }
+import ./papers { PaperCount, Summary }
 
 // A success rate of 100%, in a Percent's units.
 pub const certainty = 10_000
@@ -29,51 +30,48 @@ fn add_weight(edit weights: Map<Int, Nat>, score: Int, extra: Nat) {
   held = held.add(extra)
 }
 
-// The score on each of `papers` papers, before any question is answered.
-pub fn Scores.blank(papers: Nat) -> Scores {
-  require not papers.is_zero()
+pub Scores is Summary {
+  fn blank(count: PaperCount) -> Scores {
+    var weights = Map<Int, Nat>()
+    add_weight(edit weights, 0, count)
+    Scores { weights, total: count }
+  }
 
-  var weights = Map<Int, Nat>()
-  add_weight(edit weights, 0, papers)
-  Scores { weights, total: papers }
-}
+  fn of_answer(marks: Int, rate: Percent) -> Scores {
+    var weights = Map<Int, Nat>()
+    add_weight(edit weights, 0, nat(certainty - rate.units))
+    add_weight(edit weights, marks, nat(rate.units))
+    Scores { weights, total: nat(certainty) }
+  }
 
-pub fn Scores.of_answer(marks: Int, rate: Percent) -> Scores {
-  var weights = Map<Int, Nat>()
-  add_weight(edit weights, 0, nat(certainty - rate.units))
-  add_weight(edit weights, marks, nat(rate.units))
-  Scores { weights, total: nat(certainty) }
-}
+  fn followed_by(self, other: Scores) -> Scores {
+    var weights = Map<Int, Nat>()
+    firsts = @weights.entry_list()
+    seconds = other.weights.entry_list()
+    for i, first in firsts {
+      invariant weight_sum(weights) == entry_sum(firsts[..i]) * other.total.value()
 
-// The sum of two independent scores.
-pub fn Scores.followed_by(self, other: Scores) -> Scores {
-  var weights = Map<Int, Nat>()
-  firsts = @weights.entry_list()
-  seconds = other.weights.entry_list()
-  for i, first in firsts {
-    invariant weight_sum(weights) == entry_sum(firsts[..i]) * other.total.value()
+      spec earlier = weight_sum(weights)
+      for j, second in seconds {
+        invariant weight_sum(weights) == earlier + first.value.value() * entry_sum(seconds[..j])
 
-    spec earlier = weight_sum(weights)
-    for j, second in seconds {
-      invariant weight_sum(weights) == earlier + first.value.value() * entry_sum(seconds[..j])
-
-      add_weight(edit weights, first.key + second.key, first.value.mul(second.value))
+        add_weight(edit weights, first.key + second.key, first.value.mul(second.value))
+      }
     }
+
+    Scores { weights, total: @total.mul(other.total) }
   }
 
-  Scores { weights, total: @total.mul(other.total) }
-}
+  fn merge(edit self, other: Scores) {
+    entries = other.weights.entry_list()
+    for i, entry in entries {
+      invariant weight_sum(@weights) == @total.value() + entry_sum(entries[..i])
 
-// Takes in other papers that might have been drawn instead.
-pub fn Scores.merge(edit self, other: Scores) {
-  entries = other.weights.entry_list()
-  for i, entry in entries {
-    invariant weight_sum(@weights) == @total.value() + entry_sum(entries[..i])
+      add_weight(edit @weights, entry.key, entry.value)
+    }
 
-    add_weight(edit @weights, entry.key, entry.value)
+    @total = @total.add(other.total)
   }
-
-  @total = @total.add(other.total)
 }
 
 // Lists the scores that can occur, from the lowest up.

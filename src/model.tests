@@ -1,0 +1,127 @@
+// A slow, obvious model, and small exams to try it on. It lists every paper, every choice of
+// questions and every pattern of right answers, and calls none of the program's functions.
+import random
+import ./exam { Exam, Group, Hundredths, Plan, Question, Rates, Section }
+
+const topics: List<Text> = ["a", "b", "c"]
+const pools: List<Text> = ["x", "y", "z"]
+
+fn some_of(edit rng: random.Rng, names: [Text]) -> List<Text> {
+  var chosen = List<Text>()
+  for name in names {
+    if rng.below(2) == 0 { chosen.push(name) }
+  }
+
+  chosen
+}
+
+// Rates are whole quarters, so that the model can count in Ints.
+fn small_question(edit rng: random.Rng) -> Question {
+  taught = rng.below(5)
+  untaught = rng.below(taught + 1)
+  Question {
+    marks: if rng.below(4) == 0 { 3 } else { 2 },
+    pool: pools.get(rng.below(4)),
+    needs: some_of(edit rng, topics),
+    rates: Rates {
+      taught: Hundredths.units(2500 * taught),
+      untaught: Hundredths.units(2500 * untaught),
+    },
+  }
+}
+
+fn small_plan(edit rng: random.Rng, name: Str) -> Plan {
+  var sections = List<Section>()
+  for _ in 0..=rng.below(3) {
+    draw = 1 + rng.below(3)
+    from = some_of(edit rng, pools)
+    sections.push(Section {
+      marks: if rng.below(4) == 0 { 3 } else { 2 },
+      pools: if from.size < 2 and rng.below(3) > 0 { none } else { from },
+      draw,
+      answer: 1 + rng.below(draw),
+    })
+  }
+
+  Plan { name, pass_mark: rng.below(7), sections }
+}
+
+// The bank may be too small for its plans.
+pub fn small_exam(seed: Int) -> Exam {
+  var rng = random.new(seed), bank = List<Question>(), groups = List<Group>(), plans = List<Plan>()
+  for _ in 0..4 + rng.below(5) { bank.push(small_question(edit rng)) }
+  for name in ["A", "B", "C"] {
+    groups.push(Group {
+      name,
+      pupils: 1 + rng.below(5),
+      covered: Set.of(some_of(edit rng, topics)),
+    })
+
+    plans.push(small_plan(edit rng, name))
+  }
+
+  Exam { topics, bank, groups, plans }
+}
+
+fn subsets(items: [Int], size: Int) -> List<List<Int>> {
+  if size == 0 { return [[]] }
+  if items.is_empty() { return [] }
+  subsets(items[1..], size - 1).map(rest => rest + [items[0]]) + subsets(items[1..], size)
+}
+
+fn fits(section: Section, question: Question) -> Bool {
+  in_pool = if section.pools is some(names) {
+    names.any(name => question.pool == name)
+  } else {
+    true
+  }
+
+  in_pool and question.marks == section.marks
+}
+
+// For each section, the positions of its questions in the bank.
+pub type Paper = List<List<Int>>
+
+pub fn all_papers(bank: [Question], sections: [Section]) -> List<Paper> {
+  section = sections.last() else return [[]]
+  candidates = List.filled_by(bank.size, id => id).filter(id => fits(section, bank[id]))
+  all_papers(bank, sections[..sections.size - 1]).flat_map(paper => {
+    unused = candidates.filter(id => not paper.any(part => part.has(id)))
+    subsets(unused, section.draw).map(part => paper + [part])
+  })
+}
+
+fn all_choices(paper: [List<Int>], sections: [Section]) -> List<List<Int>> {
+  if paper.is_empty() { return [[]] }
+  all_choices(paper[1..], sections[1..]).flat_map(rest => {
+    subsets(paper[0], sections[0].answer).map(chosen => chosen + rest)
+  })
+}
+
+// The weight that the outcomes on one paper add up to.
+pub fn whole(sections: [Section]) -> Int { 4.pow(sections.sum(section => section.answer)) }
+
+pub data Outcome { score: Int, weight: Int }
+
+fn all_outcomes(bank: [Question], group: Group, answered: [Int]) -> List<Outcome> {
+  if answered.is_empty() { return [Outcome { score: 0, weight: 1 }] }
+  question = bank[answered[0]]
+  missed = question.needs.count(topic => not group.covered.has(topic))
+  quarters =
+    (if missed == 0 { question.rates.taught } else { question.rates.untaught }).units / 2500
+  all_outcomes(bank, group, answered[1..]).flat_map(rest => [
+    Outcome { score: rest.score + question.marks, weight: rest.weight * quarters },
+    Outcome { score: rest.score, weight: rest.weight * (4 - quarters) },
+  ])
+}
+
+// For each paper, the weight of reaching the mark with the best possible choice of questions.
+pub fn pass_weights(bank: [Question], sections: [Section], group: Group, mark: Int) -> List<Int> {
+  all_papers(bank, sections).map(paper => {
+    weights = all_choices(paper, sections).map(answered => {
+      all_outcomes(bank, group, answered).sum(it => if it.score >= mark { it.weight } else { 0 })
+    })
+
+    weights.max() else panic("a paper always has a choice")
+  })
+}

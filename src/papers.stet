@@ -1,0 +1,146 @@
+// Summarizes all the papers that a plan can draw, without listing them.
+//
+// Questions are interchangeable if they have the same success rate and fit the same sections, so
+// only how many are drawn from each such batch matters. Each section goes through its batches from
+// the highest rate down, so the first questions that it draws are the ones that a pupil answers.
+import big { Nat }
+import ./exam { Group, Percent, Question, Section }
+import ./fraction { nat, quotient }
+
+pub type PaperCount = Nat where not it.is_zero()
+
+// Something that's known about a set of equally likely papers, such as the score distribution.
+pub trait Summary {
+  // Some papers on which nothing is answered.
+  blank(count: PaperCount) -> Self
+
+  // One paper with one answer.
+  of_answer(marks: Int, rate: Percent) -> Self
+
+  // Each of these papers joined to each of the others.
+  followed_by(self, other: Self) -> Self
+
+  // Takes in other papers, which have as many answers as these.
+  merge(edit self, other: Self)
+}
+
+// `sections` lists the sections that have yet to draw from these questions, in order.
+data Kind { rate: Percent, sections: List<Int> }
+
+// The questions of one kind, as the first of its sections meets them.
+data Batch {
+  section: Int,
+  rate: Percent,
+  size: Int,
+  still_to_come: Int,  // How many questions are in this section's later batches.
+  next: Int?,          // The batch in which another section meets these same questions.
+}
+
+// All that the rest of a draw needs to know about a partly drawn paper.
+data Progress {
+  drawn: List<Int>,  // How many questions each section has.
+
+  // For each drawn question that another section has yet to meet, the batch where it will. This is
+  // what stops a question from being repeated. It's sorted, so that equal states are merged.
+  used: List<Int>,
+}
+
+// The number of ways to pick `count` different questions.
+fn choose(available: Int, count: Int) -> Nat {
+  require 0 <= count <= available
+
+  var ways = nat(1)
+  for picked in 0..count {
+    ways = quotient(ways.mul(nat(available - picked)), nat(picked + 1))
+  }
+
+  ways
+}
+
+fn make_batches(bank: [Question], sections: [Section], group: Group) -> List<Batch> {
+  var sizes = Map<Kind, Int>(), to_come = List.filled(sections.size, 0)
+  for question in bank {
+    var kind = Kind { rate: group.success_rate(question), sections: [] }
+    for index, section in reverse sections {
+      if not section.can_draw(question) { continue }
+      kind.sections.insert(0, index)
+      sizes.increment(kind)
+      to_come[index] += 1
+    }
+  }
+
+  kinds = sizes.keys().sorted_by(kind => (kind.sections[0], -kind.rate.units))
+  var batches = List<Batch>()
+  for kind in kinds {
+    section = kind.sections[0]
+    to_come[section] -= sizes[kind]
+    batches.push(Batch {
+      section,
+      rate: kind.rate,
+      size: sizes[kind],
+      still_to_come: to_come[section],
+      next: kinds.find(Kind { rate: kind.rate, sections: kind.sections[1..] }),
+    })
+  }
+
+  batches
+}
+
+fn Progress.after_drawing(self, count: Int, batch: Batch, position: Int) -> Progress {
+  var after = self
+  after.drawn[batch.section] += count
+  after.used.retain(at => at != position)
+  if batch.next is some(next) {
+    after.used.grow_to(@used.size + count, next)
+    after.used.sort()
+  }
+
+  after
+}
+
+// Extends each partly drawn paper by every number of questions that it could take from a batch.
+fn draw_batch<S: Summary + Copy + Owned>(
+  partial: Map<Progress, S>,
+  section: Section,
+  batch: Batch,
+  position: Int,
+) -> Map<Progress, S> {
+  var answers: List<S> = [S.blank(nat(1))]
+  for count in 0..min(batch.size, section.answer) {
+    answers.push(answers[count].followed_by(S.of_answer(section.marks, batch.rate)))
+  }
+
+  var extended = Map<Progress, S>()
+  for progress, summary in partial {
+    available = batch.size - progress.used.count(at => at == position)
+    to_draw = section.draw - progress.drawn[batch.section]
+    to_answer = max(section.answer - progress.drawn[batch.section], 0)
+    for count in max(to_draw - batch.still_to_come, 0)..=min(to_draw, available) {
+      picks = S.blank(choose(available, count)).followed_by(answers[min(count, to_answer)])
+      papers = summary.followed_by(picks)
+      after = progress.after_drawing(count, batch, position)
+      if edit extended.get(after) is some(others) {
+        others.merge(papers)
+      } else {
+        extended[after] = papers
+      }
+    }
+  }
+
+  extended
+}
+
+// Returns none if the bank can't fill the sections without repeating a question.
+pub fn summarize<S: Summary + Copy + Owned>(
+  bank: [Question],
+  sections: [Section],
+  group: Group,
+) -> S? {
+  var partial = Map<Progress, S>()
+  partial[Progress { drawn: List.filled(sections.size, 0), used: [] }] = S.blank(nat(1))
+  for position, batch in make_batches(bank, sections, group) {
+    partial = draw_batch(partial, sections[batch.section], batch, position)
+  }
+
+  partial.swap_remove(Progress { drawn: sections.map(section => Int(section.draw)), used: [] })
+}

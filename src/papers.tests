@@ -1,0 +1,55 @@
+import ./exam { Rates }
+import ./fraction { Fraction }
+import ./model
+import ./scores { Scores }
+
+const anyone = Group { name: "A", pupils: 1, covered: Set() }
+const one_question = Section { marks: 1, pools: none, draw: 1, answer: 1 }
+
+fn question(rate: Percent) -> Question {
+  Question { marks: 1, pool: none, needs: [], rates: Rates { taught: rate, untaught: rate } }
+}
+
+fn listed(bank: [Question], sections: [Section]) -> Text? {
+  found = try summarize<Scores>(bank, sections, anyone)
+  found.chances().map(row => "{row.score}: {row.chance}").join(", ")
+}
+
+test "two sections never draw the same question" {
+  bank = [question(100), question(0)]
+  expect listed(bank, [one_question, one_question]) == "1: 1"
+  expect listed(bank, [one_question, one_question, one_question]) is none
+}
+
+test "a pupil answers the likeliest questions on offer" {
+  bank = [question(0), question(100), question(0)]
+  expect listed(bank, [Section { ..one_question, draw: 2 }]) == "0: 1/3, 1: 2/3"
+}
+
+test "counts of papers can outgrow an Int" {
+  expect "{choose(100, 50)}" == "100891344545564193334812497256"
+}
+
+test "the chance of reaching each mark matches the model" {
+  small = model.small_exam(each(0..300))
+  plan = small.plans[0]
+  result = summarize<Scores>(small.bank, plan.sections, small.groups[0])
+  expect (result is none) == model.all_papers(small.bank, plan.sections).is_empty()
+
+  found = result else return
+  for mark in 0..=plan.full_marks() + 1 {
+    weights = model.pass_weights(small.bank, plan.sections, small.groups[0], mark)
+    expected = Fraction(weights.sum(), weights.size * model.whole(plan.sections))
+    expect found.chance_of_at_least(mark).compare(expected) == 0
+  }
+}
+
+test "many of the model's exams have sections that compete for questions" {
+  competing = List.filled_by(300, seed => model.small_exam(seed)).count(small => {
+    sections = small.plans[0].sections
+    small.bank.any(entry => sections.count(section => section.can_draw(entry)) > 1)
+      and not model.all_papers(small.bank, sections).is_empty()
+  })
+
+  expect competing >= 40
+}
