@@ -43,3 +43,38 @@ pub Fraction is Shown {
     if denominator == nat(1) { "{numerator}" } else { "{numerator}/{denominator}" }
   }
 }
+
+pub fn lowest(fractions: [Fraction]) -> Fraction {
+  require fractions.size > 0
+  claim fractions.has(result)
+  claim every other in fractions { result.is_at_most(other) }
+
+  var found = 0
+  for at, candidate in fractions {
+    invariant every earlier in 0..at { fractions[found].is_at_most(fractions[earlier]) }
+
+    if candidate.compare(fractions[found]) < 0 { found = at }
+  }
+
+  fractions[found]
+}
+
+pub fn highest(fractions: [Fraction]) -> Fraction {
+  require fractions.size > 0
+  claim fractions.has(result)
+  claim every other in fractions { other.is_at_most(result) }
+
+  var found = 0
+  for at, candidate in fractions {
+    invariant every earlier in 0..at { fractions[earlier].is_at_most(fractions[found]) }
+
+    if candidate.compare(fractions[found]) > 0 { found = at }
+  }
+
+  fractions[found]
+}
+
+pub proof fn order_is_transitive(a: Fraction, b: Fraction, c: Fraction) {
+  about a.is_at_most(b), b.is_at_most(c)
+  claim if a.is_at_most(b) and b.is_at_most(c) { a.is_at_most(c) }
+}

@@ -125,3 +125,16 @@ pub fn pass_weights(bank: [Question], sections: [Section], group: Group, mark: I
     weights.max() else panic("a paper always has a choice")
   })
 }
+
+// For each paper, the outcomes of the choice of questions that has the highest mean.
+pub fn outcomes_by_paper(
+  bank: [Question],
+  sections: [Section],
+  group: Group,
+) -> List<List<Outcome>> {
+  all_papers(bank, sections).map(paper => {
+    choices = all_choices(paper, sections).map(answered => all_outcomes(bank, group, answered))
+    best = choices.find_max_by(outcomes => outcomes.sum(it => it.score * it.weight))
+    copy choices[best else panic("a paper always has a choice")]
+  })
+}

@@ -103,3 +103,23 @@ pub fn Scores.chance_of_at_least(self, mark: Int) -> Fraction {
 
   Fraction { numerator, denominator: @total }
 }
+
+// Returns true if there's no mark that's likelier to be reached here than with `other`.
+pub fn Scores.never_beats(self, other: Scores) -> Bool {
+  if @total != other.total {
+    panic("only papers with the same number of answers are compared")
+  }
+
+  var ours = Nat.zero(), theirs = Nat.zero(), their_scores = other.weights.keys().sorted()
+  for score in reverse @weights.keys().sorted() {
+    ours = ours.add(@weights[score])
+    while their_scores.last() is some(top) and top >= score {
+      theirs = theirs.add(other.weights[top])
+      _ = their_scores.pop()
+    }
+
+    if ours.compare(theirs) > 0 { return false }
+  }
+
+  true
+}

@@ -20,3 +20,11 @@ test "merged papers count by how many there are" {
   scores.merge(Scores.of_answer(1, 0))
   expect scores.listed() == "0: 1/4, 1: 3/4"
 }
+
+test "neither of two papers need be better at every mark" {
+  steady = Scores.of_answer(1, 100).followed_by(Scores.of_answer(1, 0))
+  risky = Scores.of_answer(1, 50).followed_by(Scores.of_answer(1, 50))
+  better = Scores.of_answer(1, 100).followed_by(Scores.of_answer(1, 50))
+  expect not steady.never_beats(risky) and not risky.never_beats(steady)
+  expect steady.never_beats(better) and risky.never_beats(better) and risky.never_beats(risky)
+}

@@ -1,0 +1,99 @@
+// Two measures of how much a pupil's result depends on which paper is drawn.
+import big { Nat }
+import ./exam { Percent }
+import ./fraction { Fraction, nat }
+import ./papers { PaperCount, Summary }
+import ./scores { Scores, certainty }
+
+// The score distributions of the single papers that may be the unluckiest or the luckiest. If
+// sections share questions, that can depend on the pass mark, so there may be several of each.
+pub type Extremes { worst: List<Scores>, best: List<Scores> }
+
+fn admit(edit kept: List<Scores>, candidate: Scores, displaces: fn(Scores, Scores) -> Bool) {
+  if kept.any(paper => displaces(paper, candidate)) { return }
+  kept.retain(paper => not displaces(candidate, paper))
+  kept.push(candidate)
+}
+
+fn all_joins(firsts: [Scores], seconds: [Scores]) -> List<Scores> {
+  firsts.flat_map(first => seconds.map(second => first.followed_by(second)))
+}
+
+pub Extremes is Summary {
+  fn blank(_count: PaperCount) -> Extremes {
+    paper = Scores.blank(nat(1))
+    Extremes { worst: [paper], best: [paper] }
+  }
+
+  fn of_answer(marks: Int, rate: Percent) -> Extremes {
+    paper = Scores.of_answer(marks, rate)
+    Extremes { worst: [paper], best: [paper] }
+  }
+
+  fn followed_by(self, other: Extremes) -> Extremes {
+    var joined = Extremes { worst: [], best: [] }
+    joined.merge(Extremes {
+      worst: all_joins(@worst, other.worst),
+      best: all_joins(@best, other.best),
+    })
+
+    joined
+  }
+
+  fn merge(edit self, other: Extremes) {
+    for paper in other.worst { admit(edit @worst, paper, (a, b) => a.never_beats(b)) }
+    for paper in other.best { admit(edit @best, paper, (a, b) => b.never_beats(a)) }
+  }
+}
+
+pub fn Extremes.lowest_chance(self, mark: Int) -> Fraction {
+  fraction.lowest(@worst.map(paper => paper.chance_of_at_least(mark)))
+}
+
+pub fn Extremes.highest_chance(self, mark: Int) -> Fraction {
+  fraction.highest(@best.map(paper => paper.chance_of_at_least(mark)))
+}
+
+// Sums, over some papers, of each paper's mean score, that mean's square and the score's variance.
+// Means are multiplied by `certainty`, and the other two by its square, to keep them whole.
+pub type Moments { count: Nat, means: Nat, squared_means: Nat, variances: Nat }
+
+pub Moments is Summary {
+  fn blank(count: PaperCount) -> Moments {
+    Moments { count, means: Nat.zero(), squared_means: Nat.zero(), variances: Nat.zero() }
+  }
+
+  fn of_answer(marks: Int, rate: Percent) -> Moments {
+    won = nat(marks).mul(nat(rate.units))
+    lost = nat(marks).mul(nat(certainty - rate.units))
+    Moments { count: nat(1), means: won, squared_means: won.mul(won), variances: won.mul(lost) }
+  }
+
+  fn followed_by(self, other: Moments) -> Moments {
+    cross_terms = nat(2).mul(@means).mul(other.means)
+    Moments {
+      count: @count.mul(other.count),
+      means: @means.mul(other.count).add(other.means.mul(@count)),
+      squared_means: @squared_means.mul(other.count)
+        .add(other.squared_means.mul(@count))
+        .add(cross_terms),
+      variances: @variances.mul(other.count).add(other.variances.mul(@count)),
+    }
+  }
+
+  fn merge(edit self, other: Moments) {
+    @count = @count.add(other.count)
+    @means = @means.add(other.means)
+    @squared_means = @squared_means.add(other.squared_means)
+    @variances = @variances.add(other.variances)
+  }
+}
+
+// The share of the score's variance that lies between papers, and not between attempts at the same
+// paper. It's 0 if all papers have the same mean, even when the score doesn't vary at all.
+pub fn Moments.share_of_draw(self) -> Fraction {
+  between = @count.mul(@squared_means).checked_sub(@means.mul(@means))
+    else panic("a variance isn't negative")
+  if between.is_zero() { return Fraction(0) }
+  Fraction { numerator: between, denominator: between.add(@count.mul(@variances)) }
+}

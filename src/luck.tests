@@ -1,0 +1,29 @@
+import ./model
+import ./papers { summarize }
+
+test "the unluckiest and luckiest papers match the model, at every mark" {
+  small = model.small_exam(each(0..300))
+  plan = small.plans[0]
+  extremes = summarize<Extremes>(small.bank, plan.sections, small.groups[0]) else return
+  whole = model.whole(plan.sections)
+  for mark in 0..=plan.full_marks() {
+    weights = model.pass_weights(small.bank, plan.sections, small.groups[0], mark).sorted()
+    expect extremes.lowest_chance(mark).compare(Fraction(weights[0], whole)) == 0
+    expect extremes.highest_chance(mark).compare(Fraction(weights[weights.size - 1], whole)) == 0
+  }
+}
+
+test "the draw's share of the variance matches the model" {
+  small = model.small_exam(each(0..300))
+  sections = small.plans[0].sections
+  moments = summarize<Moments>(small.bank, sections, small.groups[0]) else return
+
+  // Both variances are multiplied by the square of the total weight.
+  by_paper = model.outcomes_by_paper(small.bank, sections, small.groups[0])
+  means = by_paper.map(outcomes => outcomes.sum(it => it.score * it.weight))
+  squares = by_paper.sum(outcomes => outcomes.sum(it => it.score.pow(2) * it.weight))
+  between = by_paper.size * means.sum(mean => mean.pow(2)) - means.sum().pow(2)
+  overall = by_paper.size * model.whole(sections) * squares - means.sum().pow(2)
+  expected = if overall == 0 { Fraction(0) } else { Fraction(between, overall) }
+  expect moments.share_of_draw().compare(expected) == 0
+}
