@@ -1,0 +1,117 @@
+// The lines of an exam file, which look like `question A1: marks 2; needs fractions, angles`.
+import unicode
+import ./exam { Hundredths, Percent, Positive }
+
+// Something that the teacher has to correct. It has no line if it's about the whole file.
+pub data Mistake { line: Int?, message: Text }
+
+pub table Keyword | has_name: Bool {
+  topics          | false
+  rates           | false
+  question        | true
+  group           | true
+  plan            | true
+  section         | false
+}
+
+pub data Entry { line: Int, keyword: Keyword, name: Text, body: Text }
+
+// One of the parts between an entry's semicolons, such as `marks 2`.
+pub data Field { line: Int, name: Text, value: Text }
+
+pub type Fields { line: Int, by_name: Map<Text, Field> }
+
+fn words(text: Str) -> List<Text> {
+  var spaced = ""
+  for char in text.chars {
+    spaced.push_char(if char.is_space() { ' ' } else { char })
+  }
+
+  spaced.words().map(word => "{word}")
+}
+
+// Names match whatever their case and spacing, and whichever apostrophe a Ukrainian keyboard typed.
+pub fn name_key(name: Str) -> Text {
+  unicode.name_key(words(name).join(" ").replace("’", "'").replace("ʼ", "'"))
+}
+
+fn read_entry(line: Int, text: Str) -> Entry {
+  (head, rest) = text.cut(':')
+  head_words = words(head)
+  keyword = Keyword.from_name((head_words.first() else "").lower_ascii()) else {
+    keywords = Keyword.all.map(known => known.name).join(", ")
+    fail Mistake { line, message: "a line has to start with one of: {keywords}" }
+  }
+
+  name = head_words[1..].join(" ")
+  if rest is some(body) and keyword.has_name == (name != "") {
+    return Entry { line, keyword, name, body }
+  }
+
+  form = if keyword.has_name { "{keyword.name} NAME:" } else { "{keyword.name}:" }
+  fail Mistake { line, message: "this line has to start with '{form}'" }
+}
+
+// Skips blank lines, and comments, which start with #.
+pub fn read_all(text: Str) -> List<Entry> {
+  var found = List<Entry>()
+  for index, line in text.trim_prefix("\u{feff}").lines() {
+    trimmed = unicode.trim(line)
+    if trimmed != "" and not trimmed.starts_with("#") { found.push(read_entry(index + 1, trimmed)) }
+  }
+
+  found
+}
+
+pub fn Entry.mistake(self, message: Str) -> Mistake { Mistake { line: @line, message } }
+
+pub fn Entry.fields(self, allowed: [Str]) -> Fields {
+  var by_name = Map<Text, Field>()
+  for part in @body.split(';') {
+    part_words = words(part)
+    first = part_words.first() else continue
+    name = first.lower_ascii()
+    if not allowed.has(name) {
+      fail @mistake("'{first}' isn't one of: {allowed.join(", ")}")
+    }
+
+    if by_name.has(name) { fail @mistake("'{name}' is given twice") }
+    by_name[name] = Field { line: @line, name, value: part_words[1..].join(" ") }
+  }
+
+  Fields { line: @line, by_name }
+}
+
+pub fn Fields.optional(self, name: Str) -> Field? { @by_name.get(name) }
+
+pub fn Fields.required(self, name: Str) -> Field {
+  @optional(name) else fail Mistake { line: @line, message: "'{name}' is missing" }
+}
+
+pub fn Field.expected(self, what: Str) -> Mistake {
+  Mistake { line: @line, message: "'{@name}' takes {what}, not '{@value}'" }
+}
+
+pub fn Field.positive(self) -> Positive {
+  number = @value.to_int() else fail @expected("a whole number")
+  Positive.of(number) else fail @expected("a number that's at least 1")
+}
+
+// The % sign is required, so that 0.8 isn't taken for 0.8%. A decimal comma is as good as a point.
+fn read_percent(text: Str) -> Percent? {
+  digits = try text.strip_suffix("%")
+  Percent.of(try Hundredths.read(digits.trim().replace(",", ".")))
+}
+
+pub fn Field.percent(self) -> Percent {
+  read_percent(@value) else fail @expected("0% to 100%, with at most two decimals")
+}
+
+pub fn Field.names(self) -> List<Text> {
+  names = @value.split(',').map(name => words(name).join(" ")).filter(name => name != "")
+  if names.is_empty() {
+    fail Mistake { line: @line, message: "'{@name}' has no name after it" }
+  }
+
+  names
+}
