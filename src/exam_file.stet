@@ -1,0 +1,173 @@
+// Reads an exam from the file that a teacher writes, and refuses anything that looks like a slip.
+import ./entries { Entry, Field, Keyword, Mistake, name_key }
+import ./exam { Exam, Group, Percent, Plan, Question, Rates, Section }
+import ./luck { Moments }
+import ./papers
+import ./scores { certainty }
+
+// Each topic as it was first spelled, by its `name_key`.
+type Syllabus = Map<Text, Text>
+
+fn read_syllabus(lines: [Entry]) -> Syllabus {
+  var syllabus = Map<Text, Text>()
+  for entry in lines {
+    listed = Field { line: entry.line, name: "topics", value: entry.body }
+    if entry.body.has(';') { fail entry.mistake("topics are separated by commas") }
+    for topic in listed.names() {
+      if syllabus.has(name_key(topic)) { fail entry.mistake("topic '{topic}' is listed twice") }
+      syllabus[name_key(topic)] = topic
+    }
+  }
+
+  syllabus
+}
+
+fn read_topics(listed: Field?, syllabus: Syllabus) -> List<Text> {
+  field = listed else return []
+  field.names().map(name => {
+    topic = syllabus.get(name_key(name))
+      else fail Mistake { line: field.line, message: "'{name}' isn't on a 'topics:' line" }
+    copy topic
+  })
+}
+
+fn checked_rates(entry: Entry, taught: Percent, untaught: Percent) -> Rates {
+  if untaught > taught {
+    fail entry.mistake("the untaught rate is above the taught rate")
+  }
+
+  Rates { taught, untaught }
+}
+
+fn read_rates(lines: [Entry]) -> Rates {
+  if lines.get(1) is some(second) { fail second.mistake("there's already a 'rates:' line") }
+  fields = lines[0].fields(["taught", "untaught"])
+  checked_rates(
+    lines[0],
+    fields.required("taught").percent(),
+    fields.required("untaught").percent(),
+  )
+}
+
+fn read_question(entry: Entry, syllabus: Syllabus, usual: Rates) -> Question {
+  fields = entry.fields(["marks", "pool", "needs", "taught", "untaught"])
+  taught = if fields.optional("taught") is some(own) { own.percent() } else { usual.taught }
+  untaught = if fields.optional("untaught") is some(own) { own.percent() } else { usual.untaught }
+  Question {
+    marks: fields.required("marks").positive(),
+    pool: fields.optional("pool").map(field => {
+      [name] = field.names() else fail field.expected("one name")
+      name_key(name)
+    }),
+    needs: read_topics(fields.optional("needs"), syllabus),
+    rates: checked_rates(entry, taught, untaught),
+  }
+}
+
+fn read_group(entry: Entry, syllabus: Syllabus) -> Group {
+  fields = entry.fields(["pupils", "covered"])
+  Group {
+    name: entry.name,
+    pupils: if fields.optional("pupils") is some(field) { field.positive() } else { 1 },
+    covered: Set.of(read_topics(fields.optional("covered"), syllabus)),
+  }
+}
+
+fn read_pools(field: Field, bank: [Question]) -> List<Text> {
+  field.names().map(name => {
+    pool = name_key(name)
+    if not bank.any(question => question.pool == pool) {
+      fail Mistake { line: field.line, message: "no question is in pool '{name}'" }
+    }
+
+    pool
+  })
+}
+
+fn read_section(entry: Entry, bank: [Question]) -> Section {
+  fields = entry.fields(["marks", "from", "draw", "answer"])
+  draw = fields.required("draw").positive()
+  answer = if fields.optional("answer") is some(field) { field.positive() } else { draw }
+  if answer > draw {
+    fail entry.mistake("a pupil can't answer {answer} out of {draw}")
+  }
+
+  pools = fields.optional("from").map(field => read_pools(field, bank))
+  section = Section { marks: fields.required("marks").positive(), pools, draw, answer }
+  fitting = bank.count(question => section.can_draw(question))
+  if fitting < draw {
+    fail entry.mistake("this section draws {draw}, but the bank has {fitting} for it")
+  }
+
+  section
+}
+
+// A percentage is rounded up to a whole mark.
+fn read_pass_mark(field: Field, full_marks: Int) -> Int {
+  if field.value.ends_with("%") {
+    return full_marks.mul_div(field.percent().units, certainty, :up)
+      else panic("a share of the full marks is no larger than they are")
+  }
+
+  if field.value.to_int() is some(mark) and 0 <= mark <= full_marks { return mark }
+  fail field.expected("a percentage or a mark from 0 to {full_marks}")
+}
+
+fn read_plan(entry: Entry, section_lines: [Entry], bank: [Question]) -> Plan {
+  pass = entry.fields(["pass"]).required("pass")
+  sections = section_lines.map(line => read_section(line, bank))
+  if sections.is_empty() {
+    fail entry.mistake("this plan has no 'section:' line below it")
+  }
+
+  var full_marks = 0
+  for section in sections {
+    full_marks = Int.of(i128(section.marks) * section.answer + full_marks)
+      else fail entry.mistake("this plan has too many marks to count")
+  }
+
+  nobody = Group { name: "", pupils: 1, covered: Set() }
+  if papers.summarize<Moments>(bank, sections, nobody) is none {
+    fail entry.mistake("this plan's sections can't all be filled without repeating a question")
+  }
+
+  Plan { name: entry.name, pass_mark: read_pass_mark(pass, full_marks), sections }
+}
+
+// Returns the lines of one kind. There has to be one, and no two may share a name.
+fn lines_of(keyword: Keyword, lines: [Entry]) -> List<Entry> {
+  found = lines.filter(entry => entry.keyword == keyword)
+  if found.is_empty() {
+    fail Mistake { line: none, message: "there's no '{keyword.name}' line" }
+  }
+
+  var names = Set<Text>()
+  for entry in found {
+    if keyword.has_name and not names.add(name_key(entry.name)) {
+      fail entry.mistake("there's already a {keyword.name} named '{entry.name}'")
+    }
+  }
+
+  found
+}
+
+fn read_plans(lines: [Entry], bank: [Question]) -> List<Plan> {
+  plans = lines_of(:plan, lines)
+  var sections_by_plan = List.filled(plans.size, List<Entry>())
+  for entry in lines.filter(line => line.keyword == :section) {
+    owner = plans.find_last_where(plan => plan.line < entry.line)
+      else fail entry.mistake("this section has no 'plan' line above it")
+    sections_by_plan[owner].push(entry)
+  }
+
+  List.filled_by(plans.size, at => read_plan(plans[at], sections_by_plan[at], bank))
+}
+
+pub fn parse(text: Str) -> Exam {
+  lines = entries.read_all(text)
+  syllabus = read_syllabus(lines_of(:topics, lines))
+  rates = read_rates(lines_of(:rates, lines))
+  bank = lines_of(:question, lines).map(entry => read_question(entry, syllabus, rates))
+  groups = lines_of(:group, lines).map(entry => read_group(entry, syllabus))
+  Exam { topics: syllabus.values(), bank, groups, plans: read_plans(lines, bank) }
+}

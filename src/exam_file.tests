@@ -1,0 +1,79 @@
+const sample = """
+  topics: Дроби, angles
+  rates: taught 80%; untaught 10%
+  question 1: marks 2; pool Algebra; needs дроби, angles
+  question 2: marks 2; untaught 25%
+  group A: pupils 3; covered ДРОБИ
+  group B:
+  plan Both: pass 51%
+    section: marks 2; draw 2
+  plan Algebra: pass 2
+    section: marks 2; from algebra; draw 1; answer 1
+  """
+
+test "every part of an exam is read" {
+  rates = Rates { taught: 80, untaught: 10 }
+  both = Section { marks: 2, pools: none, draw: 2, answer: 2 }
+  algebra = Section { marks: 2, pools: ["algebra"], draw: 1, answer: 1 }
+  expect parse(sample) == Exam {
+    topics: ["Дроби", "angles"],
+    bank: [
+      Question { marks: 2, pool: "algebra", needs: ["Дроби", "angles"], rates },
+      Question { marks: 2, pool: none, needs: [], rates: Rates { ..rates, untaught: 25 } },
+    ],
+    groups: [
+      Group { name: "A", pupils: 3, covered: Set.of(["Дроби"]) },
+      Group { name: "B", pupils: 1, covered: Set() },
+    ],
+    plans: [
+      Plan { name: "Both", pass_mark: 3, sections: [both] },
+      Plan { name: "Algebra", pass_mark: 2, sections: [algebra] },
+    ],
+  }
+}
+
+// What's said about the sample once some of its text is replaced.
+fn complaint(right: Str, wrong: Str) -> Text {
+  _ = parse(sample.replace(right, wrong)) catch e {
+    return if e.line is some(line) { "{line}: {e.message}" } else { e.message }
+  }
+
+  "none"
+}
+
+test "a name that's unknown or repeated is refused" {
+  expect complaint("ДРОБИ", "дріб") == "5: 'дріб' isn't on a 'topics:' line"
+  expect complaint("needs дроби", "needs x") == "3: 'x' isn't on a 'topics:' line"
+  expect complaint("from algebra", "from x") == "10: no question is in pool 'x'"
+  expect complaint("Дроби,", "Angles,") == "1: topic 'angles' is listed twice"
+  expect complaint("question 2", "question 1") == "4: there's already a question named '1'"
+  expect complaint("group B", "group a") == "6: there's already a group named 'a'"
+}
+
+test "a missing, misplaced or contradictory line is refused" {
+  expect complaint("group", "# group") == "there's no 'group' line"
+  expect complaint("group B:", "rates:") == "6: there's already a 'rates:' line"
+  expect complaint("plan Both", "# plan") == "8: this section has no 'plan' line above it"
+  expect complaint("section", "# section") == "7: this plan has no 'section:' line below it"
+  expect complaint("Дроби,", "Дроби;") == "1: topics are separated by commas"
+  expect complaint("pool Algebra", "pool a, b") == "3: 'pool' takes one name, not 'a, b'"
+  expect complaint("25%", "81%") == "4: the untaught rate is above the taught rate"
+}
+
+test "a plan that can't be drawn or passed is refused" {
+  expect complaint("answer 1", "answer 2") == "10: a pupil can't answer 2 out of 1"
+  expect complaint("draw 2", "draw 3") == "8: this section draws 3, but the bank has 2 for it"
+  expect complaint("plan Algebra", "# plan")
+    == "7: this plan's sections can't all be filled without repeating a question"
+  expect complaint("pass 2", "pass 3")
+    == "9: 'pass' takes a percentage or a mark from 0 to 2, not '3'"
+  expect complaint("marks 2", "marks {Int.max_value()}")
+    == "7: this plan has too many marks to count"
+}
+
+test "a damaged file is read or refused, without a panic" (position: u16, new_byte: u8?) {
+  var bytes = copy sample.bytes
+  index = Int(position) % bytes.size
+  if new_byte is some(byte) { bytes[index] = byte } else { bytes.truncate(index) }
+  _ = parse(bytes.utf8_lossy()) catch _ { return }
+}
