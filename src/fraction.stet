@@ -27,6 +27,22 @@ pub fn Fraction.compare(self, other: Fraction) -> Int {
   @numerator.mul(other.denominator).compare(other.numerator.mul(@denominator))
 }
 
+pub fn Fraction.times(self, factor: Int) -> Fraction {
+  Fraction { numerator: @numerator.mul(nat(factor)), denominator: @denominator }
+}
+
+pub fn Fraction.plus(take self, other: Fraction) -> Fraction {
+  // Chances under one plan share a denominator, which would otherwise grow with each group.
+  if @denominator == other.denominator {
+    return Fraction { numerator: @numerator.add(other.numerator), denominator: @denominator }
+  }
+
+  Fraction {
+    numerator: @numerator.mul(other.denominator).add(other.numerator.mul(@denominator)),
+    denominator: @denominator.mul(other.denominator),
+  }
+}
+
 pub fn quotient(dividend: Nat, divisor: Nat) -> Nat {
   division = dividend.div_rem(divisor) else panic("callers never divide by zero")
   division.quotient
@@ -64,14 +80,25 @@ pub fn highest(fractions: [Fraction]) -> Fraction {
   claim fractions.has(result)
   claim every other in fractions { other.is_at_most(result) }
 
+  fractions[find_highest(fractions, tiebreaks: fractions)]
+}
+
+// Returns the position of the highest fraction. A tie goes to the highest tiebreak, and then to the
+// earliest.
+pub fn find_highest(fractions: [Fraction], tiebreaks: [Fraction]) -> Int {
+  require fractions.size == tiebreaks.size, fractions.size > 0
+  claim 0 <= result < fractions.size
+  claim every other in fractions { other.is_at_most(fractions[result]) }
+
   var found = 0
   for at, candidate in fractions {
     invariant every earlier in 0..at { fractions[earlier].is_at_most(fractions[found]) }
 
-    if candidate.compare(fractions[found]) > 0 { found = at }
+    order = candidate.compare(fractions[found])
+    if order > 0 or (order == 0 and tiebreaks[at].compare(tiebreaks[found]) > 0) { found = at }
   }
 
-  fractions[found]
+  found
 }
 
 pub proof fn order_is_transitive(a: Fraction, b: Fraction, c: Fraction) {

@@ -9,3 +9,8 @@ test "fractions compare by value" {
   expect Fraction(1, 3).compare(Fraction(1, 2)) == -1
   expect Fraction(2, 3).compare(Fraction(3, 5)) == 1
 }
+
+test "fractions add and scale" {
+  expect "{Fraction(1, 6).plus(Fraction(1, 6))}" == "1/3"
+  expect "{Fraction(1, 6).plus(Fraction(3, 4)).times(2)}" == "11/6"
+}

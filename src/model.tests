@@ -138,3 +138,19 @@ pub fn outcomes_by_paper(
     copy choices[best else panic("a paper always has a choice")]
   })
 }
+
+// A small exam without the plans that can't be drawn, or none if that leaves no plan.
+pub fn valid_exam(seed: Int) -> Exam? {
+  small = small_exam(seed)
+  plans = small.plans.filter(plan => not all_papers(small.bank, plan.sections).is_empty())
+  if plans.is_empty() { none } else { Exam { ..small, plans } }
+}
+
+// A group's chance of passing is `pass_weight` out of `total_weight`.
+pub fn pass_weight(bank: [Question], plan: Plan, group: Group) -> Int {
+  pass_weights(bank, plan.sections, group, plan.pass_mark).sum()
+}
+
+pub fn total_weight(bank: [Question], plan: Plan) -> Int {
+  all_papers(bank, plan.sections).size * whole(plan.sections)
+}

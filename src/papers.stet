@@ -4,7 +4,7 @@
 // only how many are drawn from each such batch matters. Each section goes through its batches from
 // the highest rate down, so the first questions that it draws are the ones that a pupil answers.
 import big { Nat }
-import ./exam { Group, Percent, Question, Section }
+import ./exam { Group, Percent, Plan, Question, Section }
 import ./fraction { nat, quotient }
 
 pub type PaperCount = Nat where not it.is_zero()
@@ -143,4 +143,9 @@ pub fn summarize<S: Summary + Copy + Owned>(
   }
 
   partial.swap_remove(Progress { drawn: sections.map(section => Int(section.draw)), used: [] })
+}
+
+pub fn summarize_plan<S: Summary + Copy + Owned>(bank: [Question], plan: Plan, group: Group) -> S {
+  summarize<S>(bank, plan.sections, group)
+    else panic("a plan with no papers is refused as it's read")
 }

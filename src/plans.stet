@@ -1,0 +1,53 @@
+// Compares exam plans by how their worst-placed groups fare.
+import ./exam { Exam, Group, Plan, Question }
+import ./fraction { Fraction }
+import ./papers
+import ./scores { Scores }
+
+pub fn pass_chance(bank: [Question], plan: Plan, group: Group) -> Fraction {
+  papers.summarize_plan<Scores>(bank, plan, group).chance_of_at_least(plan.pass_mark)
+}
+
+// How a class fares under one plan.
+pub type Outlook {
+  pub readonly chances: List<Fraction>,  // Each group's chance of passing.
+  pub readonly worst: Fraction,
+  pub readonly passes: Fraction,  // How many pupils are expected to pass.
+}
+  claim @chances.has(@worst)
+  claim every chance in @chances { @worst.is_at_most(chance) }
+
+pub fn Outlook.new(groups: [Group], chances: [Fraction]) -> Outlook {
+  require groups.size == chances.size, groups.size > 0
+  claim result.chances == chances
+
+  var passes = chances[0].times(groups[0].pupils)
+  for at in 1..groups.size { passes = passes.plus(chances[at].times(groups[at].pupils)) }
+  Outlook { chances, worst: fraction.lowest(chances), passes }
+}
+
+// `outlooks` has one item for each plan, and `recommended` is a position in it.
+pub data Comparison { outlooks: List<Outlook>, recommended: Int }
+
+pub fn compare(exam: Exam) -> Comparison {
+  claim result.outlooks.size == exam.plans.size and 0 <= result.recommended < exam.plans.size
+  claim every at, plan in exam.plans { result.outlooks[at].chances == pass_chances(exam, plan) }
+
+  // Under every plan, some group does no better than any group does under the recommended one.
+  claim every outlook in result.outlooks {
+    any theirs in outlook.chances {
+      every ours in result.outlooks[result.recommended].chances { theirs.is_at_most(ours) }
+    }
+  }
+
+  outlooks = exam.plans.map(plan => Outlook(exam.groups, pass_chances(exam, plan)))
+  recommended = fraction.find_highest(
+    outlooks.map(outlook => outlook.worst),
+    tiebreaks: outlooks.map(outlook => outlook.passes),
+  )
+  Comparison { outlooks, recommended }
+}
+
+pub fn pass_chances(exam: Exam, plan: Plan) -> List<Fraction> {
+  exam.groups.map(group => pass_chance(exam.bank, plan, group))
+}
