@@ -60,6 +60,21 @@ pub Fraction is Shown {
   }
 }
 
+// Rounds to one decimal place, with a half going up. Only zero itself is written as 0.0.
+pub fn Fraction.decimal(self) -> Text {
+  tenths = quotient(@numerator.mul(nat(20)).add(@denominator), @denominator.mul(nat(2)))
+  if tenths.is_zero() and not @numerator.is_zero() { return "<0.1" }
+
+  digits = tenths.decimal().pad_start(2, '0')
+  "{digits[..digits.size - 1]}.{digits[digits.size - 1..]}"
+}
+
+// Rounding never makes a chance look impossible or certain when it isn't.
+pub fn Fraction.percent(self) -> Text {
+  rounded = @times(100).decimal()
+  if rounded == "100.0" and @numerator != @denominator { ">99.9%" } else { "{rounded}%" }
+}
+
 pub fn lowest(fractions: [Fraction]) -> Fraction {
   require fractions.size > 0
   claim fractions.has(result)

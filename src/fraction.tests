@@ -14,3 +14,12 @@ test "fractions add and scale" {
   expect "{Fraction(1, 6).plus(Fraction(1, 6))}" == "1/3"
   expect "{Fraction(1, 6).plus(Fraction(3, 4)).times(2)}" == "11/6"
 }
+
+test "a percentage is rounded, but never to nothing or to certainty" {
+  expect Fraction(2, 3).percent() == "66.7%"
+  expect Fraction(1, 2000).percent() == "0.1%"
+  expect Fraction(1, 2001).percent() == "<0.1%"
+  expect Fraction(1999, 2000).percent() == ">99.9%"
+  expect Fraction(0).percent() == "0.0%"
+  expect Fraction(1).percent() == "100.0%"
+}

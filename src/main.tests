@@ -1,0 +1,70 @@
+import server/scenarios { CommandResult, run_command, write_file }
+
+// Small enough to work out by hand. Київ was taught all three questions, and Львів only the first.
+const sample = """
+  topics: дроби, кути
+  rates: taught 80%; untaught 20%
+  question 1: marks 2
+  question 2: marks 2; needs дроби
+  question 3: marks 2; needs дроби, кути
+  group Київ: pupils 5; covered дроби, кути
+  group Львів: pupils 2
+  plan Fixed: pass 2
+    section: marks 2; draw 1
+  plan Choice: pass 2
+    section: marks 2; draw 2; answer 1
+  """
+
+fn with_tool(scene: fn()) {
+  scenarios.run(main, autostart: false, files: [("exam", sample)], scene)
+}
+
+test "plans are compared, and one is recommended" with scenarios {
+  expected = """
+    PASS CHANCES
+
+    Group (pupils)    Fixed  Choice
+    Київ (5)          80.0%   80.0%
+    Львів (2)         40.0%   60.0%
+
+    Worst-placed      40.0%   60.0%
+    Expected passes     4.8     5.2
+    Pass mark        2 of 2  2 of 2
+
+    Recommended plan: Choice
+    Worst placed under it: Львів, at 60.0%
+    """
+  with_tool(() => {
+    expect run_command("exam").stdout.starts_with(expected)
+    expect run_command("exam --exact").stdout.contains("Львів, at 3/5\n")
+  })
+}
+
+test "ties between plans and between groups are named" with scenarios {
+  with_tool(() => {
+    write_file("exam", sample.replace("pass 2", "pass 0"))
+    expect run_command("exam").stdout
+      .contains("Київ, Львів, at 100.0%\nJust as good for the worst placed: Choice\n")
+  })
+}
+
+test "a name can't send commands to the terminal" with scenarios {
+  with_tool(() => {
+    write_file("exam", sample.replace("Choice", "\u{1b}[2J"))
+    expect not run_command("exam").stdout.contains("\u{1b}")
+  })
+}
+
+test "a mistake in the file exits with 1, and one in the command with 2" with scenarios {
+  with_tool(() => {
+    write_file("bad", sample.replace("needs дроби", "needs дріб"))
+    expect run_command("bad") == CommandResult {
+      exit_code: 1,
+      stderr: "fair-exams: bad, line 4: 'дріб' isn't on a 'topics:' line\n",
+    }
+
+    expect run_command("gone")
+      == CommandResult { exit_code: 2, stderr: "fair-exams: gone: no such file or folder\n" }
+    expect run_command("").exit_code == 2
+  })
+}
