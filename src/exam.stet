@@ -24,7 +24,7 @@ pub data Section {
 pub data Plan { name: Text, pass_mark: Int, sections: List<Section> }
 
 pub data Exam { topics: List<Text>, bank: List<Question>, groups: List<Group>, plans: List<Plan> }
-  where groups.size > 0, plans.size > 0
+  where topics.size > 0, groups.size > 0, plans.size > 0
 
 pub fn Group.was_taught(self, question: Question) -> Bool {
   claim result == every topic in question.needs { @covered.has(topic) }
@@ -39,6 +39,15 @@ pub fn Group.success_rate(self, question: Question) -> Percent {
   claim every topic in question.needs { @covered.has(topic) or result == question.rates.untaught }
 
   if @was_taught(question) { question.rates.taught } else { question.rates.untaught }
+}
+
+pub fn Group.after_lesson(self, topic: Str) -> Group {
+  // A lesson never makes a question harder.
+  claim every question: Question { result.success_rate(question) >= @success_rate(question) }
+
+  var after = self
+  after.covered.add(topic)
+  after
 }
 
 pub fn Section.can_draw(self, question: Question) -> Bool {

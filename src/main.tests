@@ -68,3 +68,24 @@ test "a mistake in the file exits with 1, and one in the command with 2" with sc
     expect run_command("").exit_code == 2
   })
 }
+
+test "the best catch-up lesson is named" with scenarios {
+  expected = """
+    CATCH-UP LESSONS (Choice)
+
+    Lesson       Expected passes  Worst-placed
+    дроби                    5.6         80.0%
+    (no lesson)              5.2         60.0%
+
+    Group    Now  After дроби  Its own best lesson  After that
+    Київ   80.0%        80.0%
+    Львів  60.0%        80.0%                дроби       80.0%
+
+    Best catch-up lesson: дроби
+    """
+  with_tool(() => {
+    expect run_command("exam").stdout.contains(expected)
+    write_file("exam", sample.replace("pass 2", "pass 0"))
+    expect run_command("exam").stdout.contains("No single lesson would raise a pass chance.\n")
+  })
+}

@@ -1,7 +1,8 @@
 // Puts the results into words and tables.
 import unicode
-import ./exam { Exam }
+import ./exam { Exam, Plan }
 import ./fraction { Fraction }
+import ./lessons { CatchUp, Lesson }
 import ./plans { Comparison }
 
 pub type Numbers = rounded | exact
@@ -59,7 +60,60 @@ fn recommendation(exam: Exam, comparison: Comparison, numbers: Numbers) -> Text 
   text
 }
 
+fn lesson_table(catch_up: CatchUp, numbers: Numbers) -> Text {
+  var helpful =
+    catch_up.lessons.filter(lesson => lesson.after.passes.compare(catch_up.before.passes) > 0)
+  helpful.sort_with((a, b) => a.after.passes.compare(b.after.passes) > 0)
+  helpful.push(Lesson { topic: "(no lesson)", after: catch_up.before })
+
+  var rows: List<List<Text>> = [["Lesson", "Expected passes", "Worst-placed"]]
+  for lesson in helpful {
+    rows.push([
+      lesson.topic,
+      numbers.amount(lesson.after.passes),
+      numbers.chance(lesson.after.worst),
+    ])
+  }
+
+  lay_out(rows)
+}
+
+fn gain_table(exam: Exam, catch_up: CatchUp, best: Lesson, numbers: Numbers) -> Text {
+  var rows: List<List<Text>> = [
+    ["Group", "Now", "After {best.topic}", "Its own best lesson", "After that"],
+  ]
+  for at, group in exam.groups {
+    chances = [catch_up.before.chances[at], best.after.chances[at]]
+    var row = labeled(group.name, chances.map(chance => numbers.chance(chance)))
+    if catch_up.best_for_group(at) is some(own) {
+      row += [own.topic, numbers.chance(own.after.chances[at])]
+    }
+
+    rows.push(row)
+  }
+
+  lay_out(rows)
+}
+
+fn lesson_advice(exam: Exam, plan: Plan, numbers: Numbers) -> Text {
+  heading = "CATCH-UP LESSONS ({plan.name})\n"
+  catch_up = CatchUp(exam, plan)
+  best =
+    catch_up.best_for_class() else return "{heading}\nNo single lesson would raise a pass chance.\n"
+  [
+    heading,
+    lesson_table(catch_up, numbers),
+    gain_table(exam, catch_up, best, numbers),
+    "Best catch-up lesson: {best.topic}\n",
+  ].join("\n")
+}
+
 pub fn write(exam: Exam, numbers: Numbers) -> Text {
   comparison = plans.compare(exam)
-  [plan_table(exam, comparison, numbers), recommendation(exam, comparison, numbers)].join("\n")
+  plan = exam.plans[comparison.recommended]
+  [
+    plan_table(exam, comparison, numbers),
+    recommendation(exam, comparison, numbers),
+    lesson_advice(exam, plan, numbers),
+  ].join("\n")
 }

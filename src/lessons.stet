@@ -1,0 +1,51 @@
+// Finds the catch-up lesson that helps most. A lesson is one topic, taught to all who missed it.
+import ./exam { Exam, Plan }
+import ./fraction
+import ./plans { Outlook }
+
+pub data Lesson { topic: Text, after: Outlook }
+
+// How a class fares under one plan now, and after each lesson that it could be given.
+pub data CatchUp { before: Outlook, lessons: List<Lesson> }
+
+fn try_lesson(exam: Exam, plan: Plan, before: Outlook, topic: Str) -> Lesson {
+  chances = List.filled_by(exam.groups.size, at => {
+    group = exam.groups[at]
+    if group.covered.has(topic) { return copy before.chances[at] }
+    plans.pass_chance(exam.bank, plan, group.after_lesson(topic))
+  })
+
+  Lesson { topic, after: Outlook(exam.groups, chances) }
+}
+
+pub fn CatchUp.new(exam: Exam, plan: Plan) -> CatchUp {
+  // No topic is overlooked.
+  claim result.lessons.size == exam.topics.size
+  claim every at, topic in exam.topics { result.lessons[at].topic == topic }
+
+  before = Outlook(exam.groups, plans.pass_chances(exam, plan))
+  CatchUp { before, lessons: exam.topics.map(topic => try_lesson(exam, plan, before, topic)) }
+}
+
+// A tie goes to the lesson that leaves the worst-placed group better off, and then to the first.
+pub fn CatchUp.best_for_class(self) -> Lesson? {
+  claim (result is none)
+    == every lesson in @lessons { lesson.after.passes.is_at_most(@before.passes) }
+  claim if result is some(best) {
+    @lessons.has(best)
+      and every lesson in @lessons { lesson.after.passes.is_at_most(best.after.passes) }
+  }
+
+  at = fraction.find_highest(
+    @lessons.map(lesson => lesson.after.passes),
+    tiebreaks: @lessons.map(lesson => lesson.after.worst),
+  )
+  if @lessons[at].after.passes.compare(@before.passes) > 0 { @lessons[at] } else { none }
+}
+
+// A tie goes to the lesson that does more for the class, and then to the first.
+pub fn CatchUp.best_for_group(self, group: Int) -> Lesson? {
+  chances = @lessons.map(lesson => lesson.after.chances[group])
+  at = fraction.find_highest(chances, tiebreaks: @lessons.map(lesson => lesson.after.passes))
+  if chances[at].compare(@before.chances[group]) > 0 { @lessons[at] } else { none }
+}

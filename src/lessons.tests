@@ -1,0 +1,44 @@
+import ./exam { Group }
+import ./exam_file
+import ./fraction { Fraction }
+import ./model
+
+test "each lesson's effect matches the model, and none lowers a group's chance" {
+  small = model.valid_exam(each(0..100)) else return
+  plan = small.plans[0]
+  total = model.total_weight(small.bank, plan)
+  catch_up = CatchUp(small, plan)
+  for lesson in catch_up.lessons {
+    for at, group in small.groups {
+      taught = Group { ..group, covered: Set.of(group.covered.keys() + [lesson.topic]) }
+      expected = Fraction(model.pass_weight(small.bank, plan, taught), total)
+      expect lesson.after.chances[at].compare(expected) == 0
+      expect lesson.after.chances[at].compare(catch_up.before.chances[at]) >= 0
+    }
+  }
+}
+
+// The exam's only question needs both topics.
+fn catch_up_for(groups: Str) -> CatchUp {
+  rest = """
+    topics: a, b
+    rates: taught 80%; untaught 0%
+    question 1: marks 1; needs a, b
+    plan Only: pass 1
+    section: marks 1; draw 1
+    """
+  parsed = exam_file.parse("{rest}\n{groups}")
+  CatchUp(parsed, parsed.plans[0])
+}
+
+test "the class's best lesson counts pupils, and a group's own may differ" {
+  catch_up = catch_up_for("group A: covered b\ngroup B: covered b\ngroup C: pupils 3; covered a")
+  expect catch_up.best_for_class()?.topic == "b"
+  expect catch_up.best_for_group(0)?.topic == "a"
+}
+
+test "no lesson is named if none is needed, or if one isn't enough" {
+  catch_up = catch_up_for(each("group A: covered a, b", "group A:"))
+  expect catch_up.best_for_class() is none
+  expect catch_up.best_for_group(0) is none
+}
