@@ -43,6 +43,11 @@ pub fn Fraction.plus(take self, other: Fraction) -> Fraction {
   }
 }
 
+pub fn Fraction.complement(self) -> Fraction {
+  rest = @denominator.checked_sub(@numerator) else panic("a chance isn't above one")
+  Fraction { numerator: rest, denominator: @denominator }
+}
+
 pub fn quotient(dividend: Nat, divisor: Nat) -> Nat {
   division = dividend.div_rem(divisor) else panic("callers never divide by zero")
   division.quotient

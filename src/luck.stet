@@ -1,8 +1,9 @@
-// Two measures of how much a pupil's result depends on which paper is drawn.
+// Measures of how much a pupil's result depends on which paper is drawn.
 import big { Nat }
-import ./exam { Percent }
+import ./exam { Group, Percent, Plan, Question, Rates }
 import ./fraction { Fraction, nat }
 import ./papers { PaperCount, Summary }
+import ./plans
 import ./scores { Scores, certainty }
 
 // The score distributions of the single papers that may be the unluckiest or the luckiest. If
@@ -96,4 +97,11 @@ pub fn Moments.share_of_draw(self) -> Fraction {
     else panic("a variance isn't negative")
   if between.is_zero() { return Fraction(0) }
   Fraction { numerator: between, denominator: between.add(@count.mul(@variances)) }
+}
+
+// The chance of a paper on which the group can't reach the pass mark by taught questions alone.
+pub fn chance_of_too_little_taught(bank: [Question], plan: Plan, group: Group) -> Fraction {
+  flawless =
+    bank.map(question => Question { ..question, rates: Rates { taught: 100, untaught: 0 } })
+  plans.pass_chance(flawless, plan, group).complement()
 }

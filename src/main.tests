@@ -89,3 +89,14 @@ test "the best catch-up lesson is named" with scenarios {
     expect run_command("exam").stdout.contains("No single lesson would raise a pass chance.\n")
   })
 }
+
+test "the luck of the draw is shown for each group" with scenarios {
+  expected = """
+    LUCK OF THE DRAW (Choice)
+
+    Group  Unluckiest  Overall  Luckiest  Too little taught  Draw's share
+    Київ        80.0%    80.0%     80.0%               0.0%          0.0%
+    Львів       20.0%    60.0%     80.0%              33.3%         33.3%
+    """
+  with_tool(() => { expect run_command("exam").stdout.contains(expected) })
+}

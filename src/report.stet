@@ -3,6 +3,8 @@ import unicode
 import ./exam { Exam, Plan }
 import ./fraction { Fraction }
 import ./lessons { CatchUp, Lesson }
+import ./luck { Extremes, Moments }
+import ./papers { summarize_plan }
 import ./plans { Comparison }
 
 pub type Numbers = rounded | exact
@@ -60,6 +62,31 @@ fn recommendation(exam: Exam, comparison: Comparison, numbers: Numbers) -> Text 
   text
 }
 
+const luck_legend = """
+  Unluckiest, luckiest: the pass chance on the group's worst and best paper.
+  Too little taught: papers on which taught questions alone can't earn a pass.
+  Draw's share: how much of the score's variance comes from which paper is drawn.
+  """
+
+fn luck_table(exam: Exam, plan: Plan, numbers: Numbers) -> Text {
+  var rows: List<List<Text>> = [
+    ["Group", "Unluckiest", "Overall", "Luckiest", "Too little taught", "Draw's share"],
+  ]
+  for group in exam.groups {
+    extremes = summarize_plan<Extremes>(exam.bank, plan, group)
+    chances = [
+      extremes.lowest_chance(plan.pass_mark),
+      plans.pass_chance(exam.bank, plan, group),
+      extremes.highest_chance(plan.pass_mark),
+      luck.chance_of_too_little_taught(exam.bank, plan, group),
+      summarize_plan<Moments>(exam.bank, plan, group).share_of_draw(),
+    ]
+    rows.push(labeled(group.name, chances.map(chance => numbers.chance(chance))))
+  }
+
+  "LUCK OF THE DRAW ({plan.name})\n\n{lay_out(rows)}\n{luck_legend}\n"
+}
+
 fn lesson_table(catch_up: CatchUp, numbers: Numbers) -> Text {
   var helpful =
     catch_up.lessons.filter(lesson => lesson.after.passes.compare(catch_up.before.passes) > 0)
@@ -114,6 +141,7 @@ pub fn write(exam: Exam, numbers: Numbers) -> Text {
   [
     plan_table(exam, comparison, numbers),
     recommendation(exam, comparison, numbers),
+    luck_table(exam, plan, numbers),
     lesson_advice(exam, plan, numbers),
   ].join("\n")
 }
