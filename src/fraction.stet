@@ -31,7 +31,7 @@ pub fn Fraction.times(self, factor: Int) -> Fraction {
   Fraction { numerator: @numerator.mul(nat(factor)), denominator: @denominator }
 }
 
-pub fn Fraction.plus(take self, other: Fraction) -> Fraction {
+fn Fraction.plus(take self, other: Fraction) -> Fraction {
   // Chances under one plan share a denominator, which would otherwise grow with each group.
   if @denominator == other.denominator {
     return Fraction { numerator: @numerator.add(other.numerator), denominator: @denominator }
@@ -78,6 +78,14 @@ pub fn Fraction.decimal(self) -> Text {
 pub fn Fraction.percent(self) -> Text {
   rounded = @times(100).decimal()
   if rounded == "100.0" and @numerator != @denominator { ">99.9%" } else { "{rounded}%" }
+}
+
+pub fn total(fractions: [Fraction]) -> Fraction {
+  require fractions.size > 0
+
+  var sum = fractions[0]
+  for term in fractions[1..] { sum = sum.plus(term) }
+  sum
 }
 
 pub fn lowest(fractions: [Fraction]) -> Fraction {

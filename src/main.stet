@@ -2,16 +2,19 @@
 import cli
 import io
 import printf
+import ./entries { name_key }
 import ./exam_file
 import ./report
 
 // Compares exam plans for pupils who have covered different topics.
 data Options {
   file: cli.File,  // the topics, rates, questions, groups and plans
+  plan: Text?,     // give details of this plan, and not the recommended one
+  scores: Bool,    // add each group's whole score distribution
   exact: Bool,     // print exact fractions in place of rounded numbers
 }
 
-Options is cli.Cli { file as "FILE" }
+Options is cli.Cli { file as "FILE", plan as "--plan NAME" }
 
 fn complain(exit_code: u8, message: Str) -> u8 {
   io.print_error("fair-exams: {message}")
@@ -26,7 +29,14 @@ fn main() -> u8 {
     return complain(1, "{options.file.text()}{place}: {mistake.message}")
   }
 
-  output = report.write(exam, if options.exact { :exact } else { :rounded })
+  chosen_plan = exam.plans.find_where(plan => name_key(plan.name) == options.plan.map(name_key))
+  if options.plan is some(name) and chosen_plan is none {
+    names = exam.plans.map(plan => plan.name).join(", ")
+    return complain(2, "there's no plan named '{name}'. The plans are: {names}")
+  }
+
+  numbers: report.Numbers = if options.exact { :exact } else { :rounded }
+  output = report.write(exam, chosen_plan, options.scores, numbers)
   for line in output.lines() { Console.print(printf.replace_control_chars(line)) }
   0
 }

@@ -100,3 +100,22 @@ test "the luck of the draw is shown for each group" with scenarios {
     """
   with_tool(() => { expect run_command("exam").stdout.contains(expected) })
 }
+
+test "score distributions can be shown for any plan" with scenarios {
+  expected = """
+    SCORES OF Львів (Fixed)
+
+    Score     Chance  This or more  if unluckiest  if luckiest
+    0            3/5             1              1            1
+    2 (pass)     2/5           2/5            1/5          4/5
+    Total          1
+    """
+  with_tool(() => {
+    expect run_command("exam --scores --exact --plan fixed").stdout.ends_with("{expected}\n")
+    expect not run_command("exam").stdout.contains("SCORES")
+    expect run_command("exam --plan Oral") == CommandResult {
+      exit_code: 2,
+      stderr: "fair-exams: there's no plan named 'Oral'. The plans are: Fixed, Choice\n",
+    }
+  })
+}

@@ -21,8 +21,7 @@ pub fn Outlook.new(groups: [Group], chances: [Fraction]) -> Outlook {
   require groups.size == chances.size, groups.size > 0
   claim result.chances == chances
 
-  var passes = chances[0].times(groups[0].pupils)
-  for at in 1..groups.size { passes = passes.plus(chances[at].times(groups[at].pupils)) }
+  passes = fraction.total(List.filled_by(groups.size, at => chances[at].times(groups[at].pupils)))
   Outlook { chances, worst: fraction.lowest(chances), passes }
 }
 

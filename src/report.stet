@@ -1,11 +1,12 @@
 // Puts the results into words and tables.
 import unicode
-import ./exam { Exam, Plan }
+import ./exam { Exam, Group, Plan }
 import ./fraction { Fraction }
 import ./lessons { CatchUp, Lesson }
 import ./luck { Extremes, Moments }
 import ./papers { summarize_plan }
 import ./plans { Comparison }
+import ./scores { Scores }
 
 pub type Numbers = rounded | exact
 
@@ -135,13 +136,41 @@ fn lesson_advice(exam: Exam, plan: Plan, numbers: Numbers) -> Text {
   ].join("\n")
 }
 
-pub fn write(exam: Exam, numbers: Numbers) -> Text {
+fn score_table(exam: Exam, plan: Plan, group: Group, numbers: Numbers) -> Text {
+  distribution = summarize_plan<Scores>(exam.bank, plan, group)
+  extremes = summarize_plan<Extremes>(exam.bank, plan, group)
+  var rows: List<List<Text>> = [["Score", "Chance", "This or more", "if unluckiest", "if luckiest"]]
+  for row in distribution.chances() {
+    chances = [
+      row.chance,
+      distribution.chance_of_at_least(row.score),
+      extremes.lowest_chance(row.score),
+      extremes.highest_chance(row.score),
+    ]
+    label = if row.score >= plan.pass_mark { "{row.score} (pass)" } else { "{row.score}" }
+    rows.push(labeled(label, chances.map(chance => numbers.chance(chance))))
+  }
+
+  rows.push([
+    "Total",
+    numbers.chance(fraction.total(distribution.chances().map(row => row.chance))),
+  ])
+  "SCORES OF {group.name} ({plan.name})\n\n{lay_out(rows)}"
+}
+
+// All but the comparison is about one plan: the one at `chosen_plan`, or else the recommended one.
+pub fn write(exam: Exam, chosen_plan: Int?, shows_scores: Bool, numbers: Numbers) -> Text {
   comparison = plans.compare(exam)
-  plan = exam.plans[comparison.recommended]
-  [
+  plan = exam.plans[chosen_plan else comparison.recommended]
+  var parts: List<Text> = [
     plan_table(exam, comparison, numbers),
     recommendation(exam, comparison, numbers),
     luck_table(exam, plan, numbers),
     lesson_advice(exam, plan, numbers),
-  ].join("\n")
+  ]
+  if shows_scores {
+    parts += exam.groups.map(group => score_table(exam, plan, group, numbers))
+  }
+
+  parts.join("\n")
 }
