@@ -57,6 +57,24 @@ fn choose(available: Int, count: Int) -> Nat {
   ways
 }
 
+// Going section by section or rate by rate gives the same result. But the first has a state for
+// each mix of rates that's been used, and the second for each way to have the sections part full.
+fn in_cheaper_order(kinds: [Kind], sections: [Section]) -> List<Kind> {
+  rates = Set.of(kinds.map(kind => kind.rate)).size
+  if rates == 0 { return [] }
+
+  drawn_early = sections[..sections.size - 1].sum(section => section.draw)
+  mixes = choose(drawn_early + rates - 1, rates - 1)
+  var fillings = nat(1)
+  for section in sections { fillings = fillings.mul(nat(section.draw + 1)) }
+
+  if mixes.compare(fillings) <= 0 {
+    kinds.sorted_by(kind => (kind.sections[0], -kind.rate.units))
+  } else {
+    kinds.sorted_by(kind => (-kind.rate.units, kind.sections[0]))
+  }
+}
+
 fn make_batches(bank: [Question], sections: [Section], group: Group) -> List<Batch> {
   var sizes = Map<Kind, Int>(), to_come = List.filled(sections.size, 0)
   for question in bank {
@@ -69,7 +87,7 @@ fn make_batches(bank: [Question], sections: [Section], group: Group) -> List<Bat
     }
   }
 
-  kinds = sizes.keys().sorted_by(kind => (kind.sections[0], -kind.rate.units))
+  kinds = in_cheaper_order(sizes.keys(), sections)
   var batches = List<Batch>()
   for kind in kinds {
     section = kind.sections[0]
@@ -130,8 +148,7 @@ fn draw_batch<S: Summary + Copy + Owned>(
   extended
 }
 
-// Returns none if the bank can't fill the sections without repeating a question.
-pub fn summarize<S: Summary + Copy + Owned>(
+fn summarize_cluster<S: Summary + Copy + Owned>(
   bank: [Question],
   sections: [Section],
   group: Group,
@@ -143,6 +160,39 @@ pub fn summarize<S: Summary + Copy + Owned>(
   }
 
   partial.swap_remove(Progress { drawn: sections.map(section => Int(section.draw)), used: [] })
+}
+
+// Splits the sections into clusters that share no question, and so are drawn independently. Within
+// one, the widest sections come last, by when it no longer matters which pool a question was in.
+fn clusters(bank: [Question], sections: [Section]) -> List<List<Section>> {
+  var found = List<List<Section>>()
+  for section in sections.sorted_by(each => bank.count(question => each.can_draw(question))) {
+    own = bank.filter(question => section.can_draw(question))
+    var joined = List<Section>(), apart = List<List<Section>>()
+    for cluster in take found {
+      is_shared = cluster.any(other => own.any(question => other.can_draw(question)))
+      if is_shared { joined += cluster } else { apart.push(cluster) }
+    }
+
+    joined.push(section)
+    found = apart + [joined]
+  }
+
+  found
+}
+
+// Returns none if the bank can't fill the sections without repeating a question.
+pub fn summarize<S: Summary + Copy + Owned>(
+  bank: [Question],
+  sections: [Section],
+  group: Group,
+) -> S? {
+  var whole = S.blank(nat(1))
+  for cluster in clusters(bank, sections) {
+    whole = whole.followed_by(try summarize_cluster<S>(bank, cluster, group))
+  }
+
+  whole
 }
 
 pub fn summarize_plan<S: Summary + Copy + Owned>(bank: [Question], plan: Plan, group: Group) -> S {

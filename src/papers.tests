@@ -1,4 +1,4 @@
-import ./exam { Rates }
+import ./exam { Hundredths, Rates }
 import ./fraction { Fraction }
 import ./model
 import ./scores { Scores }
@@ -52,4 +52,14 @@ test "many of the model's exams have sections that compete for questions" {
   })
 
   expect competing >= 40
+}
+
+// Either of these would have millions of states if it were drawn in the other's order.
+test "a shared pool may have many rates, or many sections" {
+  many_rates = List.filled_by(101, at => question(Hundredths.units(100 * at)))
+  five = Section { ..one_question, draw: 5, answer: 5 }
+  expect summarize<Scores>(many_rates, [five, five], anyone)?.chances().size == 11
+
+  two_rates = List.filled_by(30, at => question(if at < 10 { 100 } else { 0 }))
+  expect listed(two_rates, List.filled(30, one_question)) == "10: 1"
 }
