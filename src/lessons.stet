@@ -1,4 +1,5 @@
 // Finds the catch-up lesson that helps most. A lesson is one topic, taught to all who missed it.
+import parallel
 import ./exam { Exam, Plan }
 import ./fraction
 import ./plans { Outlook }
@@ -24,7 +25,8 @@ pub fn CatchUp.new(exam: Exam, plan: Plan) -> CatchUp {
   claim every at, topic in exam.topics { result.lessons[at].topic == topic }
 
   before = Outlook(exam.groups, plans.pass_chances(exam, plan))
-  CatchUp { before, lessons: exam.topics.map(topic => try_lesson(exam, plan, before, topic)) }
+  lessons = parallel.map(exam.topics, topic => try_lesson(exam, plan, before, topic))
+  CatchUp { before, lessons }
 }
 
 // A tie goes to the lesson that leaves the worst-placed group better off, and then to the first.

@@ -1,4 +1,5 @@
 // Compares exam plans by how their worst-placed groups fare.
+import parallel
 import ./exam { Exam, Group, Plan, Question }
 import ./fraction { Fraction }
 import ./papers
@@ -48,5 +49,5 @@ pub fn compare(exam: Exam) -> Comparison {
 }
 
 pub fn pass_chances(exam: Exam, plan: Plan) -> List<Fraction> {
-  exam.groups.map(group => pass_chance(exam.bank, plan, group))
+  parallel.map(exam.groups, group => pass_chance(exam.bank, plan, group))
 }

@@ -1,4 +1,5 @@
 // Puts the results into words and tables.
+import parallel
 import unicode
 import ./exam { Exam, Group, Plan }
 import ./fraction { Fraction }
@@ -69,22 +70,23 @@ const luck_legend = """
   Draw's share: how much of the score's variance comes from which paper is drawn.
   """
 
-fn luck_table(exam: Exam, plan: Plan, numbers: Numbers) -> Text {
-  var rows: List<List<Text>> = [
-    ["Group", "Unluckiest", "Overall", "Luckiest", "Too little taught", "Draw's share"],
+fn luck_row(exam: Exam, plan: Plan, group: Group, numbers: Numbers) -> List<Text> {
+  extremes = summarize_plan<Extremes>(exam.bank, plan, group)
+  chances = [
+    extremes.lowest_chance(plan.pass_mark),
+    plans.pass_chance(exam.bank, plan, group),
+    extremes.highest_chance(plan.pass_mark),
+    luck.chance_of_too_little_taught(exam.bank, plan, group),
+    summarize_plan<Moments>(exam.bank, plan, group).share_of_draw(),
   ]
-  for group in exam.groups {
-    extremes = summarize_plan<Extremes>(exam.bank, plan, group)
-    chances = [
-      extremes.lowest_chance(plan.pass_mark),
-      plans.pass_chance(exam.bank, plan, group),
-      extremes.highest_chance(plan.pass_mark),
-      luck.chance_of_too_little_taught(exam.bank, plan, group),
-      summarize_plan<Moments>(exam.bank, plan, group).share_of_draw(),
-    ]
-    rows.push(labeled(group.name, chances.map(chance => numbers.chance(chance))))
-  }
+  labeled(group.name, chances.map(chance => numbers.chance(chance)))
+}
 
+fn luck_table(exam: Exam, plan: Plan, numbers: Numbers) -> Text {
+  var rows = parallel.map(exam.groups, group => luck_row(exam, plan, group, numbers))
+  rows.insert(0, [
+    "Group", "Unluckiest", "Overall", "Luckiest", "Too little taught", "Draw's share",
+  ])
   "LUCK OF THE DRAW ({plan.name})\n\n{lay_out(rows)}\n{luck_legend}\n"
 }
 
@@ -169,7 +171,7 @@ pub fn write(exam: Exam, chosen_plan: Int?, shows_scores: Bool, numbers: Numbers
     lesson_advice(exam, plan, numbers),
   ]
   if shows_scores {
-    parts += exam.groups.map(group => score_table(exam, plan, group, numbers))
+    parts += parallel.map(exam.groups, group => score_table(exam, plan, group, numbers))
   }
 
   parts.join("\n")
