@@ -34,6 +34,9 @@ data Batch {
   size: Int,
   still_to_come: Int,  // How many questions are in this section's later batches.
   next: Int?,          // The batch in which another section meets these same questions.
+
+  // This section and any equal ones that have met the same questions. They can swap places.
+  twins: List<Int>,
 }
 
 // All that the rest of a draw needs to know about a partly drawn paper.
@@ -66,7 +69,9 @@ fn in_cheaper_order(kinds: [Kind], sections: [Section]) -> List<Kind> {
   drawn_early = sections[..sections.size - 1].sum(section => section.draw)
   mixes = choose(drawn_early + rates - 1, rates - 1)
   var fillings = nat(1)
-  for section in sections { fillings = fillings.mul(nat(section.draw + 1)) }
+  for section, twins in sections.group_by(each => each) {
+    fillings = fillings.mul(choose(section.draw + twins.size, twins.size))
+  }
 
   if mixes.compare(fillings) <= 0 {
     kinds.sorted_by(kind => (kind.sections[0], -kind.rate.units))
@@ -92,12 +97,16 @@ fn make_batches(bank: [Question], sections: [Section], group: Group) -> List<Bat
   for kind in kinds {
     section = kind.sections[0]
     to_come[section] -= sizes[kind]
+    twins = List
+      .filled_by(sections.size, at => at)
+      .filter(at => sections[at] == sections[section] and to_come[at] == to_come[section])
     batches.push(Batch {
       section,
       rate: kind.rate,
       size: sizes[kind],
       still_to_come: to_come[section],
       next: kinds.find(Kind { rate: kind.rate, sections: kind.sections[1..] }),
+      twins,
     })
   }
 
@@ -107,6 +116,9 @@ fn make_batches(bank: [Question], sections: [Section], group: Group) -> List<Bat
 fn Progress.after_drawing(self, count: Int, batch: Batch, position: Int) -> Progress {
   var after = self
   after.drawn[batch.section] += count
+  twin_counts = batch.twins.map(twin => after.drawn[twin]).sorted()
+  for at, twin in batch.twins { after.drawn[twin] = twin_counts[at] }
+
   after.used.retain(at => at != position)
   if batch.next is some(next) {
     after.used.grow_to(@used.size + count, next)

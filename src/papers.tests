@@ -30,18 +30,32 @@ test "counts of papers can outgrow an Int" {
   expect "{choose(100, 50)}" == "100891344545564193334812497256"
 }
 
-test "the chance of reaching each mark matches the model" {
-  small = model.small_exam(each(0..300))
-  plan = small.plans[0]
-  result = summarize<Scores>(small.bank, plan.sections, small.groups[0])
-  expect (result is none) == model.all_papers(small.bank, plan.sections).is_empty()
+fn expect_model_agrees(bank: [Question], plan: Plan, group: Group) {
+  result = summarize<Scores>(bank, plan.sections, group)
+  expect (result is none) == model.all_papers(bank, plan.sections).is_empty()
 
   found = result else return
   for mark in 0..=plan.full_marks() + 1 {
-    weights = model.pass_weights(small.bank, plan.sections, small.groups[0], mark)
+    weights = model.pass_weights(bank, plan.sections, group, mark)
     expected = Fraction(weights.sum(), weights.size * model.whole(plan.sections))
     expect found.chance_of_at_least(mark).compare(expected) == 0
   }
+}
+
+test "the chance of reaching each mark matches the model" {
+  small = model.small_exam(each(0..300))
+  expect_model_agrees(small.bank, small.plans[0], small.groups[0])
+}
+
+test "equal sections, which can swap places, match the model" {
+  small = model.small_exam(each(0..60))
+  pair = Section { marks: 2, pools: none, draw: 2, answer: 1 }
+  other = each(pair, small.plans[0].sections[0])
+  expect_model_agrees(
+    small.bank,
+    Plan { ..small.plans[0], sections: [pair, other, pair] },
+    small.groups[0],
+  )
 }
 
 test "many of the model's exams have sections that compete for questions" {
