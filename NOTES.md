@@ -18,3 +18,16 @@
 4. No plan that was compared gives its worst-placed group a better chance than the recommended one.
 5. No other catch-up lesson would raise pass chances more than the one that's named.
 6. Having covered more topics never lowers a group's chances.
+
+## Other rules
+- Plans that tie for their worst-placed group are decided by expected passes, and then by their
+  order in the file. The others in the tie are named.
+- Lessons that tie are decided by the worst-placed group's chance, and then by the order of the
+  topics. A tie for a group's own best lesson goes to the one that does more for the class.
+- Lessons are tried one at a time, so two topics that only help together aren't suggested.
+- A file is refused for an unknown topic, pool or field, a repeated name, an untaught rate above the
+  taught one, a pass mark above full marks, or a plan that the bank can't fill.
+- Names match whatever their spacing, and whether an apostrophe is typed as ', ’ or ʼ.
+- A percentage needs its % sign, and may have a decimal comma.
+- Rounding never shows a chance as 0.0% or 100.0% unless it's exactly that. It shows <0.1% or >99.9%.
+- A score that can't occur isn't listed.
