@@ -89,5 +89,5 @@ Only tested:
   hundreds of small exams, with a model that lists every paper, choice and outcome. So are expected
   passes, each lesson's effect, the unluckiest and luckiest papers and the draw's share.
 - That a lesson never lowers a group's pass chance.
-- "Too little taught", ties between plans, a group's own best lesson, reading the file, and printing
+- "Too little taught", how ties are broken, a group's own best lesson, reading the file, and printing
   the report.

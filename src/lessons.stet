@@ -51,3 +51,13 @@ pub fn CatchUp.best_for_group(self, group: Int) -> Lesson? {
   at = fraction.find_highest(chances, tiebreaks: @lessons.map(lesson => lesson.after.passes))
   if chances[at].compare(@before.chances[group]) > 0 { @lessons[at] } else { none }
 }
+
+// The lessons that would add passes, with the class's best one first.
+pub fn CatchUp.helpful(self) -> List<Lesson> {
+  var found = @lessons.filter(lesson => lesson.after.passes.compare(@before.passes) > 0)
+  found.sort_with((a, b) => {
+    (a.after.passes.compare(b.after.passes), a.after.worst.compare(b.after.worst)) > (0, 0)
+  })
+
+  found
+}

@@ -42,3 +42,19 @@ test "no lesson is named if none is needed, or if one isn't enough" {
   expect catch_up.best_for_class() is none
   expect catch_up.best_for_group(0) is none
 }
+
+test "of two lessons that add as many passes, the one for the worst placed comes first" {
+  parsed = exam_file.parse("""
+    topics: a, b
+    rates: taught 80%; untaught 0%
+    question 1: marks 1; needs a; untaught 40%
+    question 2: marks 1; needs b
+    group A: pupils 2; covered b
+    group B: pupils 1; covered a
+    plan Only: pass 1
+    section: marks 1; draw 1
+    """)
+  catch_up = CatchUp(parsed, parsed.plans[0])
+  expect catch_up.helpful().map(lesson => "{lesson.topic} {lesson.after.passes}") == ["b 2", "a 2"]
+  expect catch_up.best_for_class()?.topic == "b"
+}

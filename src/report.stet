@@ -91,13 +91,9 @@ fn luck_table(exam: Exam, plan: Plan, numbers: Numbers) -> Text {
 }
 
 fn lesson_table(catch_up: CatchUp, numbers: Numbers) -> Text {
-  var helpful =
-    catch_up.lessons.filter(lesson => lesson.after.passes.compare(catch_up.before.passes) > 0)
-  helpful.sort_with((a, b) => a.after.passes.compare(b.after.passes) > 0)
-  helpful.push(Lesson { topic: "(no lesson)", after: catch_up.before })
-
+  baseline = Lesson { topic: "(no lesson)", after: catch_up.before }
   var rows: List<List<Text>> = [["Lesson", "Expected passes", "Worst-placed"]]
-  for lesson in helpful {
+  for lesson in catch_up.helpful() + [baseline] {
     rows.push([
       lesson.topic,
       numbers.amount(lesson.after.passes),
