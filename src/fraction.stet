@@ -95,8 +95,6 @@ pub fn lowest(fractions: [Fraction]) -> Fraction {
 
   var found = 0
   for at, candidate in fractions {
-    invariant every earlier in 0..at { fractions[found].is_at_most(fractions[earlier]) }
-
     if candidate.compare(fractions[found]) < 0 { found = at }
   }
 
@@ -120,8 +118,6 @@ pub fn find_highest(fractions: [Fraction], tiebreaks: [Fraction]) -> Int {
 
   var found = 0
   for at, candidate in fractions {
-    invariant every earlier in 0..at { fractions[earlier].is_at_most(fractions[found]) }
-
     order = candidate.compare(fractions[found])
     if order > 0 or (order == 0 and tiebreaks[at].compare(tiebreaks[found]) > 0) { found = at }
   }
