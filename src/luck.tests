@@ -25,12 +25,7 @@ test "the draw's share of the variance matches the model" {
   sections = small.plans[0].sections
   moments = summarize<Moments>(small.bank, sections, small.groups[0]) else return
 
-  // Both variances are multiplied by the square of the total weight.
-  by_paper = model.outcomes_by_paper(small.bank, sections, small.groups[0])
-  means = by_paper.map(outcomes => outcomes.sum(it => it.score * it.weight))
-  squares = by_paper.sum(outcomes => outcomes.sum(it => it.score.pow(2) * it.weight))
-  between = by_paper.size * means.sum(mean => mean.pow(2)) - means.sum().pow(2)
-  overall = by_paper.size * model.whole(sections) * squares - means.sum().pow(2)
+  (between, overall) = model.variances(small.bank, sections, small.groups[0])
   expected = if overall == 0 { Fraction(0) } else { Fraction(between, overall) }
   expect moments.share_of_draw().compare(expected) == 0
 }

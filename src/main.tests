@@ -1,4 +1,6 @@
 import server/scenarios { CommandResult, run_command, write_file }
+import ./model
+import ./model_report
 
 // Small enough to work out by hand. Київ was taught all three questions, and Львів only the first.
 const sample = """
@@ -117,5 +119,65 @@ test "score distributions can be shown for any plan" with scenarios {
       exit_code: 2,
       stderr: "fair-exams: there's no plan named 'Oral'. The plans are: Fixed, Choice\n",
     }
+  })
+}
+
+// Each piece of advice differs from what a slip would give. The recommended plan and the class's
+// best lesson are neither first nor last. Few gains as much from a as from c, but c also helps
+// Many.
+const divided_class = """
+  topics: a, b, c
+  rates: taught 100%; untaught 0%
+  question 1: marks 1; needs a
+  question 2: marks 1; needs b
+  question 3: marks 1; needs b
+  question 4: marks 1; needs c
+  group Many: pupils 10; covered a
+  group Few: covered b
+  plan Two: pass 2
+    section: marks 1; draw 2
+  plan One: pass 1
+    section: marks 1; draw 1
+  plan Three: pass 3
+    section: marks 1; draw 3
+  """
+
+test "the advice is for the recommended plan, and a group's may differ from the class's"
+    with scenarios {
+  expected = """
+    CATCH-UP LESSONS (One)
+
+    Lesson       Expected passes  Worst-placed
+    b                        8.0         50.0%
+    c                        5.8         50.0%
+    a                        3.3         25.0%
+    (no lesson)              3.0         25.0%
+
+    Group    Now  After b  Its own best lesson  After that
+    Many   25.0%    75.0%                    b       75.0%
+    Few    50.0%    50.0%                    c       75.0%
+
+    Best catch-up lesson: b
+    """
+  with_tool(() => {
+    write_file("exam", divided_class)
+    output = run_command("exam").stdout
+    expect output.contains("Recommended plan: One\n")
+    expect output.ends_with("{expected}\n")
+  })
+}
+
+test "every line of the report matches the model" with scenarios {
+  seed = each(0..200)
+  var small = model.valid_exam(seed) else return
+  for edit plan in small.plans { plan.pass_mark = min(plan.pass_mark, model.full_marks(plan)) }
+
+  chosen_plan: Int? = if seed % 5 == 0 { seed % small.plans.size } else { none }
+  option = if chosen_plan is some(at) { " --plan {small.plans[at].name}" } else { "" }
+  with_tool(() => {
+    write_file("exam", model.file_text(small))
+    printed = run_command("exam --exact --scores{option}").stdout.lines()
+    expect printed.map(line => line.words().list().join(" ")).filter(line => line != "")
+      == model_report.lines(small, chosen_plan)
   })
 }

@@ -154,3 +154,55 @@ pub fn pass_weight(bank: [Question], plan: Plan, group: Group) -> Int {
 pub fn total_weight(bank: [Question], plan: Plan) -> Int {
   all_papers(bank, plan.sections).size * whole(plan.sections)
 }
+
+pub fn full_marks(plan: Plan) -> Int { plan.sections.sum(it => it.marks * it.answer) }
+
+// The most that a group can earn on a paper from the questions that it was taught.
+pub fn taught_marks(bank: [Question], plan: Plan, group: Group, paper: Paper) -> Int {
+  var marks = 0
+  for at, section in plan.sections {
+    taught = paper[at].count(id => group.covered.has_all(Set.of(bank[id].needs)))
+    marks += section.marks * min(taught, section.answer)
+  }
+
+  marks
+}
+
+// The variance of the papers' mean scores, and that of the score itself. Both are multiplied by the
+// square of the total weight.
+pub fn variances(bank: [Question], sections: [Section], group: Group) -> (Int, Int) {
+  by_paper = outcomes_by_paper(bank, sections, group)
+  means = by_paper.map(outcomes => outcomes.sum(it => it.score * it.weight))
+  squares = by_paper.sum(outcomes => outcomes.sum(it => it.score.pow(2) * it.weight))
+  between = by_paper.size * means.sum(mean => mean.pow(2)) - means.sum().pow(2)
+  (between, by_paper.size * whole(sections) * squares - means.sum().pow(2))
+}
+
+fn field(name: Str, values: [Text]) -> Text {
+  if values.is_empty() { "" } else { "; {name} {values.join(", ")}" }
+}
+
+// An exam as a teacher would write it. Pools that have no questions are left out.
+pub fn file_text(exam: Exam) -> Text {
+  var text = "topics: {exam.topics.join(", ")}\nrates: taught 1%; untaught 0%\n"
+  for id, question in exam.bank {
+    text += "question {id}: marks {question.marks}{field("needs", question.needs)}"
+    if question.pool is some(pool) { text += "; pool {pool}" }
+    text += "; taught {question.rates.taught}%; untaught {question.rates.untaught}%\n"
+  }
+
+  for group in exam.groups {
+    text += "group {group.name}: pupils {group.pupils}{field("covered", group.covered.keys())}\n"
+  }
+
+  for plan in exam.plans {
+    text += "plan {plan.name}: pass {plan.pass_mark}\n"
+    for section in plan.sections {
+      from = (section.pools else []).filter(pool => exam.bank.any(it => it.pool == pool))
+      text += "section: marks {section.marks}{field("from", from)}"
+      text += "; draw {section.draw}; answer {section.answer}\n"
+    }
+  }
+
+  text
+}
