@@ -16,7 +16,7 @@ fn some_of(edit rng: random.Rng, names: [Text]) -> List<Text> {
 }
 
 // Rates are whole quarters, so that the model can count in Ints.
-fn small_question(edit rng: random.Rng) -> Question {
+pub fn small_question(edit rng: random.Rng) -> Question {
   taught = rng.below(5)
   untaught = rng.below(taught + 1)
   Question {
@@ -30,19 +30,20 @@ fn small_question(edit rng: random.Rng) -> Question {
   }
 }
 
+pub fn small_section(edit rng: random.Rng) -> Section {
+  draw = 1 + rng.below(3)
+  from = some_of(edit rng, pools)
+  Section {
+    marks: if rng.below(4) == 0 { 3 } else { 2 },
+    pools: if from.size < 2 and rng.below(3) > 0 { none } else { from },
+    draw,
+    answer: 1 + rng.below(draw),
+  }
+}
+
 fn small_plan(edit rng: random.Rng, name: Str) -> Plan {
   var sections = List<Section>()
-  for _ in 0..=rng.below(3) {
-    draw = 1 + rng.below(3)
-    from = some_of(edit rng, pools)
-    sections.push(Section {
-      marks: if rng.below(4) == 0 { 3 } else { 2 },
-      pools: if from.size < 2 and rng.below(3) > 0 { none } else { from },
-      draw,
-      answer: 1 + rng.below(draw),
-    })
-  }
-
+  for _ in 0..=rng.below(3) { sections.push(small_section(edit rng)) }
   Plan { name, pass_mark: rng.below(7), sections }
 }
 
@@ -69,7 +70,7 @@ fn subsets(items: [Int], size: Int) -> List<List<Int>> {
   subsets(items[1..], size - 1).map(rest => rest + [items[0]]) + subsets(items[1..], size)
 }
 
-fn fits(section: Section, question: Question) -> Bool {
+pub fn fits(section: Section, question: Question) -> Bool {
   in_pool = if section.pools is some(names) {
     names.any(name => question.pool == name)
   } else {
@@ -103,12 +104,16 @@ pub fn whole(sections: [Section]) -> Int { 4.pow(sections.sum(section => section
 
 pub data Outcome { score: Int, weight: Int }
 
+// The chance of a right answer, out of 10,000.
+pub fn rate_units(group: Group, question: Question) -> Int {
+  missed = question.needs.count(topic => not group.covered.has(topic))
+  (if missed == 0 { question.rates.taught } else { question.rates.untaught }).units
+}
+
 fn all_outcomes(bank: [Question], group: Group, answered: [Int]) -> List<Outcome> {
   if answered.is_empty() { return [Outcome { score: 0, weight: 1 }] }
   question = bank[answered[0]]
-  missed = question.needs.count(topic => not group.covered.has(topic))
-  quarters =
-    (if missed == 0 { question.rates.taught } else { question.rates.untaught }).units / 2500
+  quarters = rate_units(group, question) / 2500
   all_outcomes(bank, group, answered[1..]).flat_map(rest => [
     Outcome { score: rest.score + question.marks, weight: rest.weight * quarters },
     Outcome { score: rest.score, weight: rest.weight * (4 - quarters) },

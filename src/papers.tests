@@ -2,6 +2,7 @@ import ./exam { Hundredths, Rates }
 import ./fraction { Fraction }
 import ./model
 import ./scores { Scores }
+import ./walk_model
 
 const anyone = Group { name: "A", pupils: 1, covered: Set() }
 const one_question = Section { marks: 1, pools: none, draw: 1, answer: 1 }
@@ -76,4 +77,56 @@ test "a shared pool may have many rates, or many sections" {
 
   two_rates = List.filled_by(30, at => question(if at < 10 { 100 } else { 0 }))
   expect listed(two_rates, List.filled(30, one_question)) == "10: 1"
+}
+
+fn expect_walk_agrees(bank: [Question], sections: [Section], group: Group) {
+  expected = walk_model.score_weights(bank, sections, group)
+  rows = summarize<Scores>(bank, sections, group)?.chances() else []
+  expect rows.map(row => row.score) == expected.map(row => row.0)
+
+  var total = Nat.zero()
+  for (_, weight) in expected { total = total.add(weight) }
+  for at, row in rows {
+    expect row.chance.compare(Fraction { numerator: expected[at].1, denominator: total }) == 0
+  }
+}
+
+test "exams with up to six sections and any rates match the second model" {
+  medium = walk_model.medium_exam(each(0..200))
+  expect_walk_agrees(medium.bank, medium.plans[0].sections, medium.groups[0])
+}
+
+test "many of the second model's exams have four sections that compete for a question" {
+  competing = List.filled_by(200, seed => walk_model.medium_exam(seed)).count(medium => {
+    sections = medium.plans[0].sections
+    medium.bank.any(entry => sections.count(section => section.can_draw(entry)) >= 4)
+      and summarize<Scores>(medium.bank, sections, anyone) is not none
+  })
+
+  expect competing >= 20
+}
+
+test "a bank of 300 questions in overlapping pools matches the second model" {
+  rates = each(2, 7)
+  bank = List.filled_by(300, at => Question {
+    ..question(Hundredths.units(9137 - 1301 * (at % rates))),
+    pool: ["x", "x", "y", "y", "z"][at % 5],
+  })
+
+  sections = [
+    Section { ..one_question, pools: ["x"], draw: 4, answer: 3 },
+    Section { ..one_question, draw: 5, answer: 2 },
+    Section { ..one_question, pools: ["y", "z"], draw: 3, answer: 3 },
+  ]
+  expect_walk_agrees(bank, sections, anyone)
+}
+
+// The well-known odds of matching a 6-from-49 lottery, which has 13,983,816 tickets.
+test "six questions out of 49 have a lottery's odds, however they're split into sections" {
+  bank = List.filled_by(49, at => question(if at < 6 { 100 } else { 0 }))
+  splits: List<List<Int>> = [[6], [3, 3], [1, 2, 3], [1, 1, 1, 1, 1, 1]]
+  sections = each(splits).map(draw => Section { ..one_question, draw, answer: draw })
+  tickets = [6_096_454, 5_775_588, 1_851_150, 246_820, 13_545, 258, 1]
+  expect listed(bank, sections)
+    == List.filled_by(7, hits => "{hits}: {Fraction(tickets[hits], 13_983_816)}").join(", ")
 }
