@@ -19,6 +19,30 @@ pub spec fn Fraction.is_at_most(self, other: Fraction) -> Bool {
   @numerator.value() * other.denominator.value() <= other.numerator.value() * @denominator.value()
 }
 
+// A fraction as claims work with it, by the rules taught at school.
+pub spec data Ratio { top: Int, bottom: Int } where bottom > 0
+
+pub spec fn Fraction.ratio(self) -> Ratio {
+  Ratio { top: @numerator.value(), bottom: @denominator.value() }
+}
+
+pub spec fn Ratio.is_worth(self, other: Ratio) -> Bool {
+  @top * other.bottom == other.top * @bottom
+}
+
+pub spec fn Ratio.times(self, factor: Int) -> Ratio {
+  Ratio { top: @top * factor, bottom: @bottom }
+}
+
+spec fn Ratio.plus(self, other: Ratio) -> Ratio {
+  Ratio { top: @top * other.bottom + other.top * @bottom, bottom: @bottom * other.bottom }
+}
+
+pub spec fn sum_of(terms: [Ratio]) -> Ratio {
+  last = terms.last() else return Ratio { top: 0, bottom: 1 }
+  sum_of(terms[..terms.size - 1]).plus(last)
+}
+
 // Returns -1, 0 or 1, as this fraction is less than, equal to or greater than the other.
 pub fn Fraction.compare(self, other: Fraction) -> Int {
   claim (result <= 0) == @is_at_most(other)
@@ -28,10 +52,14 @@ pub fn Fraction.compare(self, other: Fraction) -> Int {
 }
 
 pub fn Fraction.times(self, factor: Int) -> Fraction {
+  claim result.ratio() == @ratio().times(factor)
+
   Fraction { numerator: @numerator.mul(nat(factor)), denominator: @denominator }
 }
 
 fn Fraction.plus(take self, other: Fraction) -> Fraction {
+  claim result.ratio().is_worth(@ratio().plus(other.ratio()))
+
   // Chances under one plan share a denominator, which would otherwise grow with each group.
   if @denominator == other.denominator {
     return Fraction { numerator: @numerator.add(other.numerator), denominator: @denominator }
@@ -82,9 +110,18 @@ pub fn Fraction.percent(self) -> Text {
 
 pub fn total(fractions: [Fraction]) -> Fraction {
   require fractions.size > 0
+  spec terms = fractions.map(term => term.ratio())
+  claim result.ratio().is_worth(sum_of(terms))
 
   var sum = fractions[0]
-  for term in fractions[1..] { sum = sum.plus(term) }
+  for at in 1..fractions.size {
+    invariant sum.ratio().is_worth(sum_of(terms[..at]))
+
+    spec before = sum.ratio()
+    sum = sum.plus(fractions[at])
+    proof adding_keeps_worth(before, sum_of(terms[..at]), terms[at], sum.ratio())
+  }
+
   sum
 }
 
@@ -123,6 +160,20 @@ pub fn find_highest(fractions: [Fraction], tiebreaks: [Fraction]) -> Int {
   }
 
   found
+}
+
+proof fn adding_keeps_worth(a: Ratio, b: Ratio, term: Ratio, sum: Ratio) {
+  require a.is_worth(b), sum.is_worth(a.plus(term))
+  claim sum.is_worth(b.plus(term))
+
+  prove a.plus(term).is_worth(b.plus(term))
+
+  worth_is_transitive(sum, a.plus(term), b.plus(term))
+}
+
+proof fn worth_is_transitive(a: Ratio, b: Ratio, c: Ratio) {
+  require a.is_worth(b), b.is_worth(c)
+  claim a.is_worth(c)
 }
 
 pub proof fn order_is_transitive(a: Fraction, b: Fraction, c: Fraction) {

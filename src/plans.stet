@@ -18,9 +18,18 @@ pub type Outlook {
   claim @chances.has(@worst)
   claim every chance in @chances { @worst.is_at_most(chance) }
 
+// True if the expected passes are the sum of each group's pupils times its chance.
+pub spec fn Outlook.counts_pupils_of(self, groups: [Group]) -> Bool {
+  opaque
+  if groups.size != @chances.size { return false }
+  terms = range_list(0, groups.size).map(at => @chances[at].ratio().times(groups[at].pupils))
+  @passes.ratio().is_worth(fraction.sum_of(terms))
+}
+
 pub fn Outlook.new(groups: [Group], chances: [Fraction]) -> Outlook {
   require groups.size == chances.size, groups.size > 0
   claim result.chances == chances
+  claim result.counts_pupils_of(groups)
 
   passes = fraction.total(List.filled_by(groups.size, at => chances[at].times(groups[at].pupils)))
   Outlook { chances, worst: fraction.lowest(chances), passes }
@@ -32,6 +41,7 @@ pub data Comparison { outlooks: List<Outlook>, recommended: Int }
 pub fn compare(exam: Exam) -> Comparison {
   claim result.outlooks.size == exam.plans.size and 0 <= result.recommended < exam.plans.size
   claim every at, plan in exam.plans { result.outlooks[at].chances == pass_chances(exam, plan) }
+  claim every outlook in result.outlooks { outlook.counts_pupils_of(exam.groups) }
 
   // Under every plan, some group does no better than any group does under the recommended one.
   claim every outlook in result.outlooks {
@@ -49,5 +59,8 @@ pub fn compare(exam: Exam) -> Comparison {
 }
 
 pub fn pass_chances(exam: Exam, plan: Plan) -> List<Fraction> {
+  claim result.size == exam.groups.size
+  claim every at, group in exam.groups { result[at] == pass_chance(exam.bank, plan, group) }
+
   parallel.map(exam.groups, group => pass_chance(exam.bank, plan, group))
 }
