@@ -42,6 +42,14 @@ pub fn Group.success_rate(self, question: Question) -> Percent {
 }
 
 pub fn Group.after_lesson(self, topic: Str) -> Group {
+  // It adds that topic, and nothing else changes.
+  claim every other: Text {
+    result.covered.has(other) == (other == topic or @covered.has(other))
+  }
+
+  claim result.name == @name and result.pupils == @pupils
+  claim if @covered.has(topic) { identical(result, self) }
+
   // A lesson never makes a question harder.
   claim every question: Question { result.success_rate(question) >= @success_rate(question) }
 

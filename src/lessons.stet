@@ -10,6 +10,13 @@ pub data Lesson { topic: Text, after: Outlook }
 pub data CatchUp { before: Outlook, lessons: List<Lesson> }
 
 fn try_lesson(exam: Exam, plan: Plan, before: Outlook, topic: Str) -> Lesson {
+  proved require before.chances == plans.pass_chances(exam, plan)
+  claim result.topic == topic
+  claim result.after.chances.size == exam.groups.size and result.after.counts_pupils_of(exam.groups)
+  claim every at, group in exam.groups {
+    result.after.chances[at] == plans.pass_chance(exam.bank, plan, group.after_lesson(topic))
+  }
+
   chances = List.filled_by(exam.groups.size, at => {
     group = exam.groups[at]
     if group.covered.has(topic) { return copy before.chances[at] }
@@ -23,6 +30,18 @@ pub fn CatchUp.new(exam: Exam, plan: Plan) -> CatchUp {
   // No topic is overlooked.
   claim result.lessons.size == exam.topics.size
   claim every at, topic in exam.topics { result.lessons[at].topic == topic }
+
+  // Each lesson's chances are those of the groups with just its topic added.
+  claim result.before.chances == plans.pass_chances(exam, plan)
+  claim every lesson in result.lessons {
+    lesson.after.chances.size == exam.groups.size and every at, group in exam.groups {
+      lesson.after.chances[at]
+        == plans.pass_chance(exam.bank, plan, group.after_lesson(lesson.topic))
+    }
+  }
+
+  claim result.before.counts_pupils_of(exam.groups)
+  claim every lesson in result.lessons { lesson.after.counts_pupils_of(exam.groups) }
 
   before = Outlook(exam.groups, plans.pass_chances(exam, plan))
   lessons = parallel.map(exam.topics, topic => try_lesson(exam, plan, before, topic))
