@@ -146,15 +146,36 @@ pub fn highest(fractions: [Fraction]) -> Fraction {
   fractions[find_highest(fractions, tiebreaks: fractions)]
 }
 
-// Returns the position of the highest fraction. A tie goes to the highest tiebreak, and then to the
-// earliest.
+// True if `winner` is the position of the highest fraction, where a tie goes to the highest
+// tiebreak, and then to the earliest.
+pub spec fn is_winner(winner: Int, fractions: [Fraction], tiebreaks: [Fraction]) -> Bool {
+  0 <= winner < fractions.size
+    and fractions.size == tiebreaks.size
+    and every rival in 0..fractions.size { holds_off(winner, rival, fractions, tiebreaks) }
+}
+
+spec fn holds_off(winner: Int, rival: Int, fractions: [Fraction], tiebreaks: [Fraction]) -> Bool {
+  require 0 <= winner < fractions.size,
+    0 <= rival < fractions.size,
+    fractions.size == tiebreaks.size
+
+  if not fractions[rival].is_at_most(fractions[winner]) { return false }
+  if not fractions[winner].is_at_most(fractions[rival]) { return true }
+  if not tiebreaks[rival].is_at_most(tiebreaks[winner]) { return false }
+  not tiebreaks[winner].is_at_most(tiebreaks[rival]) or winner <= rival
+}
+
 pub fn find_highest(fractions: [Fraction], tiebreaks: [Fraction]) -> Int {
   require fractions.size == tiebreaks.size, fractions.size > 0
   claim 0 <= result < fractions.size
   claim every other in fractions { other.is_at_most(fractions[result]) }
+  claim is_winner(result, fractions, tiebreaks)
 
   var found = 0
   for at, candidate in fractions {
+    invariant found <= at
+    invariant every earlier in 0..at { holds_off(found, earlier, fractions, tiebreaks) }
+
     order = candidate.compare(fractions[found])
     if order > 0 or (order == 0 and tiebreaks[at].compare(tiebreaks[found]) > 0) { found = at }
   }

@@ -7,7 +7,8 @@ import ./plans { Outlook }
 pub data Lesson { topic: Text, after: Outlook }
 
 // How a class fares under one plan now, and after each lesson that it could be given.
-pub data CatchUp { before: Outlook, lessons: List<Lesson> }
+pub type CatchUp { pub readonly before: Outlook, pub readonly lessons: List<Lesson> }
+  claim every lesson in @lessons { lesson.after.chances.size == @before.chances.size }
 
 fn try_lesson(exam: Exam, plan: Plan, before: Outlook, topic: Str) -> Lesson {
   proved require before.chances == plans.pass_chances(exam, plan)
@@ -57,6 +58,12 @@ pub fn CatchUp.best_for_class(self) -> Lesson? {
       and every lesson in @lessons { lesson.after.passes.is_at_most(best.after.passes) }
   }
 
+  spec passes = @lessons.map(lesson => lesson.after.passes)
+  spec worsts = @lessons.map(lesson => lesson.after.worst)
+  claim if result is some(best) {
+    any place, lesson in @lessons { lesson == best and fraction.is_winner(place, passes, worsts) }
+  }
+
   at = fraction.find_highest(
     @lessons.map(lesson => lesson.after.passes),
     tiebreaks: @lessons.map(lesson => lesson.after.worst),
@@ -66,6 +73,17 @@ pub fn CatchUp.best_for_class(self) -> Lesson? {
 
 // A tie goes to the lesson that does more for the class, and then to the first.
 pub fn CatchUp.best_for_group(self, group: Int) -> Lesson? {
+  require 0 <= group < @before.chances.size
+  spec own_chances = @lessons.map(lesson => lesson.after.chances[group])
+  spec passes = @lessons.map(lesson => lesson.after.passes)
+  claim (result is none)
+    == every chance in own_chances { chance.is_at_most(@before.chances[group]) }
+  claim if result is some(best) {
+    any place, lesson in @lessons {
+      lesson == best and fraction.is_winner(place, own_chances, passes)
+    }
+  }
+
   chances = @lessons.map(lesson => lesson.after.chances[group])
   at = fraction.find_highest(chances, tiebreaks: @lessons.map(lesson => lesson.after.passes))
   if chances[at].compare(@before.chances[group]) > 0 { @lessons[at] } else { none }
@@ -73,6 +91,11 @@ pub fn CatchUp.best_for_group(self, group: Int) -> Lesson? {
 
 // The lessons that would add passes, with the class's best one first.
 pub fn CatchUp.helpful(self) -> List<Lesson> {
+  claim is_permutation(
+    result,
+    @lessons.filter(lesson => not lesson.after.passes.is_at_most(@before.passes)),
+  )
+
   var found = @lessons.filter(lesson => lesson.after.passes.compare(@before.passes) > 0)
   found.sort_with((a, b) => {
     (a.after.passes.compare(b.after.passes), a.after.worst.compare(b.after.worst)) > (0, 0)

@@ -50,6 +50,12 @@ pub fn compare(exam: Exam) -> Comparison {
     }
   }
 
+  claim fraction.is_winner(
+    result.recommended,
+    result.outlooks.map(outlook => outlook.worst),
+    tiebreaks: result.outlooks.map(outlook => outlook.passes),
+  )
+
   outlooks = exam.plans.map(plan => Outlook(exam.groups, pass_chances(exam, plan)))
   recommended = fraction.find_highest(
     outlooks.map(outlook => outlook.worst),
