@@ -44,6 +44,9 @@ fn plan_table(exam: Exam, comparison: Comparison, numbers: Numbers) -> Text {
 }
 
 fn recommendation(exam: Exam, comparison: Comparison, numbers: Numbers) -> Text {
+  require 0 <= comparison.recommended < exam.plans.size
+  claim result.starts_with("Recommended plan: {exam.plans[comparison.recommended].name}\n")
+
   best = comparison.outlooks[comparison.recommended]
   var worst_placed = List<Text>(), equals = List<Text>()
   for at, group in exam.groups {
@@ -104,24 +107,41 @@ fn lesson_table(catch_up: CatchUp, numbers: Numbers) -> Text {
   lay_out(rows)
 }
 
+fn gain_row(name: Text, at: Int, catch_up: CatchUp, best: Lesson, numbers: Numbers) -> List<Text> {
+  require 0 <= at < catch_up.before.chances.size, at < best.after.chances.size
+  claim result.size >= 3 and result[0] == name
+  claim result[1] == numbers.chance(catch_up.before.chances[at])
+  claim result[2] == numbers.chance(best.after.chances[at])
+  claim if catch_up.best_for_group(at) is some(own) {
+    result[3..] == [own.topic, numbers.chance(own.after.chances[at])]
+  } else {
+    result.size == 3
+  }
+
+  chances = [catch_up.before.chances[at], best.after.chances[at]]
+  var row = labeled(name, chances.map(chance => numbers.chance(chance)))
+  if catch_up.best_for_group(at) is some(own) {
+    row += [own.topic, numbers.chance(own.after.chances[at])]
+  }
+
+  row
+}
+
 fn gain_table(exam: Exam, catch_up: CatchUp, best: Lesson, numbers: Numbers) -> Text {
   var rows: List<List<Text>> = [
     ["Group", "Now", "After {best.topic}", "Its own best lesson", "After that"],
   ]
-  for at, group in exam.groups {
-    chances = [catch_up.before.chances[at], best.after.chances[at]]
-    var row = labeled(group.name, chances.map(chance => numbers.chance(chance)))
-    if catch_up.best_for_group(at) is some(own) {
-      row += [own.topic, numbers.chance(own.after.chances[at])]
-    }
-
-    rows.push(row)
-  }
-
+  for at, group in exam.groups { rows.push(gain_row(group.name, at, catch_up, best, numbers)) }
   lay_out(rows)
 }
 
 fn lesson_advice(exam: Exam, plan: Plan, numbers: Numbers) -> Text {
+  claim if CatchUp(exam, plan).best_for_class() is some(best) {
+    result.ends_with("Best catch-up lesson: {best.topic}\n")
+  } else {
+    result.ends_with("No single lesson would raise a pass chance.\n")
+  }
+
   heading = "CATCH-UP LESSONS ({plan.name})\n"
   catch_up = CatchUp(exam, plan)
   best =
@@ -158,6 +178,11 @@ fn score_table(exam: Exam, plan: Plan, group: Group, numbers: Numbers) -> Text {
 
 // All but the comparison is about one plan: the one at `chosen_plan`, or else the recommended one.
 pub fn write(exam: Exam, chosen_plan: Int?, shows_scores: Bool, numbers: Numbers) -> Text {
+  require (chosen_plan else 0) >= 0, (chosen_plan else 0) < exam.plans.size
+  spec detailed = exam.plans[chosen_plan else plans.compare(exam).recommended]
+  claim result.contains(recommendation(exam, plans.compare(exam), numbers))
+  claim result.contains(lesson_advice(exam, detailed, numbers))
+
   comparison = plans.compare(exam)
   plan = exam.plans[chosen_plan else comparison.recommended]
   var parts: List<Text> = [
