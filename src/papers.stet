@@ -4,6 +4,7 @@
 // only how many are drawn from each such batch matters. Each section goes through its batches from
 // the highest rate down, so the first questions that it draws are the ones that a pupil answers.
 import big { Nat }
+import ./counting { binomial }
 import ./exam { Group, Percent, Plan, Question, Section }
 import ./fraction { nat, quotient }
 
@@ -51,9 +52,14 @@ data Progress {
 // The number of ways to pick `count` different questions.
 fn choose(available: Int, count: Int) -> Nat {
   require 0 <= count <= available
+  claim result.value() == binomial(available, count)
 
   var ways = nat(1)
+  proof counting.one_way_to_pick_none(available)
   for picked in 0..count {
+    invariant ways.value() == binomial(available, picked)
+
+    proof counting.next_binomial(available, picked)
     ways = quotient(ways.mul(nat(available - picked)), nat(picked + 1))
   }
 
