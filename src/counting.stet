@@ -10,3 +10,40 @@ pub spec fn binomial(items: Int, count: Int) -> Int {
   if items <= 0 { return Int(count == 0) }
   binomial(items - 1, count) + binomial(items - 1, count - 1)
 }
+
+// What a section asks for: `wanted` questions, from those that are marked by their bank positions.
+pub spec data Demand { wanted: Int, candidates: List<Bool> }
+
+pub spec fn Demand.accepts(self, id: Int) -> Bool { 0 <= id < @candidates.size and @candidates[id] }
+
+pub spec fn after_giving(demands: [Demand], taker: Int) -> [Demand] {
+  require 0 <= taker < demands.size
+
+  demands.with_item_at(taker, Demand { ..demands[taker], wanted: demands[taker].wanted - 1 })
+}
+
+// How many papers meet every demand exactly, from the bank's first `questions` questions. Each
+// question is either left out or given to one section, so none of these papers repeats one.
+pub spec fn ways(questions: Int, demands: [Demand]) -> Int {
+  opaque
+
+  decreases (max(questions, 0), 0)
+
+  if questions <= 0 {
+    return Int(every demand in demands { demand.wanted == 0 })
+  }
+
+  last = questions - 1
+  ways(last, demands) + range_list(0, demands.size).sum(taker => ways_giving(last, demands, taker))
+}
+
+// How many of them give question `id` to the section at `taker`, and use no later question.
+spec fn ways_giving(id: Int, demands: [Demand], taker: Int) -> Int {
+  decreases (max(id, 0), 1)
+
+  if 0 <= taker < demands.size and demands[taker].accepts(id) {
+    ways(id, after_giving(demands, taker))
+  } else {
+    0
+  }
+}
