@@ -58,7 +58,17 @@ pub fn Group.after_lesson(self, topic: Str) -> Group {
   after
 }
 
+pub spec fn Section.suits(self, question: Question) -> Bool {
+  opaque
+  question.marks == @marks
+    and if @pools is some(pools) {
+      any pool in pools { question.pool == pool }
+    }
+}
+
 pub fn Section.can_draw(self, question: Question) -> Bool {
+  claim result == @suits(question)
+
   if question.marks != @marks { return false }
   pools = @pools else return true
   question.pool is some(pool) and pools.has(pool)
