@@ -4,9 +4,11 @@
 // only how many are drawn from each such batch matters. Each section goes through its batches from
 // the highest rate down, so the first questions that it draws are the ones that a pupil answers.
 import big { Nat }
-import ./counting { binomial }
+import ./counting { Demand, binomial }
 import ./exam { Group, Percent, Plan, Question, Section }
 import ./fraction { nat, quotient }
+
+part proofs/batches
 
 pub type PaperCount = Nat where not it.is_zero()
 
@@ -25,6 +27,14 @@ pub trait Summary {
   merge(edit self, other: Self)
 }
 
+spec fn demand_of(bank: [Question], section: Section) -> Demand {
+  Demand { wanted: section.draw, candidates: bank.map(question => section.suits(question)) }
+}
+
+spec fn demands_of(bank: [Question], sections: [Section]) -> [Demand] {
+  sections.map(section => demand_of(bank, section))
+}
+
 // `sections` lists the sections that have yet to draw from these questions, in order.
 data Kind { rate: Percent, sections: List<Int> }
 
@@ -39,6 +49,11 @@ data Batch {
   // This section and any equal ones that have met the same questions. They can swap places.
   twins: List<Int>,
 }
+
+// The batches in the order that they're drawn. Only proofs know which questions are in each.
+type Schedule { batches: List<Batch>, agenda: ProofOnly<Agenda> }
+  claim @agenda.meetings.size == @batches.size
+  claim every position, batch in @batches { @agenda.matches(batch, position) }
 
 // All that the rest of a draw needs to know about a partly drawn paper.
 data Progress {
@@ -69,6 +84,9 @@ fn choose(available: Int, count: Int) -> Nat {
 // Going section by section or rate by rate gives the same result. But the first has a state for
 // each mix of rates that's been used, and the second for each way to have the sections part full.
 fn in_cheaper_order(kinds: [Kind], sections: [Section]) -> List<Kind> {
+  proved require every kind in kinds { kind.sections.size > 0 }
+  claim is_permutation(result, kinds) and is_in_turn(result)
+
   rates = Set.of(kinds.map(kind => kind.rate)).size
   if rates == 0 { return [] }
 
@@ -86,37 +104,137 @@ fn in_cheaper_order(kinds: [Kind], sections: [Section]) -> List<Kind> {
   }
 }
 
-fn make_batches(bank: [Question], sections: [Section], group: Group) -> List<Batch> {
-  var sizes = Map<Kind, Int>(), to_come = List.filled(sections.size, 0)
-  for question in bank {
-    var kind = Kind { rate: group.success_rate(question), sections: [] }
-    for index, section in reverse sections {
-      if not section.can_draw(question) { continue }
-      kind.sections.insert(0, index)
-      sizes.increment(kind)
-      to_come[index] += 1
+// Counts a question once for each section that can draw it.
+fn count_question(
+  edit sizes: Map<Kind, Int>,
+  question: Question,
+  sections: [Section],
+  group: Group,
+) {
+  proved require every kind: Kind { (sizes.get(kind) else 0) < Int.max_value() }
+  claim every other: Kind {
+    sizes.get(other)
+      == if other.includes(question, sections, group) {
+        ((old sizes).get(other) else 0) + 1
+      } else {
+        (old sizes).get(other)
+      }
+  }
+
+  claim every at, section in sections {
+    if section.suits(question) {
+      any other: Kind {
+        other.first() == at and other.includes(question, sections, group)
+      }
     }
   }
 
+  var kind = Kind { rate: group.success_rate(question), sections: [] }
+  for index, section in reverse sections {
+    invariant kind.rate == group.success_rate(question)
+      and kind.sections == takers(sections, question, index)
+    invariant every other: Kind {
+      sizes.get(other)
+        == if other.includes(question, sections, group) and other.first() >= index {
+          ((old sizes).get(other) else 0) + 1
+        } else {
+          (old sizes).get(other)
+        }
+    }
+
+    invariant every at in index..sections.size {
+      if sections[at].suits(question) {
+        any other: Kind {
+          other.first() == at and other.includes(question, sections, group)
+        }
+      }
+    }
+
+    if not section.can_draw(question) { continue }
+    kind.sections.insert(0, index)
+    prove kind.includes(question, sections, group) and kind.first() == index
+    prove every other: Kind {
+      if other.includes(question, sections, group) and other.first() == index { other == kind }
+    }
+
+    sizes.increment(kind)
+  }
+}
+
+fn count_kinds(bank: [Question], sections: [Section], group: Group) -> Map<Kind, Int> {
+  claim are_kinds_of(result.keys(), bank, sections, group)
+  claim every kind: Kind {
+    (result.get(kind) else 0) == bank.count(question => kind.includes(question, sections, group))
+  }
+
+  var sizes = Map<Kind, Int>()
+  for done, question in bank {
+    invariant every kind: Kind {
+      (sizes.get(kind) else 0) == bank[..done].count(each => kind.includes(each, sections, group))
+    }
+
+    invariant every kind: Kind {
+      sizes.has(kind) == any each in bank[..done] { kind.includes(each, sections, group) }
+    }
+
+    invariant every each in bank[..done] {
+      every at, section in sections {
+        if section.suits(each) {
+          any kind: Kind { kind.first() == at and kind.includes(each, sections, group) }
+        }
+      }
+    }
+
+    count_question(edit sizes, question, sections, group)
+  }
+
+  sizes
+}
+
+fn make_schedule(bank: [Question], sections: [Section], group: Group) -> Schedule {
+  claim result.agenda.bank_size == bank.size and result.agenda.demands == demands_of(bank, sections)
+  claim result.agenda.is_complete()
+
+  sizes = count_kinds(bank, sections, group)
   kinds = in_cheaper_order(sizes.keys(), sections)
+  spec sorting = Sorting { bank, sections, group, kinds }
+  spec agenda = sorting.agenda()
+  prove sorting.is_right()
+  proof every_question_is_offered(sorting)
+
+  var to_come = sections.map(section => Int(bank.count(question => section.can_draw(question))))
   var batches = List<Batch>()
-  for kind in kinds {
+  for position, kind in kinds {
+    invariant agenda.has_to_come(position, to_come)
+    invariant batches.size == position
+    invariant every at, batch in batches { agenda.matches(batch, at) }
+
     section = kind.sections[0]
+    prove sizes[kind] == agenda.ids().count(id => agenda.meetings[position].has(id))
     to_come[section] -= sizes[kind]
+    prove every at in 0..to_come.size {
+      to_come[at] == agenda.ids().count(id => agenda.offers(position + 1, at, id))
+    } by {
+      a_batch_leaves_fewer_to_come(sorting, position, at)
+    }
+
     twins = List
       .filled_by(sections.size, at => at)
       .filter(at => sections[at] == sections[section] and to_come[at] == to_come[section])
-    batches.push(Batch {
+    batch = Batch {
       section,
       rate: kind.rate,
       size: sizes[kind],
       still_to_come: to_come[section],
       next: kinds.find(Kind { rate: kind.rate, sections: kind.sections[1..] }),
       twins,
-    })
+    }
+
+    proof batch_matches(sorting, position, batch, to_come)
+    batches.push(batch)
   }
 
-  batches
+  Schedule { batches, agenda: proof_only(agenda) }
 }
 
 fn Progress.after_drawing(self, count: Int, batch: Batch, position: Int) -> Progress {
@@ -173,7 +291,7 @@ fn summarize_cluster<S: Summary + Copy + Owned>(
 ) -> S? {
   var partial = Map<Progress, S>()
   partial[Progress { drawn: List.filled(sections.size, 0), used: [] }] = S.blank(nat(1))
-  for position, batch in make_batches(bank, sections, group) {
+  for position, batch in make_schedule(bank, sections, group).batches {
     partial = draw_batch(partial, sections[batch.section], batch, position)
   }
 
