@@ -140,3 +140,169 @@ proof fn one_section_takes(id: Int, a: [Demand], b: [Demand], at: Int) {
 
   separate_draws_multiply(id, after_giving(a, at), b)
 }
+
+// True if the demands are the same, as far as the first `questions` questions go.
+pub spec fn agree(questions: Int, a: [Demand], b: [Demand]) -> Bool {
+  a.size == b.size and every at in 0..a.size {
+    a[at].wanted == b[at].wanted
+      and every id in 0..questions { a[at].accepts(id) == b[at].accepts(id) }
+  }
+}
+
+pub proof fn later_questions_are_ignored(questions: Int, a: [Demand], b: [Demand]) {
+  require agree(questions, a, b)
+  decreases max(questions, 0)
+  claim ways(questions, a) == ways(questions, b)
+
+  if questions <= 0 { return }
+  id = questions - 1
+  prove every at in 0..a.size { ways_giving(id, a, at) == ways_giving(id, b, at) } by {
+    later_questions_are_ignored(id, after_giving(a, at), after_giving(b, at))
+  }
+
+  later_questions_are_ignored(id, a, b)
+  last_is_left_or_used(id, a)
+  last_is_left_or_used(id, b)
+}
+
+// A question that's offered to a section, and the demands before it and after each answer.
+pub spec data Offer {
+  id: Int,
+  taker: Int,
+  open: List<Demand>,
+  declined: List<Demand>,
+  accepted: List<Demand>,
+}
+
+pub spec fn Offer.is_valid(self, questions: Int) -> Bool {
+  @id >= 0
+    and 0 <= @taker < @open.size
+    and @open[@taker].accepts(@id)
+    and @declined.size == @open.size
+    and @accepted.size == @open.size
+    and every at, demand in @open {
+      @declined[at].wanted == demand.wanted
+        and @accepted[at].wanted == demand.wanted - Int(at == @taker)
+        and every other in 0..questions {
+          @declined[at].accepts(other) == (demand.accepts(other) and (other != @id or at != @taker))
+            and @accepted[at].accepts(other) == (demand.accepts(other) and other != @id)
+        }
+    }
+}
+
+// Any question can be settled for any section first, and not just the last question.
+pub proof fn offer_is_declined_or_accepted(questions: Int, offer: Offer) {
+  require offer.id < questions, offer.is_valid(questions)
+  decreases questions
+  claim ways(questions, offer.open)
+    == ways(questions, offer.declined) + ways(questions, offer.accepted)
+
+  id = questions - 1
+  (open, declined, accepted) = (offer.open, offer.declined, offer.accepted)
+  takers = range_list(0, open.size)
+  last_is_left_or_used(id, open)
+  last_is_left_or_used(id, declined)
+  last_is_left_or_used(id, accepted)
+  if id == offer.id {
+    later_questions_are_ignored(id, open, declined)
+    later_questions_are_ignored(id, after_giving(open, offer.taker), accepted)
+    prove every at in 0..open.size {
+      at == offer.taker or ways_giving(id, open, at) == ways_giving(id, declined, at)
+    } by {
+      later_questions_are_ignored(id, after_giving(open, at), after_giving(declined, at))
+    }
+
+    sum_differs_at(
+      takers,
+      offer.taker,
+      at => ways_giving(id, open, at),
+      at => ways_giving(id, declined, at),
+    )
+    sum_bounds(takers, at => ways_giving(id, accepted, at), 0, 0)
+    return
+  }
+
+  offer_is_declined_or_accepted(id, offer)
+  prove every at in 0..open.size {
+    ways_giving(id, open, at) == ways_giving(id, declined, at) + ways_giving(id, accepted, at)
+  } by {
+    offer_is_declined_or_accepted(id, Offer {
+      ..offer,
+      open: after_giving(open, at),
+      declined: after_giving(declined, at),
+      accepted: after_giving(accepted, at),
+    })
+  }
+
+  prove ways_using(id, open) == ways_using(id, declined) + ways_using(id, accepted)
+}
+
+pub spec fn Demand.can_be_met(self, questions: Int) -> Bool {
+  0 <= @wanted <= range_list(0, questions).count(id => @accepts(id))
+}
+
+pub proof fn no_way_to_meet(questions: Int, demands: [Demand], section: Int) {
+  require 0 <= section < demands.size, not demands[section].can_be_met(questions)
+  decreases max(questions, 0)
+  claim ways(questions, demands) == 0
+
+  if questions <= 0 { return }
+  id = questions - 1
+  prove every at in 0..demands.size { ways_giving(id, demands, at) == 0 } by {
+    if demands[at].accepts(id) { no_way_to_meet(id, after_giving(demands, at), section) }
+  }
+
+  no_way_to_meet(id, demands, section)
+  last_is_left_or_used(id, demands)
+}
+
+pub proof fn unwanted_questions_are_ignored(questions: Int, demands: [Demand]) {
+  require every id in 0..questions { not is_wanted(id, demands) }
+  decreases max(questions, 0)
+  claim ways(questions, demands) == Int(every demand in demands { demand.wanted == 0 })
+
+  if questions <= 0 { return }
+  id = questions - 1
+  prove every at in 0..demands.size { ways_giving(id, demands, at) == 0 }
+  unwanted_questions_are_ignored(id, demands)
+  last_is_left_or_used(id, demands)
+}
+
+// Adds up `values[picked + count]` over every subset of some items, where `count` is its size.
+pub spec fn sum_over_subsets(items: Int, picked: Int, values: [Int]) -> Int {
+  opaque
+  subsets_below(items + 1, items, picked, values)
+}
+
+// The part of that sum from subsets with fewer than `limit` items.
+pub spec fn subsets_below(limit: Int, items: Int, picked: Int, values: [Int]) -> Int {
+  decreases max(limit, 0)
+
+  if limit <= 0 { return 0 }
+  count = limit - 1
+  subsets_below(count, items, picked, values)
+    + binomial(items, count) * (values.get(picked + count) else 0)
+}
+
+pub proof fn last_item_is_left_or_picked(items: Int, picked: Int, values: [Int]) {
+  require items >= 0
+  claim sum_over_subsets(items + 1, picked, values)
+    == sum_over_subsets(items, picked, values) + sum_over_subsets(items, picked + 1, values)
+
+  pascals_rule(items + 2, items, picked, values)
+  prove subsets_below(items + 2, items, picked, values)
+    == subsets_below(items + 1, items, picked, values)
+}
+
+proof fn pascals_rule(limit: Int, items: Int, picked: Int, values: [Int]) {
+  require items >= 0
+  decreases max(limit, 0)
+  claim subsets_below(limit, items + 1, picked, values)
+    == subsets_below(limit, items, picked, values)
+      + subsets_below(limit - 1, items, picked + 1, values)
+
+  if limit > 0 {
+    pascals_rule(limit - 1, items, picked, values)
+    prove binomial(items + 1, limit - 1) == binomial(items, limit - 1) + binomial(items, limit - 2)
+  }
+}
