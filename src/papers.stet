@@ -4,11 +4,11 @@
 // only how many are drawn from each such batch matters. Each section goes through its batches from
 // the highest rate down, so the first questions that it draws are the ones that a pupil answers.
 import big { Nat }
-import ./counting { Demand, binomial }
+import ./counting { Demand, binomial, ways }
 import ./exam { Group, Percent, Plan, Question, Section }
 import ./fraction { nat, quotient }
 
-part proofs/batches
+part proofs/batches, proofs/drafts
 
 pub type PaperCount = Nat where not it.is_zero()
 
@@ -33,6 +33,11 @@ spec fn demand_of(bank: [Question], section: Section) -> Demand {
 
 spec fn demands_of(bank: [Question], sections: [Section]) -> [Demand] {
   sections.map(section => demand_of(bank, section))
+}
+
+// How many ways there are to fill the sections from the bank, using no question twice.
+pub spec fn papers_without_repeats(bank: [Question], sections: [Section]) -> Int {
+  ways(bank.size, demands_of(bank, sections))
 }
 
 // `sections` lists the sections that have yet to draw from these questions, in order.
@@ -192,8 +197,9 @@ fn count_kinds(bank: [Question], sections: [Section], group: Group) -> Map<Kind,
 }
 
 fn make_schedule(bank: [Question], sections: [Section], group: Group) -> Schedule {
-  claim result.agenda.bank_size == bank.size and result.agenda.demands == demands_of(bank, sections)
-  claim result.agenda.is_complete()
+  claim result.agenda.demands == demands_of(bank, sections)
+  claim result.turn(0).can_have(result.empty_draft())
+  claim result.turn(0).completions(result.empty_draft()) == papers_without_repeats(bank, sections)
 
   sizes = count_kinds(bank, sections, group)
   kinds = in_cheaper_order(sizes.keys(), sections)
@@ -234,7 +240,9 @@ fn make_schedule(bank: [Question], sections: [Section], group: Group) -> Schedul
     batches.push(batch)
   }
 
-  Schedule { batches, agenda: proof_only(agenda) }
+  schedule = Schedule { batches, agenda: proof_only(agenda) }
+  proof every_paper_completes_the_empty_one(schedule)
+  schedule
 }
 
 fn Progress.after_drawing(self, count: Int, batch: Batch, position: Int) -> Progress {
