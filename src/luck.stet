@@ -2,13 +2,13 @@
 import big { Nat }
 import ./exam { Group, Percent, Plan, Question, Rates }
 import ./fraction { Fraction, nat }
-import ./papers { PaperCount, Summary }
+import ./papers { Extent, PaperCount, Summary }
 import ./plans
 import ./scores { Scores, certainty }
 
 // The score distributions of the single papers that may be the unluckiest or the luckiest. If
 // sections share questions, that can depend on the pass mark, so there may be several of each.
-pub type Extremes { worst: List<Scores>, best: List<Scores> }
+pub type Extremes { worst: List<Scores>, best: List<Scores>, stands_for: ProofOnly<Extent> }
 
 fn admit(edit kept: List<Scores>, candidate: Scores, displaces: fn(Scores, Scores) -> Bool) {
   if kept.any(paper => displaces(paper, candidate)) { return }
@@ -21,30 +21,42 @@ fn all_joins(firsts: [Scores], seconds: [Scores]) -> List<Scores> {
 }
 
 pub Extremes is Summary {
-  fn blank(_count: PaperCount) -> Extremes {
+  spec fn extent(self) -> Extent { @stands_for }
+
+  fn blank(count: PaperCount) -> Extremes {
     paper = Scores.blank(nat(1))
-    Extremes { worst: [paper], best: [paper] }
+    Extremes {
+      worst: [paper],
+      best: [paper],
+      stands_for: proof_only(Extent { papers: count.value() }),
+    }
   }
 
   fn of_answer(marks: Int, rate: Percent) -> Extremes {
     paper = Scores.of_answer(marks, rate)
-    Extremes { worst: [paper], best: [paper] }
+    Extremes { worst: [paper], best: [paper], stands_for: proof_only(Extent { papers: 1 }) }
   }
 
   fn followed_by(self, other: Extremes) -> Extremes {
-    var joined = Extremes { worst: [], best: [] }
-    joined.merge(Extremes {
-      worst: all_joins(@worst, other.worst),
-      best: all_joins(@best, other.best),
-    })
+    var joined = Extremes {
+      worst: [],
+      best: [],
+      stands_for: proof_only(Extent { papers: @stands_for.papers * other.stands_for.papers }),
+    }
 
+    joined.consider(all_joins(@worst, other.worst), all_joins(@best, other.best))
     joined
   }
 
   fn merge(edit self, other: Extremes) {
-    for paper in other.worst { admit(edit @worst, paper, (a, b) => a.never_beats(b)) }
-    for paper in other.best { admit(edit @best, paper, (a, b) => b.never_beats(a)) }
+    @consider(other.worst, other.best)
+    @stands_for = proof_only(Extent { papers: @stands_for.papers + other.stands_for.papers })
   }
+}
+
+fn Extremes.consider(edit self, worst: [Scores], best: [Scores]) {
+  for paper in worst { admit(edit @worst, paper, (a, b) => a.never_beats(b)) }
+  for paper in best { admit(edit @best, paper, (a, b) => b.never_beats(a)) }
 }
 
 pub fn Extremes.lowest_chance(self, mark: Int) -> Fraction {
@@ -58,8 +70,11 @@ pub fn Extremes.highest_chance(self, mark: Int) -> Fraction {
 // Sums, over some papers, of each paper's mean score, that mean's square and the score's variance.
 // Means are multiplied by `certainty`, and the other two by its square, to keep them whole.
 pub type Moments { count: Nat, means: Nat, squared_means: Nat, variances: Nat }
+  claim @count.value() > 0
 
 pub Moments is Summary {
+  spec fn extent(self) -> Extent { Extent { papers: @count.value() } }
+
   fn blank(count: PaperCount) -> Moments {
     Moments { count, means: Nat.zero(), squared_means: Nat.zero(), variances: Nat.zero() }
   }

@@ -8,23 +8,32 @@ import ./counting { Demand, binomial, ways }
 import ./exam { Group, Percent, Plan, Question, Section }
 import ./fraction { nat, quotient }
 
-part proofs/batches, proofs/drafts
+part proofs/batches, proofs/drafts, proofs/steps
 
 pub type PaperCount = Nat where not it.is_zero()
 
+// What a summary stands for, which only proofs keep track of.
+pub spec data Extent { papers: Int } where papers > 0
+
 // Something that's known about a set of equally likely papers, such as the score distribution.
 pub trait Summary {
+  spec extent(self) -> Extent
+
   // Some papers on which nothing is answered.
   blank(count: PaperCount) -> Self
+    claim result.extent().papers == count.value()
 
   // One paper with one answer.
   of_answer(marks: Int, rate: Percent) -> Self
+    claim result.extent().papers == 1
 
   // Each of these papers joined to each of the others.
   followed_by(self, other: Self) -> Self
+    claim result.extent().papers == @extent().papers * other.extent().papers
 
   // Takes in other papers, which have as many answers as these.
   merge(edit self, other: Self)
+    claim @extent().papers == (old self).extent().papers + other.extent().papers
 }
 
 spec fn demand_of(bank: [Question], section: Section) -> Demand {
@@ -245,15 +254,47 @@ fn make_schedule(bank: [Question], sections: [Section], group: Group) -> Schedul
   schedule
 }
 
+fn sort_among_twins(edit drawn: List<Int>, twins: [Int]) {
+  proved require twins.all_distinct(twin => twin)
+  claim counting.is_shuffled_at(twins, old drawn, drawn)
+
+  counts = twins.map(twin => drawn[twin]).sorted()
+  for at, twin in twins {
+    invariant every done in 0..at {
+      0 <= twins[done] < drawn.size and drawn[twins[done]] == counts[done]
+    }
+
+    invariant every section in 0..drawn.size {
+      twins.has(section) or drawn[section] == (old drawn)[section]
+    }
+
+    drawn[twin] = counts[at]
+  }
+
+  prove twins.map(twin => drawn[twin]) == counts
+}
+
 fn Progress.after_drawing(self, count: Int, batch: Batch, position: Int) -> Progress {
+  proved require count >= 0, batch.twins.all_distinct(twin => twin)
+  claim @leads_to(result, count, batch, position)
+
   var after = self
   after.drawn[batch.section] += count
-  twin_counts = batch.twins.map(twin => after.drawn[twin]).sorted()
-  for at, twin in batch.twins { after.drawn[twin] = twin_counts[at] }
+  prove after.drawn == added_at(@drawn, batch.section, count)
+  sort_among_twins(edit after.drawn, batch.twins)
 
   after.used.retain(at => at != position)
+  spec kept = after.used
+  prove kept.size == @used.size - @used_in(position)
+  prove every later: Int { later == position or after.used_in(later) == @used_in(later) }
   if batch.next is some(next) {
     after.used.grow_to(@used.size + count, next)
+    spec moved = after.used[kept.size..]
+    prove after.used == kept + moved
+    prove every later: Int {
+      moved.count(at => at == later) == if later == next { moved.size } else { 0 }
+    }
+
     after.used.sort()
   }
 
@@ -264,32 +305,96 @@ fn Progress.after_drawing(self, count: Int, batch: Batch, position: Int) -> Prog
 fn draw_batch<S: Summary + Copy + Owned>(
   partial: Map<Progress, S>,
   section: Section,
-  batch: Batch,
+  schedule: Schedule,
   position: Int,
 ) -> Map<Progress, S> {
+  require 0 <= position < schedule.batches.size
+  spec now = schedule.turn(position)
+  proved require schedule.agenda.demands.get(now.batch().section)?.wanted == section.draw
+  proved require every progress, _ in partial { now.allows(progress) }
+  claim every progress, _ in result { now.next().allows(progress) }
+  claim now.next().papers_ahead(result.entry_list()) == now.papers_ahead(partial.entry_list())
+
+  batch = schedule.batches[position]
   var answers: List<S> = [S.blank(nat(1))]
   for count in 0..min(batch.size, section.answer) {
+    invariant every run in answers { run.extent().papers == 1 }
+
     answers.push(answers[count].followed_by(S.of_answer(section.marks, batch.rate)))
   }
 
+  spec turn = schedule.turn(position)
   var extended = Map<Progress, S>()
   for progress, summary in partial {
-    available = batch.size - progress.used.count(at => at == position)
-    to_draw = section.draw - progress.drawn[batch.section]
-    to_answer = max(section.answer - progress.drawn[batch.section], 0)
-    for count in max(to_draw - batch.still_to_come, 0)..=min(to_draw, available) {
-      picks = S.blank(choose(available, count)).followed_by(answers[min(count, to_answer)])
-      papers = summary.followed_by(picks)
-      after = progress.after_drawing(count, batch, position)
-      if edit extended.get(after) is some(others) {
-        others.merge(papers)
-      } else {
-        extended[after] = papers
-      }
-    }
+    invariant every later, _ in extended { turn.next().allows(later) }
+    invariant turn.next().papers_ahead(extended.entry_list())
+        + turn.papers_ahead(_rest.entry_list())
+      == turn.papers_ahead(partial.entry_list())
+
+    extend(edit extended, progress, summary, section, batch, position, answers, proof_only(turn))
   }
 
   extended
+}
+
+// Does that for the papers that have made one `progress`. `answers[n]` is for answering n
+// questions.
+fn extend<S: Summary + Copy + Owned>(
+  edit extended: Map<Progress, S>,
+  progress: Progress,
+  summary: S,
+  section: Section,
+  batch: Batch,
+  position: Int,
+  answers: [S],
+  turn: ProofOnly<Turn>,
+) {
+  proved require turn.left() > 0, turn.position == position, turn.batch() == batch
+  proved require turn.agenda().demands.get(batch.section)?.wanted == section.draw
+  proved require turn.allows(progress), every run in answers { run.extent().papers == 1 }
+  claim every later, _ in extended { (old extended).has(later) or turn.next().allows(later) }
+  claim turn.next().papers_ahead(extended.entry_list())
+    == turn.next().papers_ahead((old extended).entry_list())
+      + summary.extent().papers * turn.ahead(progress)
+
+  available = batch.size - progress.used.count(at => at == position)
+  to_draw = section.draw - progress.drawn[batch.section]
+  to_answer = max(section.answer - progress.drawn[batch.section], 0)
+  fewest = max(to_draw - batch.still_to_come, 0)
+  most = min(to_draw, available)
+  proof skipped_counts_lose_nothing(turn, progress, fewest, max(fewest, most + 1))
+  for count in fewest..most + 1 {
+    invariant every later, _ in extended { (old extended).has(later) or turn.next().allows(later) }
+    invariant turn.next().papers_ahead(extended.entry_list())
+      == turn.next().papers_ahead((old extended).entry_list())
+        + summary.extent().papers * turn.ahead_below(progress, count)
+
+    picks = S.blank(choose(available, count)).followed_by(answers[min(count, to_answer)])
+    after = progress.after_drawing(count, batch, position)
+    proof a_step_keeps_its_papers(turn, progress, count, after)
+    gather(edit extended, after, summary.followed_by(picks), proof_only(turn.next()))
+  }
+}
+
+// Puts some papers with any others that have made the same progress.
+fn gather<S: Summary + Copy + Owned>(
+  edit partial: Map<Progress, S>,
+  take progress: Progress,
+  take papers: S,
+  turn: ProofOnly<Turn>,
+) {
+  claim every other, _ in partial { other == progress or (old partial).has(other) }
+  claim turn.papers_ahead(partial.entry_list())
+    == turn.papers_ahead((old partial).entry_list()) + papers.extent().papers * turn.ahead(progress)
+
+  if edit partial.get(progress) is some(others) {
+    spec had = others.extent().papers
+    others.merge(papers)
+    prove others.extent().papers * turn.ahead(progress)
+      == had * turn.ahead(progress) + papers.extent().papers * turn.ahead(progress)
+  } else {
+    partial[progress] = papers
+  }
 }
 
 fn summarize_cluster<S: Summary + Copy + Owned>(
@@ -297,13 +402,24 @@ fn summarize_cluster<S: Summary + Copy + Owned>(
   sections: [Section],
   group: Group,
 ) -> S? {
+  claim (result?.extent().papers else 0) == papers_without_repeats(bank, sections)
+
+  schedule = make_schedule(bank, sections, group)
+  empty = Progress { drawn: List.filled(sections.size, 0), used: [] }
+  prove schedule.draft(empty) == schedule.empty_draft()
   var partial = Map<Progress, S>()
-  partial[Progress { drawn: List.filled(sections.size, 0), used: [] }] = S.blank(nat(1))
-  for position, batch in make_schedule(bank, sections, group).batches {
-    partial = draw_batch(partial, sections[batch.section], batch, position)
+  partial[empty] = S.blank(nat(1))
+  for position, batch in schedule.batches {
+    invariant every progress, _ in partial { schedule.turn(position).allows(progress) }
+    invariant schedule.turn(position).papers_ahead(partial.entry_list())
+      == papers_without_repeats(bank, sections)
+
+    partial = draw_batch(partial, sections[batch.section], schedule, position)
   }
 
-  partial.swap_remove(Progress { drawn: sections.map(section => Int(section.draw)), used: [] })
+  full = Progress { drawn: sections.map(section => Int(section.draw)), used: [] }
+  proof only_full_papers_count(schedule.turn(schedule.batches.size), partial, full)
+  partial.swap_remove(full)
 }
 
 spec fn is_open_to(question: Question, sections: [Section]) -> Bool {
@@ -380,9 +496,22 @@ pub fn summarize<S: Summary + Copy + Owned>(
   sections: [Section],
   group: Group,
 ) -> S? {
+  // It stands for exactly as many papers as there are that repeat no question.
+  claim (result?.extent().papers else 0) == papers_without_repeats(bank, sections)
+
+  found = clusters(bank, sections)
+  proof clusters_give_every_paper(bank, found, sections)
   var whole = S.blank(nat(1))
-  for cluster in clusters(bank, sections) {
-    whole = whole.followed_by(try summarize_cluster<S>(bank, cluster, group))
+  for at, cluster in found {
+    invariant whole.extent().papers == papers_from_clusters(bank, found[..at])
+
+    proof one_more_cluster(bank, found, sections, at)
+    summary = summarize_cluster<S>(bank, cluster, group) else {
+      proof an_unfilled_cluster_leaves_no_paper(bank, found, sections, at + 1)
+      return none
+    }
+
+    whole = whole.followed_by(summary)
   }
 
   whole

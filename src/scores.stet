@@ -2,14 +2,14 @@
 import big { Nat }
 import ./exam { Percent }
 import ./fraction { Fraction, nat }
-import ./papers { PaperCount, Summary }
+import ./papers { Extent, PaperCount, Summary }
 
 // A success rate of 100%, in a Percent's units.
 pub const certainty = 10_000
 
 // A score's chance is its weight divided by `total`. Weights are never reduced, so distributions
 // for the same number of answers can be merged, and each counts by how many papers it stands for.
-pub type Scores { weights: Map<Int, Nat>, total: Nat }
+pub type Scores { weights: Map<Int, Nat>, total: Nat, stands_for: ProofOnly<Extent> }
   // The chances total exactly one. `total` is worked out separately, and never by adding them up.
   claim weight_sum(@weights) == @total.value()
   claim @total.value() > 0
@@ -31,17 +31,19 @@ fn add_weight(edit weights: Map<Int, Nat>, score: Int, extra: Nat) {
 }
 
 pub Scores is Summary {
+  spec fn extent(self) -> Extent { @stands_for }
+
   fn blank(count: PaperCount) -> Scores {
     var weights = Map<Int, Nat>()
     add_weight(edit weights, 0, count)
-    Scores { weights, total: count }
+    Scores { weights, total: count, stands_for: proof_only(Extent { papers: count.value() }) }
   }
 
   fn of_answer(marks: Int, rate: Percent) -> Scores {
     var weights = Map<Int, Nat>()
     add_weight(edit weights, 0, nat(certainty - rate.units))
     add_weight(edit weights, marks, nat(rate.units))
-    Scores { weights, total: nat(certainty) }
+    Scores { weights, total: nat(certainty), stands_for: proof_only(Extent { papers: 1 }) }
   }
 
   fn followed_by(self, other: Scores) -> Scores {
@@ -59,7 +61,11 @@ pub Scores is Summary {
       }
     }
 
-    Scores { weights, total: @total.mul(other.total) }
+    Scores {
+      weights,
+      total: @total.mul(other.total),
+      stands_for: proof_only(Extent { papers: @stands_for.papers * other.stands_for.papers }),
+    }
   }
 
   fn merge(edit self, other: Scores) {
@@ -71,6 +77,7 @@ pub Scores is Summary {
     }
 
     @total = @total.add(other.total)
+    @stands_for = proof_only(Extent { papers: @stands_for.papers + other.stands_for.papers })
   }
 }
 

@@ -306,3 +306,49 @@ proof fn pascals_rule(limit: Int, items: Int, picked: Int, values: [Int]) {
     prove binomial(items + 1, limit - 1) == binomial(items, limit - 1) + binomial(items, limit - 2)
   }
 }
+
+pub proof fn zeros_add_nothing(from: Int, to: Int, items: Int, values: [Int]) {
+  require 0 <= from <= to, items >= 0
+  require every count in from..to { count > items or values.get(count) == 0 }
+  decreases to
+  claim subsets_below(to, items, 0, values) == subsets_below(from, items, 0, values)
+
+  if from < to { zeros_add_nothing(from, to - 1, items, values) }
+}
+
+// True if two lists differ only in the order of the items at some places.
+pub spec fn is_shuffled_at<T: Exact>(places: [Int], a: [T], b: [T]) -> Bool {
+  a.size == b.size
+    and places.all_distinct(at => at)
+    and (every at in places { 0 <= at < a.size })
+    and (every at in 0..a.size { places.has(at) or identical(a[at], b[at]) })
+    and is_permutation(places.map(at => a[at]), places.map(at => b[at]))
+}
+
+pub proof fn a_shuffle_is_a_permutation(places: [Int], a: [Demand], b: [Demand]) {
+  require is_shuffled_at(places, a, b)
+  claim is_permutation(a, b)
+
+  prove every demand in a + b { a.count_of(demand) == b.count_of(demand) } by {
+    other_places_count_alike(places, a, b, demand)
+    permutation_count_of(places.map(at => a[at]), places.map(at => b[at]), demand)
+  }
+}
+
+proof fn other_places_count_alike(places: [Int], a: [Demand], b: [Demand], demand: Demand) {
+  require a.size == b.size, places.all_distinct(at => at), every at in places { 0 <= at < a.size }
+  require every at in 0..a.size { places.has(at) or a[at] == b[at] }
+  decreases places.size
+  claim a.count_of(demand) - places.map(at => a[at]).count_of(demand)
+    == b.count_of(demand) - places.map(at => b[at]).count_of(demand)
+
+  if places.last() is some(last) {
+    rest = places[..places.size - 1]
+    closer = b.with_item_at(last, a[last])
+    other_places_count_alike(rest, a, closer, demand)
+    prove places.map(at => a[at]) == rest.map(at => a[at]) + [a[last]]
+    prove places.map(at => b[at]) == rest.map(at => closer[at]) + [b[last]]
+  } else {
+    prove a == b
+  }
+}

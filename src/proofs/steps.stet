@@ -1,0 +1,279 @@
+// Shows that each step of a draw keeps the number of complete papers that lie ahead.
+part of papers
+
+spec fn Schedule.draft(self, progress: Progress) -> Draft {
+  Draft {
+    drawn: progress.drawn,
+    used: range_list(0, @batches.size).map(position => progress.used_in(position)),
+  }
+}
+
+spec fn Progress.used_in(self, position: Int) -> Int { @used.count(at => at == position) }
+
+spec fn Turn.allows(self, progress: Progress) -> Bool {
+  opaque
+
+  claim if result { progress.drawn.size == @agenda().demands.size }
+
+  @can_have(@schedule.draft(progress))
+    and every at in progress.used { @position <= at < @schedule.batches.size }
+}
+
+spec fn Turn.ahead(self, progress: Progress) -> Int {
+  opaque
+  @completions(@schedule.draft(progress))
+}
+
+// How many complete papers can grow out of some partly drawn ones.
+spec fn Turn.papers_ahead<S: Summary>(self, partial: [MapEntry<Progress, S>]) -> Int {
+  partial.sum(entry => entry.value.extent().papers * @ahead(entry.key))
+}
+
+spec fn Progress.leads_to(self, after: Progress, count: Int, batch: Batch, position: Int) -> Bool {
+  moved = @used_in(position) + count
+  counting.is_shuffled_at(batch.twins, added_at(@drawn, batch.section, count), after.drawn)
+    and (every at in after.used { batch.next == at or (at != position and @used.has(at)) })
+    and every later: Int {
+      later == position
+        or after.used_in(later) == @used_in(later) + if batch.next == later { moved } else { 0 }
+    }
+}
+
+proof fn available_questions_can_be_drawn(turn: Turn, draft: Draft, count: Int) {
+  require turn.left() > 0, turn.can_have(draft), 0 <= count <= turn.available(draft)
+  decreases count
+  claim turn.can_have(turn.drawing(draft, count))
+
+  if count == 0 {
+    prove turn.drawing(draft, 0) == draft
+    return
+  }
+
+  available_questions_can_be_drawn(turn, draft, count - 1)
+  prove every paper: Paper {
+    if turn.describes(turn.drawing(draft, count - 1), paper) {
+      turn.can_have(turn.drawing(draft, count))
+    }
+  } by {
+    one_more_can_be_drawn(turn, draft, count - 1, paper)
+  }
+}
+
+proof fn one_more_can_be_drawn(turn: Turn, draft: Draft, count: Int, paper: Paper) {
+  require turn.left() > 0,
+    turn.describes(turn.drawing(draft, count), paper),
+    count < turn.available(draft)
+  claim turn.can_have(turn.drawing(draft, count + 1))
+
+  available_means_not_on_the_paper(turn, turn.drawing(draft, count), paper)
+  unused = turn.agenda().ids().find_where(id => turn.meets(id) and not paper.has(id))
+  drawing_adds_a_new_question(turn, draft, count, paper, unused else -1)
+}
+
+proof fn twins_can_swap(turn: Turn, paper: Paper, drawn: [Int], swapped: [Int]) {
+  require turn.left() > 0, drawn.size == turn.agenda().demands.size
+  require counting.is_shuffled_at(turn.batch().twins, drawn, swapped)
+  claim turn.next().ways_from(drawn, paper) == turn.next().ways_from(swapped, paper)
+
+  agenda = turn.agenda()
+  batch = turn.batch()
+  unfold agenda.matches(batch, turn.position)
+  a = turn.next().remaining(drawn, paper, agenda.bank_size)
+  b = turn.next().remaining(swapped, paper, agenda.bank_size)
+  wanted = agenda.demands[batch.section].wanted
+  candidates = a[batch.section].candidates
+  prove every twin in batch.twins {
+    a[twin].candidates == candidates and b[twin].candidates == candidates
+  }
+
+  prove every at in 0..a.size { a[at].candidates == b[at].candidates }
+  (before, after) = (batch.twins.map(at => drawn[at]), batch.twins.map(at => swapped[at]))
+  prove batch.twins.map(at => a[at])
+    == before.map(count => Demand { wanted: wanted - count, candidates })
+  prove batch.twins.map(at => b[at])
+    == after.map(count => Demand { wanted: wanted - count, candidates })
+  permutation_map(before, after, count => Demand { wanted: wanted - count, candidates })
+  counting.a_shuffle_is_a_permutation(batch.twins, a, b)
+  counting.order_of_sections_is_ignored(agenda.bank_size, a, b)
+}
+
+// The completions of a paper that take fewer than `limit` questions from this batch.
+spec fn Turn.ahead_below(self, progress: Progress, limit: Int) -> Int {
+  opaque
+
+  require @left() > 0
+
+  draft = @schedule.draft(progress)
+  available = @available(draft)
+  counting.subsets_below(limit, available, 0, @completions_by_count(draft, available))
+}
+
+proof fn a_step_keeps_its_papers(turn: Turn, before: Progress, count: Int, after: Progress) {
+  require turn.left() > 0,
+    turn.allows(before),
+    before.leads_to(after, count, turn.batch(), turn.position)
+
+  available = turn.batch().size - before.used_in(turn.position)
+
+  require 0 <= count <= available
+
+  claim turn.next().allows(after)
+  claim turn.ahead_below(before, count + 1)
+    == turn.ahead_below(before, count) + binomial(available, count) * turn.next().ahead(after)
+
+  unfold turn.allows(before)
+  unfold turn.agenda().matches(turn.batch(), turn.position)
+  start = turn.schedule.draft(before)
+  closed = turn.closing(turn.drawing(start, count))
+  stored = turn.schedule.draft(after)
+  prove turn.available(start) == available
+  prove every later in turn.position + 1..start.used.size {
+    stored.used[later] == closed.used[later]
+  }
+
+  available_questions_can_be_drawn(turn, start, count)
+  prove every paper: Paper {
+    if turn.describes(turn.drawing(start, count), paper) {
+      turn.next().can_have(stored)
+        and turn.next().completions(stored) == turn.next().completions(closed)
+    }
+  } by {
+    closing_keeps_the_paper(turn, turn.drawing(start, count), paper)
+    prove turn.next().describes(stored, paper)
+    counts_are_enough(turn.next(), closed, paper)
+    counts_are_enough(turn.next(), stored, paper)
+    twins_can_swap(turn, paper, closed.drawn, stored.drawn)
+  }
+
+  prove turn.next().can_have(stored) and turn.next().ahead(after) == turn.next().completions(closed)
+  completions_for_a_count(turn, start, count, available)
+}
+
+// True if a section that drew this many questions from a batch would be neither overfull, nor too
+// short to fill from its later batches.
+spec fn Turn.is_workable(self, draft: Draft, count: Int) -> Bool {
+  require @left() > 0
+
+  batch = @batch()
+  wanted = @agenda().demands.get(batch.section)?.wanted else 0
+  0 <= wanted - (draft.drawn.get(batch.section) else 0) - count <= batch.still_to_come
+}
+
+proof fn unworkable_counts_lead_nowhere(turn: Turn, draft: Draft, count: Int) {
+  require turn.left() > 0,
+    turn.can_have(draft),
+    0 <= count <= turn.available(draft),
+    not turn.is_workable(draft, count)
+  claim turn.completions_by_count(draft, turn.available(draft)).get(count) == 0
+
+  agenda = turn.agenda()
+  section = turn.batch().section
+  unfold agenda.matches(turn.batch(), turn.position)
+  closed = turn.closing(turn.drawing(draft, count))
+  available_questions_can_be_drawn(turn, draft, count)
+  prove every paper: Paper {
+    if turn.describes(turn.drawing(draft, count), paper) { turn.next().completions(closed) == 0 }
+  } by {
+    closing_keeps_the_paper(turn, turn.drawing(draft, count), paper)
+    counts_are_enough(turn.next(), closed, paper)
+    demands = turn.next().remaining(closed.drawn, paper, agenda.bank_size)
+    prove agenda.ids().count(id => demands[section].accepts(id)) <= turn.batch().still_to_come
+    counting.no_way_to_meet(agenda.bank_size, demands, section)
+  }
+
+  completions_for_a_count(turn, draft, count, turn.available(draft))
+}
+
+proof fn skipped_counts_lose_nothing(turn: Turn, progress: Progress, from: Int, to: Int) {
+  require turn.left() > 0, turn.allows(progress), 0 <= from <= to
+
+  draft = turn.schedule.draft(progress)
+  available = turn.batch().size - progress.used_in(turn.position)
+
+  require every count in 0..=available { from <= count < to or not turn.is_workable(draft, count) }
+
+  claim turn.ahead_below(progress, from) == 0
+  claim turn.ahead_below(progress, to) == turn.ahead(progress)
+
+  unfold turn.allows(progress)
+  prove turn.available(draft) == available
+  prove every paper: Paper {
+    if turn.describes(draft, paper) { available >= 0 }
+  } by {
+    available_means_not_on_the_paper(turn, draft, paper)
+  }
+
+  prove available >= 0
+  values = turn.completions_by_count(draft, available)
+  prove every count in 0..=available {
+    if count < from or count >= to { values.get(count) == 0 }
+  } by {
+    unworkable_counts_lead_nowhere(turn, draft, count)
+  }
+
+  counting.zeros_add_nothing(0, from, available, values)
+  counting.zeros_add_nothing(min(to, available + 1), max(to, available + 1), available, values)
+  unfold turn.completions(draft)
+}
+
+proof fn only_full_papers_count<S: Summary>(turn: Turn, partial: Map<Progress, S>, full: Progress) {
+  require turn.left() == 0, every progress, _ in partial { turn.allows(progress) }
+  require full.used.is_empty(), full.drawn == turn.agenda().demands.map(demand => demand.wanted)
+  claim turn.papers_ahead(partial.entry_list())
+    == if partial.get(full) is some(found) { found.extent().papers } else { 0 }
+
+  prove every progress, _ in partial { turn.ahead(progress) == Int(progress == full) } by {
+    unfold turn.allows(progress)
+    unfold turn.completions(turn.schedule.draft(progress))
+  }
+}
+
+proof fn one_more_cluster(bank: [Question], found: [List<Section>], sections: [Section], at: Int) {
+  require are_clusters_of(bank, found, sections), 0 <= at < found.size
+  claim papers_from_clusters(bank, found[..at + 1])
+    == papers_from_clusters(bank, found[..at]) * papers_without_repeats(bank, found[at])
+
+  earlier = found[..at].flat_map(cluster => cluster)
+  (a, b) = (demands_of(bank, earlier), demands_of(bank, found[at]))
+  prove found[..at + 1].flat_map(cluster => cluster) == earlier + found[at]
+  prove demands_of(bank, earlier + found[at]) == a + b
+  prove are_apart(bank, earlier, found[at])
+  counting.separate_draws_multiply(bank.size, a, b)
+}
+
+spec fn papers_from_clusters(bank: [Question], found: [List<Section>]) -> Int {
+  papers_without_repeats(bank, found.flat_map(cluster => cluster))
+}
+
+proof fn clusters_give_every_paper(bank: [Question], found: [List<Section>], sections: [Section]) {
+  require are_clusters_of(bank, found, sections)
+  claim papers_from_clusters(bank, found[..0]) == 1
+  claim papers_from_clusters(bank, found) == papers_without_repeats(bank, sections)
+
+  placed = found.flat_map(cluster => cluster)
+  counting.unwanted_questions_are_ignored(bank.size, [])
+  permutation_map(placed, sections, section => demand_of(bank, section))
+  counting.order_of_sections_is_ignored(
+    bank.size,
+    demands_of(bank, placed),
+    demands_of(bank, sections),
+  )
+}
+
+proof fn an_unfilled_cluster_leaves_no_paper(
+  bank: [Question],
+  found: [List<Section>],
+  sections: [Section],
+  done: Int,
+) {
+  require are_clusters_of(bank, found, sections),
+    0 <= done <= found.size,
+    papers_from_clusters(bank, found[..done]) == 0
+  decreases found.size - done
+  claim papers_from_clusters(bank, found) == 0
+
+  if done < found.size {
+    one_more_cluster(bank, found, sections, done)
+    an_unfilled_cluster_leaves_no_paper(bank, found, sections, done + 1)
+  }
+}
