@@ -28,20 +28,24 @@ pub Extremes is Summary {
     Extremes {
       worst: [paper],
       best: [paper],
-      stands_for: proof_only(Extent { papers: count.value() }),
+      stands_for: proof_only(Extent { papers: count.value(), answers: 0 }),
     }
   }
 
   fn of_answer(marks: Int, rate: Percent) -> Extremes {
     paper = Scores.of_answer(marks, rate)
-    Extremes { worst: [paper], best: [paper], stands_for: proof_only(Extent { papers: 1 }) }
+    Extremes {
+      worst: [paper],
+      best: [paper],
+      stands_for: proof_only(Extent { papers: 1, answers: 1 }),
+    }
   }
 
   fn followed_by(self, other: Extremes) -> Extremes {
     var joined = Extremes {
       worst: [],
       best: [],
-      stands_for: proof_only(Extent { papers: @stands_for.papers * other.stands_for.papers }),
+      stands_for: proof_only(@stands_for.followed_by(other.stands_for)),
     }
 
     joined.consider(all_joins(@worst, other.worst), all_joins(@best, other.best))
@@ -50,7 +54,7 @@ pub Extremes is Summary {
 
   fn merge(edit self, other: Extremes) {
     @consider(other.worst, other.best)
-    @stands_for = proof_only(Extent { papers: @stands_for.papers + other.stands_for.papers })
+    @stands_for = proof_only(@stands_for.merged(other.stands_for))
   }
 }
 
@@ -69,20 +73,38 @@ pub fn Extremes.highest_chance(self, mark: Int) -> Fraction {
 
 // Sums, over some papers, of each paper's mean score, that mean's square and the score's variance.
 // Means are multiplied by `certainty`, and the other two by its square, to keep them whole.
-pub type Moments { count: Nat, means: Nat, squared_means: Nat, variances: Nat }
-  claim @count.value() > 0
+pub type Moments {
+  count: Nat,
+  means: Nat,
+  squared_means: Nat,
+  variances: Nat,
+  stands_for: ProofOnly<Extent>,
+}
+  claim @count.value() == @stands_for.papers
 
 pub Moments is Summary {
-  spec fn extent(self) -> Extent { Extent { papers: @count.value() } }
+  spec fn extent(self) -> Extent { @stands_for }
 
   fn blank(count: PaperCount) -> Moments {
-    Moments { count, means: Nat.zero(), squared_means: Nat.zero(), variances: Nat.zero() }
+    Moments {
+      count,
+      means: Nat.zero(),
+      squared_means: Nat.zero(),
+      variances: Nat.zero(),
+      stands_for: proof_only(Extent { papers: count.value(), answers: 0 }),
+    }
   }
 
   fn of_answer(marks: Int, rate: Percent) -> Moments {
     won = nat(marks).mul(nat(rate.units))
     lost = nat(marks).mul(nat(certainty - rate.units))
-    Moments { count: nat(1), means: won, squared_means: won.mul(won), variances: won.mul(lost) }
+    Moments {
+      count: nat(1),
+      means: won,
+      squared_means: won.mul(won),
+      variances: won.mul(lost),
+      stands_for: proof_only(Extent { papers: 1, answers: 1 }),
+    }
   }
 
   fn followed_by(self, other: Moments) -> Moments {
@@ -94,6 +116,7 @@ pub Moments is Summary {
         .add(other.squared_means.mul(@count))
         .add(cross_terms),
       variances: @variances.mul(other.count).add(other.variances.mul(@count)),
+      stands_for: proof_only(@stands_for.followed_by(other.stands_for)),
     }
   }
 
@@ -102,6 +125,7 @@ pub Moments is Summary {
     @means = @means.add(other.means)
     @squared_means = @squared_means.add(other.squared_means)
     @variances = @variances.add(other.variances)
+    @stands_for = proof_only(@stands_for.merged(other.stands_for))
   }
 }
 

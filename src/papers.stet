@@ -12,8 +12,16 @@ part proofs/batches, proofs/drafts, proofs/steps
 
 pub type PaperCount = Nat where not it.is_zero()
 
-// What a summary stands for, which only proofs keep track of.
-pub spec data Extent { papers: Int } where papers > 0
+// What a summary stands for: some papers, on each of which as many questions are answered.
+pub spec data Extent { papers: Int, answers: Int } where papers > 0, answers >= 0
+
+pub spec fn Extent.followed_by(self, other: Extent) -> Extent {
+  Extent { papers: @papers * other.papers, answers: @answers + other.answers }
+}
+
+pub spec fn Extent.merged(self, other: Extent) -> Extent {
+  Extent { ..self, papers: @papers + other.papers }
+}
 
 // Something that's known about a set of equally likely papers, such as the score distribution.
 pub trait Summary {
@@ -21,19 +29,20 @@ pub trait Summary {
 
   // Some papers on which nothing is answered.
   blank(count: PaperCount) -> Self
-    claim result.extent().papers == count.value()
+    claim result.extent() == Extent { papers: count.value(), answers: 0 }
 
   // One paper with one answer.
   of_answer(marks: Int, rate: Percent) -> Self
-    claim result.extent().papers == 1
+    claim result.extent() == Extent { papers: 1, answers: 1 }
 
   // Each of these papers joined to each of the others.
   followed_by(self, other: Self) -> Self
-    claim result.extent().papers == @extent().papers * other.extent().papers
+    claim result.extent() == @extent().followed_by(other.extent())
 
-  // Takes in other papers, which have as many answers as these.
+  // Takes in other papers.
   merge(edit self, other: Self)
-    claim @extent().papers == (old self).extent().papers + other.extent().papers
+    proved require @extent().answers == other.extent().answers
+    claim @extent() == (old self).extent().merged(other.extent())
 }
 
 spec fn demand_of(bank: [Question], section: Section) -> Demand {
@@ -47,6 +56,12 @@ spec fn demands_of(bank: [Question], sections: [Section]) -> [Demand] {
 // How many ways there are to fill the sections from the bank, using no question twice.
 pub spec fn papers_without_repeats(bank: [Question], sections: [Section]) -> Int {
   ways(bank.size, demands_of(bank, sections))
+}
+
+pub spec fn answers_in(sections: [Section]) -> Int {
+  claim result >= 0
+
+  sections.sum(section => section.answer)
 }
 
 // `sections` lists the sections that have yet to draw from these questions, in order.
@@ -206,7 +221,7 @@ fn count_kinds(bank: [Question], sections: [Section], group: Group) -> Map<Kind,
 }
 
 fn make_schedule(bank: [Question], sections: [Section], group: Group) -> Schedule {
-  claim result.agenda.demands == demands_of(bank, sections)
+  claim result.agenda.sections == sections
   claim result.turn(0).can_have(result.empty_draft())
   claim result.turn(0).completions(result.empty_draft()) == papers_without_repeats(bank, sections)
 
@@ -310,15 +325,15 @@ fn draw_batch<S: Summary + Copy + Owned>(
 ) -> Map<Progress, S> {
   require 0 <= position < schedule.batches.size
   spec now = schedule.turn(position)
-  proved require schedule.agenda.demands.get(now.batch().section)?.wanted == section.draw
-  proved require every progress, _ in partial { now.allows(progress) }
-  claim every progress, _ in result { now.next().allows(progress) }
+  proved require schedule.agenda.sections.get(now.batch().section) == section
+  proved require every progress, summary in partial { now.admits(progress, summary) }
+  claim every progress, summary in result { now.next().admits(progress, summary) }
   claim now.next().papers_ahead(result.entry_list()) == now.papers_ahead(partial.entry_list())
 
   batch = schedule.batches[position]
   var answers: List<S> = [S.blank(nat(1))]
   for count in 0..min(batch.size, section.answer) {
-    invariant every run in answers { run.extent().papers == 1 }
+    invariant every at, run in answers { run.extent() == Extent { papers: 1, answers: at } }
 
     answers.push(answers[count].followed_by(S.of_answer(section.marks, batch.rate)))
   }
@@ -326,7 +341,7 @@ fn draw_batch<S: Summary + Copy + Owned>(
   spec turn = schedule.turn(position)
   var extended = Map<Progress, S>()
   for progress, summary in partial {
-    invariant every later, _ in extended { turn.next().allows(later) }
+    invariant every later, papers in extended { turn.next().admits(later, papers) }
     invariant turn.next().papers_ahead(extended.entry_list())
         + turn.papers_ahead(_rest.entry_list())
       == turn.papers_ahead(partial.entry_list())
@@ -350,9 +365,11 @@ fn extend<S: Summary + Copy + Owned>(
   turn: ProofOnly<Turn>,
 ) {
   proved require turn.left() > 0, turn.position == position, turn.batch() == batch
-  proved require turn.agenda().demands.get(batch.section)?.wanted == section.draw
-  proved require turn.allows(progress), every run in answers { run.extent().papers == 1 }
-  claim every later, _ in extended { (old extended).has(later) or turn.next().allows(later) }
+  proved require turn.agenda().sections.get(batch.section) == section
+  proved require turn.admits(progress, summary),
+    every at, run in answers { run.extent() == Extent { papers: 1, answers: at } }
+  proved require every later, papers in extended { turn.next().admits(later, papers) }
+  claim every later, papers in extended { turn.next().admits(later, papers) }
   claim turn.next().papers_ahead(extended.entry_list())
     == turn.next().papers_ahead((old extended).entry_list())
       + summary.extent().papers * turn.ahead(progress)
@@ -364,7 +381,7 @@ fn extend<S: Summary + Copy + Owned>(
   most = min(to_draw, available)
   proof skipped_counts_lose_nothing(turn, progress, fewest, max(fewest, most + 1))
   for count in fewest..most + 1 {
-    invariant every later, _ in extended { (old extended).has(later) or turn.next().allows(later) }
+    invariant every later, papers in extended { turn.next().admits(later, papers) }
     invariant turn.next().papers_ahead(extended.entry_list())
       == turn.next().papers_ahead((old extended).entry_list())
         + summary.extent().papers * turn.ahead_below(progress, count)
@@ -372,6 +389,7 @@ fn extend<S: Summary + Copy + Owned>(
     picks = S.blank(choose(available, count)).followed_by(answers[min(count, to_answer)])
     after = progress.after_drawing(count, batch, position)
     proof a_step_keeps_its_papers(turn, progress, count, after)
+    proof a_step_adds_its_answers(turn, progress, count, after)
     gather(edit extended, after, summary.followed_by(picks), proof_only(turn.next()))
   }
 }
@@ -383,7 +401,9 @@ fn gather<S: Summary + Copy + Owned>(
   take papers: S,
   turn: ProofOnly<Turn>,
 ) {
-  claim every other, _ in partial { other == progress or (old partial).has(other) }
+  proved require turn.admits(progress, papers)
+  proved require every other, summary in partial { turn.admits(other, summary) }
+  claim every other, summary in partial { turn.admits(other, summary) }
   claim turn.papers_ahead(partial.entry_list())
     == turn.papers_ahead((old partial).entry_list()) + papers.extent().papers * turn.ahead(progress)
 
@@ -403,6 +423,7 @@ fn summarize_cluster<S: Summary + Copy + Owned>(
   group: Group,
 ) -> S? {
   claim (result?.extent().papers else 0) == papers_without_repeats(bank, sections)
+  claim if result is some(papers) { papers.extent().answers == answers_in(sections) }
 
   schedule = make_schedule(bank, sections, group)
   empty = Progress { drawn: List.filled(sections.size, 0), used: [] }
@@ -410,7 +431,10 @@ fn summarize_cluster<S: Summary + Copy + Owned>(
   var partial = Map<Progress, S>()
   partial[empty] = S.blank(nat(1))
   for position, batch in schedule.batches {
-    invariant every progress, _ in partial { schedule.turn(position).allows(progress) }
+    invariant every progress, summary in partial {
+      schedule.turn(position).admits(progress, summary)
+    }
+
     invariant schedule.turn(position).papers_ahead(partial.entry_list())
       == papers_without_repeats(bank, sections)
 
@@ -498,12 +522,14 @@ pub fn summarize<S: Summary + Copy + Owned>(
 ) -> S? {
   // It stands for exactly as many papers as there are that repeat no question.
   claim (result?.extent().papers else 0) == papers_without_repeats(bank, sections)
+  claim if result is some(papers) { papers.extent().answers == answers_in(sections) }
 
   found = clusters(bank, sections)
   proof clusters_give_every_paper(bank, found, sections)
   var whole = S.blank(nat(1))
   for at, cluster in found {
     invariant whole.extent().papers == papers_from_clusters(bank, found[..at])
+    invariant whole.extent().answers == answers_in(found[..at].flat_map(each => each))
 
     proof one_more_cluster(bank, found, sections, at)
     summary = summarize_cluster<S>(bank, cluster, group) else {

@@ -3,9 +3,14 @@ import parallel
 import ./exam { Exam, Group, Plan, Question }
 import ./fraction { Fraction }
 import ./papers
-import ./scores { Scores }
+import ./scores { Scores, certainty }
 
 pub fn pass_chance(bank: [Question], plan: Plan, group: Group) -> Fraction {
+  // It's out of the papers that repeat no question, times the outcomes of each one's answers.
+  claim result.denominator.value()
+    == papers.papers_without_repeats(bank, plan.sections)
+      * certainty.power(papers.answers_in(plan.sections))
+
   papers.summarize_plan<Scores>(bank, plan, group).chance_of_at_least(plan.pass_mark)
 }
 

@@ -13,6 +13,8 @@ pub type Scores { weights: Map<Int, Nat>, total: Nat, stands_for: ProofOnly<Exte
   // The chances total exactly one. `total` is worked out separately, and never by adding them up.
   claim weight_sum(@weights) == @total.value()
   claim @total.value() > 0
+  // Every paper has the same weight.
+  claim @total.value() == @stands_for.papers * certainty.power(@stands_for.answers)
 
 pub data ScoreChance { score: Int, chance: Fraction }
 
@@ -36,18 +38,27 @@ pub Scores is Summary {
   fn blank(count: PaperCount) -> Scores {
     var weights = Map<Int, Nat>()
     add_weight(edit weights, 0, count)
-    Scores { weights, total: count, stands_for: proof_only(Extent { papers: count.value() }) }
+    Scores {
+      weights,
+      total: count,
+      stands_for: proof_only(Extent { papers: count.value(), answers: 0 }),
+    }
   }
 
   fn of_answer(marks: Int, rate: Percent) -> Scores {
     var weights = Map<Int, Nat>()
     add_weight(edit weights, 0, nat(certainty - rate.units))
     add_weight(edit weights, marks, nat(rate.units))
-    Scores { weights, total: nat(certainty), stands_for: proof_only(Extent { papers: 1 }) }
+    Scores {
+      weights,
+      total: nat(certainty),
+      stands_for: proof_only(Extent { papers: 1, answers: 1 }),
+    }
   }
 
   fn followed_by(self, other: Scores) -> Scores {
     var weights = Map<Int, Nat>()
+    proof power_of_sum(certainty, @stands_for.answers, other.stands_for.answers)
     firsts = @weights.entry_list()
     seconds = other.weights.entry_list()
     for i, first in firsts {
@@ -64,7 +75,7 @@ pub Scores is Summary {
     Scores {
       weights,
       total: @total.mul(other.total),
-      stands_for: proof_only(Extent { papers: @stands_for.papers * other.stands_for.papers }),
+      stands_for: proof_only(@stands_for.followed_by(other.stands_for)),
     }
   }
 
@@ -77,7 +88,7 @@ pub Scores is Summary {
     }
 
     @total = @total.add(other.total)
-    @stands_for = proof_only(Extent { papers: @stands_for.papers + other.stands_for.papers })
+    @stands_for = proof_only(@stands_for.merged(other.stands_for))
   }
 }
 

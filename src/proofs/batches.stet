@@ -9,8 +9,14 @@ spec data Meeting { section: Int, questions: List<Bool> }
 spec fn Meeting.has(self, id: Int) -> Bool { 0 <= id < @questions.size and @questions[id] }
 
 // What the sections ask for, and a meeting for each batch, in the order that they're drawn.
-spec data Agenda { bank_size: Int, demands: List<Demand>, meetings: List<Meeting> }
-  where bank_size >= 0
+spec type Agenda {
+  bank_size: Int,
+  sections: List<Section>,
+  demands: List<Demand>,
+  meetings: List<Meeting>,
+} where bank_size >= 0
+  claim @demands.size == @sections.size
+  claim every at, section in @sections { @demands[at].wanted == section.draw }
 
 spec fn Agenda.ids(self) -> [Int] { range_list(0, @bank_size) }
 
@@ -33,11 +39,11 @@ spec fn Agenda.next_meeting(self, from: Int, id: Int) -> Int {
   if from == @meetings.size or @meetings[from].has(id) { from } else { @next_meeting(from + 1, id) }
 }
 
-// True if two sections draw as many questions, and have the same ones still to meet.
+// True if two sections are equal, and have the same ones still to meet.
 spec fn Agenda.are_twins(self, from: Int, a: Int, b: Int) -> Bool {
   0 <= a < @demands.size
     and 0 <= b < @demands.size
-    and @demands[a].wanted == @demands[b].wanted
+    and @sections[a] == @sections[b]
     and every id in 0..@bank_size { @offers(from, a, id) == @offers(from, b, id) }
 }
 
@@ -150,7 +156,7 @@ spec fn Sorting.agenda(self) -> Agenda {
   opaque
 
   claim result.bank_size == @bank.size and result.demands == demands_of(@bank, @sections)
-  claim result.meetings.size == @kinds.size
+  claim result.meetings.size == @kinds.size and result.sections == @sections
   claim every at, meeting in result.meetings {
     meeting.section == @kinds[at].first()
       and meeting.questions.size == @bank.size
@@ -159,6 +165,7 @@ spec fn Sorting.agenda(self) -> Agenda {
 
   Agenda {
     bank_size: @bank.size,
+    sections: @sections,
     demands: demands_of(@bank, @sections),
     meetings: @kinds.map(kind => @meeting(kind)),
   }

@@ -325,30 +325,30 @@ pub spec fn is_shuffled_at<T: Exact>(places: [Int], a: [T], b: [T]) -> Bool {
     and is_permutation(places.map(at => a[at]), places.map(at => b[at]))
 }
 
-pub proof fn a_shuffle_is_a_permutation(places: [Int], a: [Demand], b: [Demand]) {
+pub proof fn a_shuffle_is_a_permutation<T: Exact>(places: [Int], a: [T], b: [T]) {
   require is_shuffled_at(places, a, b)
   claim is_permutation(a, b)
 
-  prove every demand in a + b { a.count_of(demand) == b.count_of(demand) } by {
-    other_places_count_alike(places, a, b, demand)
-    permutation_count_of(places.map(at => a[at]), places.map(at => b[at]), demand)
+  prove every item in a + b { a.count_of(item) == b.count_of(item) } by {
+    other_places_count_alike(places, a, b, item)
+    permutation_count_of(places.map(at => a[at]), places.map(at => b[at]), item)
   }
 }
 
-proof fn other_places_count_alike(places: [Int], a: [Demand], b: [Demand], demand: Demand) {
+proof fn other_places_count_alike<T: Exact>(places: [Int], a: [T], b: [T], item: T) {
   require a.size == b.size, places.all_distinct(at => at), every at in places { 0 <= at < a.size }
-  require every at in 0..a.size { places.has(at) or a[at] == b[at] }
+  require every at in 0..a.size { places.has(at) or identical(a[at], b[at]) }
   decreases places.size
-  claim a.count_of(demand) - places.map(at => a[at]).count_of(demand)
-    == b.count_of(demand) - places.map(at => b[at]).count_of(demand)
+  claim a.count_of(item) - places.map(at => a[at]).count_of(item)
+    == b.count_of(item) - places.map(at => b[at]).count_of(item)
 
   if places.last() is some(last) {
     rest = places[..places.size - 1]
     closer = b.with_item_at(last, a[last])
-    other_places_count_alike(rest, a, closer, demand)
-    prove places.map(at => a[at]) == rest.map(at => a[at]) + [a[last]]
-    prove places.map(at => b[at]) == rest.map(at => closer[at]) + [b[last]]
+    other_places_count_alike(rest, a, closer, item)
+    prove identical(places.map(at => a[at]), rest.map(at => a[at]) + [a[last]])
+    prove identical(places.map(at => b[at]), rest.map(at => closer[at]) + [b[last]])
   } else {
-    prove a == b
+    prove identical(a, b)
   }
 }

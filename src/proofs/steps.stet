@@ -19,6 +19,16 @@ spec fn Turn.allows(self, progress: Progress) -> Bool {
     and every at in progress.used { @position <= at < @schedule.batches.size }
 }
 
+// How many of each section's drawn questions are answered.
+spec fn Agenda.answered(self, drawn: [Int]) -> [Int] {
+  range_list(0, @sections.size).map(at => min(drawn.get(at) else 0, @sections[at].answer))
+}
+
+// True if a summary could be that of the papers that have made some progress by this turn.
+spec fn Turn.admits<S: Summary>(self, progress: Progress, summary: S) -> Bool {
+  @allows(progress) and summary.extent().answers == @agenda().answered(progress.drawn).sum()
+}
+
 spec fn Turn.ahead(self, progress: Progress) -> Int {
   opaque
   @completions(@schedule.draft(progress))
@@ -147,6 +157,39 @@ proof fn a_step_keeps_its_papers(turn: Turn, before: Progress, count: Int, after
 
   prove turn.next().can_have(stored) and turn.next().ahead(after) == turn.next().completions(closed)
   completions_for_a_count(turn, start, count, available)
+}
+
+proof fn a_step_adds_its_answers(turn: Turn, before: Progress, count: Int, after: Progress) {
+  require turn.left() > 0, turn.allows(before), count >= 0
+
+  (agenda, batch) = (turn.agenda(), turn.batch())
+
+  require before.leads_to(after, count, batch, turn.position),
+    0 <= batch.section < before.drawn.size
+
+  limit = agenda.sections[batch.section].answer
+  to_answer = max(limit - before.drawn[batch.section], 0)
+  claim agenda.answered(after.drawn).sum()
+    == agenda.answered(before.drawn).sum() + min(count, to_answer)
+
+  unfold agenda.matches(batch, turn.position)
+  drawn = added_at(before.drawn, batch.section, count)
+  (a, b) = (agenda.answered(drawn), agenda.answered(after.drawn))
+  prove a == added_at(agenda.answered(before.drawn), batch.section, min(count, to_answer))
+  (unsorted, sorted) = (batch.twins.map(at => drawn[at]), batch.twins.map(at => after.drawn[at]))
+  prove batch.twins.map(at => a[at]) == unsorted.map(held => min(held, limit))
+  prove batch.twins.map(at => b[at]) == sorted.map(held => min(held, limit))
+  permutation_map(unsorted, sorted, held => min(held, limit))
+  counting.a_shuffle_is_a_permutation(batch.twins, a, b)
+  prove a.sum() == b.sum() by { permutation_sum(a, b, answered => answered) }
+  prove a.sum() == agenda.answered(before.drawn).sum() + min(count, to_answer) by {
+    adding_raises_the_sum(agenda.answered(before.drawn), batch.section, min(count, to_answer))
+  }
+}
+
+proof fn adding_raises_the_sum(counts: [Int], at: Int, extra: Int) {
+  require 0 <= at < counts.size
+  claim added_at(counts, at, extra).sum() == counts.sum() + extra
 }
 
 // True if a section that drew this many questions from a batch would be neither overfull, nor too
