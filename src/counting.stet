@@ -47,3 +47,20 @@ spec fn ways_giving(id: Int, demands: [Demand], taker: Int) -> Int {
     0
   }
 }
+
+// A check on that definition. If papers could repeat a question, they could be larger than the
+// bank.
+pub proof fn no_paper_outgrows_the_bank(questions: Int, demands: [Demand]) {
+  require 0 <= questions < demands.sum(demand => demand.wanted)
+  decreases questions
+  claim ways(questions, demands) == 0
+
+  if questions == 0 { return }
+  id = questions - 1
+  prove every at in 0..demands.size { ways_giving(id, demands, at) == 0 } by {
+    no_paper_outgrows_the_bank(id, after_giving(demands, at))
+  }
+
+  no_paper_outgrows_the_bank(id, demands)
+  last_is_left_or_used(id, demands)
+}

@@ -2,7 +2,7 @@
 import ./entries { Entry, Field, Keyword, Mistake, name_key }
 import ./exam { Exam, Group, Percent, Plan, Question, Rates, Section }
 import ./luck { Moments }
-import ./papers
+import ./papers { papers_without_repeats }
 import ./scores { certainty }
 
 // Each topic as it was first spelled, by its `name_key`.
@@ -113,7 +113,16 @@ fn read_pass_mark(field: Field, full_marks: Int) -> Int {
   fail field.expected("a percentage or a mark from 0 to {full_marks}")
 }
 
+fn can_be_filled(bank: [Question], sections: [Section]) -> Bool {
+  claim result == (papers_without_repeats(bank, sections) > 0)
+
+  nobody = Group { name: "", pupils: 1, covered: Set() }
+  papers.summarize<Moments>(bank, sections, nobody) is not none
+}
+
 fn read_plan(entry: Entry, section_lines: [Entry], bank: [Question]) -> Plan {
+  claim if succeeds { papers_without_repeats(bank, result.sections) > 0 }
+
   pass = entry.fields(["pass"]).required("pass")
   sections = section_lines.map(line => read_section(line, bank))
   if sections.is_empty() {
@@ -126,8 +135,7 @@ fn read_plan(entry: Entry, section_lines: [Entry], bank: [Question]) -> Plan {
       else fail entry.mistake("this plan has too many marks to count")
   }
 
-  nobody = Group { name: "", pupils: 1, covered: Set() }
-  if papers.summarize<Moments>(bank, sections, nobody) is none {
+  if not can_be_filled(bank, sections) {
     fail entry.mistake("this plan's sections can't all be filled without repeating a question")
   }
 
@@ -164,6 +172,11 @@ fn read_plans(lines: [Entry], bank: [Question]) -> List<Plan> {
 }
 
 pub fn parse(text: Str) -> Exam {
+  // No plan is accepted that would have to repeat a question.
+  claim if succeeds {
+    every plan in result.plans { papers_without_repeats(result.bank, plan.sections) > 0 }
+  }
+
   lines = entries.read_all(text)
   syllabus = read_syllabus(lines_of(:topics, lines))
   rates = read_rates(lines_of(:rates, lines))
