@@ -48,6 +48,7 @@ test "a name that's unknown or repeated is refused" {
   expect complaint("Дроби,", "Angles,") == "1: topic 'angles' is listed twice"
   expect complaint("question 2", "question 1") == "4: there's already a question named '1'"
   expect complaint("group B", "group a") == "6: there's already a group named 'a'"
+  expect complaint("plan Algebra", "plan both") == "9: there's already a plan named 'both'"
 }
 
 test "a missing, misplaced or contradictory line is refused" {
@@ -67,6 +68,8 @@ test "a plan that can't be drawn or passed is refused" {
     == "7: this plan's sections can't all be filled without repeating a question"
   expect complaint("pass 2", "pass 3")
     == "9: 'pass' takes a percentage or a mark from 0 to 2, not '3'"
+  expect complaint("pass 2", "pass -1")
+    == "9: 'pass' takes a percentage or a mark from 0 to 2, not '-1'"
   expect complaint("marks 2", "marks {Int.max_value()}")
     == "7: this plan has too many marks to count"
 }

@@ -2,6 +2,9 @@ import ./exam { Group }
 import ./exam_file
 import ./fraction { Fraction }
 import ./model
+import ./papers { summarize }
+import ./scores { Scores }
+import ./walk_model
 
 test "each lesson's effect matches the model, and none lowers a group's chance" {
   small = model.valid_exam(each(0..100)) else return
@@ -14,6 +17,19 @@ test "each lesson's effect matches the model, and none lowers a group's chance" 
       expected = Fraction(model.pass_weight(small.bank, plan, taught), total)
       expect lesson.after.chances[at].compare(expected) == 0
       expect lesson.after.chances[at].compare(catch_up.before.chances[at]) >= 0
+    }
+  }
+}
+
+test "on larger exams, no lesson lowers the chance of reaching any mark" {
+  medium = walk_model.medium_exam(each(0..60))
+  plan = medium.plans[0]
+  group = medium.groups[0]
+  before = summarize<Scores>(medium.bank, plan.sections, group) else return
+  for topic in medium.topics {
+    after = papers.summarize_plan<Scores>(medium.bank, plan, group.after_lesson(topic))
+    for mark in 0..=plan.full_marks() {
+      expect after.chance_of_at_least(mark).compare(before.chance_of_at_least(mark)) >= 0
     }
   }
 }

@@ -1,3 +1,4 @@
+import ./exam { Section }
 import ./model
 import ./papers { summarize }
 
@@ -28,4 +29,20 @@ test "the draw's share of the variance matches the model" {
   (between, overall) = model.variances(small.bank, sections, small.groups[0])
   expected = if overall == 0 { Fraction(0) } else { Fraction(between, overall) }
   expect moments.share_of_draw().compare(expected) == 0
+}
+
+// The mean is 34.56%, and each paper's is 22.22 points from it.
+test "the luck of the draw is exact for rates in hundredths of a percent" {
+  rates = Rates { taught: 56.78, untaught: 12.34 }
+  taught = Question { marks: 3, pool: none, needs: [], rates }
+  bank = [taught, Question { ..taught, needs: ["a"] }]
+  section = Section { marks: 3, pools: none, draw: 1, answer: 1 }
+  plan = Plan { name: "A", pass_mark: 3, sections: [section] }
+  group = Group { name: "A", pupils: 1, covered: Set() }
+  share = papers.summarize_plan<Moments>(bank, plan, group).share_of_draw()
+  expect share.compare(Fraction(2222 * 2222, 3456 * 6544)) == 0
+
+  extremes = papers.summarize_plan<Extremes>(bank, plan, group)
+  expect extremes.lowest_chance(3).compare(Fraction(1234, 10_000)) == 0
+  expect extremes.highest_chance(3).compare(Fraction(5678, 10_000)) == 0
 }
