@@ -62,5 +62,4 @@ pub proof fn no_paper_outgrows_the_bank(questions: Int, demands: [Demand]) {
   }
 
   no_paper_outgrows_the_bank(id, demands)
-  last_is_left_or_used(id, demands)
 }

@@ -115,8 +115,6 @@ pub fn total(fractions: [Fraction]) -> Fraction {
 
   var sum = fractions[0]
   for at in 1..fractions.size {
-    invariant sum.ratio().is_worth(sum_of(terms[..at]))
-
     spec before = sum.ratio()
     sum = sum.plus(fractions[at])
     proof adding_keeps_worth(before, sum_of(terms[..at]), terms[at], sum.ratio())
@@ -186,15 +184,6 @@ pub fn find_highest(fractions: [Fraction], tiebreaks: [Fraction]) -> Int {
 proof fn adding_keeps_worth(a: Ratio, b: Ratio, term: Ratio, sum: Ratio) {
   require a.is_worth(b), sum.is_worth(a.plus(term))
   claim sum.is_worth(b.plus(term))
-
-  prove a.plus(term).is_worth(b.plus(term))
-
-  worth_is_transitive(sum, a.plus(term), b.plus(term))
-}
-
-proof fn worth_is_transitive(a: Ratio, b: Ratio, c: Ratio) {
-  require a.is_worth(b), b.is_worth(c)
-  claim a.is_worth(c)
 }
 
 pub proof fn order_is_transitive(a: Fraction, b: Fraction, c: Fraction) {

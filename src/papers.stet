@@ -171,20 +171,9 @@ fn count_question(
         }
     }
 
-    invariant every at in index..sections.size {
-      if sections[at].suits(question) {
-        any other: Kind {
-          other.first() == at and other.includes(question, sections, group)
-        }
-      }
-    }
-
     if not section.can_draw(question) { continue }
     kind.sections.insert(0, index)
     prove kind.includes(question, sections, group) and kind.first() == index
-    prove every other: Kind {
-      if other.includes(question, sections, group) and other.first() == index { other == kind }
-    }
 
     sizes.increment(kind)
   }
@@ -200,10 +189,6 @@ fn count_kinds(bank: [Question], sections: [Section], group: Group) -> Map<Kind,
   for done, question in bank {
     invariant every kind: Kind {
       (sizes.get(kind) else 0) == bank[..done].count(each => kind.includes(each, sections, group))
-    }
-
-    invariant every kind: Kind {
-      sizes.has(kind) == any each in bank[..done] { kind.includes(each, sections, group) }
     }
 
     invariant every each in bank[..done] {
@@ -295,21 +280,13 @@ fn Progress.after_drawing(self, count: Int, batch: Batch, position: Int) -> Prog
 
   var after = self
   after.drawn[batch.section] += count
-  prove after.drawn == added_at(@drawn, batch.section, count)
   sort_among_twins(edit after.drawn, batch.twins)
 
   after.used.retain(at => at != position)
   spec kept = after.used
   prove kept.size == @used.size - @used_in(position)
-  prove every later: Int { later == position or after.used_in(later) == @used_in(later) }
   if batch.next is some(next) {
     after.used.grow_to(@used.size + count, next)
-    spec moved = after.used[kept.size..]
-    prove after.used == kept + moved
-    prove every later: Int {
-      moved.count(at => at == later) == if later == next { moved.size } else { 0 }
-    }
-
     after.used.sort()
   }
 
@@ -333,15 +310,12 @@ fn draw_batch<S: Summary + Copy + Owned>(
   batch = schedule.batches[position]
   var answers: List<S> = [S.blank(nat(1))]
   for count in 0..min(batch.size, section.answer) {
-    invariant every at, run in answers { run.extent() == Extent { papers: 1, answers: at } }
-
     answers.push(answers[count].followed_by(S.of_answer(section.marks, batch.rate)))
   }
 
   spec turn = schedule.turn(position)
   var extended = Map<Progress, S>()
   for progress, summary in partial {
-    invariant every later, papers in extended { turn.next().admits(later, papers) }
     invariant turn.next().papers_ahead(extended.entry_list())
         + turn.papers_ahead(_rest.entry_list())
       == turn.papers_ahead(partial.entry_list())

@@ -70,6 +70,10 @@ pub Scores is Summary {
 
         add_weight(edit weights, first.key + second.key, first.value.mul(second.value))
       }
+
+      // These two steps save a long search.
+      prove weight_sum(weights) == earlier + first.value.value() * other.total.value()
+      prove entry_sum(firsts[..i + 1]) == entry_sum(firsts[..i]) + first.value.value()
     }
 
     Scores {

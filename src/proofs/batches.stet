@@ -198,17 +198,6 @@ proof fn a_section_meets_a_question_once(sorting: Sorting, from: Int, section: I
   claim agenda.offers(from, section, id)
     == (sorting.sections[section].suits(sorting.bank[id])
       and sorting.position_of(section, id) >= from)
-
-  unfold agenda.offers(from, section, id)
-  if sorting.sections[section].suits(sorting.bank[id]) {
-    position = sorting.position_of(section, id)
-    prove agenda.meetings[position].has(id)
-    prove every at, meeting in agenda.meetings {
-      if meeting.section == section and meeting.has(id) { at == position }
-    } by {
-      sections_meet_a_question_in_turn(sorting, at, position, id)
-    }
-  }
 }
 
 // True if each section meets just the questions that it can draw.
@@ -223,12 +212,6 @@ proof fn every_question_is_offered(sorting: Sorting) {
 
   agenda = sorting.agenda()
   claim agenda.is_complete()
-
-  prove every section, demand in agenda.demands {
-    every id in 0..agenda.bank_size { agenda.offers(0, section, id) == demand.accepts(id) }
-  } by {
-    a_section_meets_a_question_once(sorting, 0, section, id)
-  }
 }
 
 spec fn Kind.follows(self, other: Kind) -> Bool {
@@ -245,7 +228,6 @@ proof fn next_is_the_next_meeting(sorting: Sorting, position: Int, id: Int) {
   claim every at, other in sorting.kinds { other.follows(kind) == (at == next) }
 
   a_section_meets_a_question_once(sorting, position + 1, kind.first(), id)
-  sections_meet_a_question_in_turn(sorting, position, sorting.position_of(kind.first(), id), id)
   rest = takers(sorting.sections, sorting.bank[id], kind.first() + 1)
   prove kind.sections[1..] == rest
   takers_start_at_the_first(sorting.sections, sorting.bank[id], kind.first() + 1)
@@ -258,8 +240,6 @@ proof fn next_is_the_next_meeting(sorting: Sorting, position: Int, id: Int) {
     sections_meet_a_question_in_turn(sorting, position, follower, id)
     prove agenda.meetings[follower].has(id)
     sections_meet_a_question_in_turn(sorting, next, follower, id)
-    prove next == follower
-    prove sorting.kinds[next].follows(kind)
   }
 }
 
@@ -281,7 +261,6 @@ proof fn equal_sections_are_twins(sorting: Sorting, from: Int, a: Int, b: Int) {
     if agenda.offers(from, a, id) { agenda.offers(from, b, id) }
   } by {
     a_section_meets_a_question_once(sorting, from, a, id)
-    a_section_meets_a_question_once(sorting, from, b, id)
     sections_meet_a_question_in_turn(
       sorting,
       sorting.position_of(a, id),
@@ -289,8 +268,6 @@ proof fn equal_sections_are_twins(sorting: Sorting, from: Int, a: Int, b: Int) {
       id,
     )
   }
-
-  prove agenda.ids().count(id => agenda.offers(from, b, id) and not agenda.offers(from, a, id)) == 0
 }
 
 // True if `to_come` has how many questions each section meets from position `from` on.
@@ -313,19 +290,6 @@ proof fn a_batch_leaves_fewer_to_come(sorting: Sorting, position: Int, section: 
     if meeting.has(id) { not agenda.offers(position + 1, meeting.section, id) }
   } by {
     next_is_the_next_meeting(sorting, position, id)
-  }
-
-  offered_now_or_later(agenda, position, section)
-}
-
-proof fn offered_now_or_later(agenda: Agenda, position: Int, section: Int) {
-  require 0 <= position < agenda.meetings.size
-
-  meeting = agenda.meetings[position]
-  claim every id in 0..agenda.bank_size {
-    agenda.offers(position, section, id)
-      == ((section == meeting.section and meeting.has(id))
-        or agenda.offers(position + 1, section, id))
   }
 }
 

@@ -24,9 +24,7 @@ spec fn ways_using(id: Int, demands: [Demand]) -> Int {
 
 proof fn last_is_left_or_used(id: Int, demands: [Demand]) {
   require id >= 0
-  claim ways(id + 1, demands) == ways(id, demands) + ways_using(id, demands) by {
-    unfold ways(id + 1, demands)
-  }
+  claim ways(id + 1, demands) == ways(id, demands) + ways_using(id, demands)
 }
 
 // `ways_giving`, for a section that's named by its demand and not by its position.
@@ -40,18 +38,14 @@ pub proof fn order_of_sections_is_ignored(questions: Int, a: [Demand], b: [Deman
   decreases (max(questions, 0), 0)
   claim ways(questions, a) == ways(questions, b)
 
-  if questions <= 0 {
-    permutation_all(a, b, demand => demand.wanted == 0)
-    permutation_all(b, a, demand => demand.wanted == 0)
-    return
-  }
+  if questions <= 0 { return }
 
   id = questions - 1
   sum_by_demand(id, a, a)
   sum_by_demand(id, a, b)
+
+  // Both are now sums of one function, over the same demands.
   permutation_sum(a, b, taker => ways_giving_to(id, a, taker))
-  last_is_left_or_used(id, a)
-  last_is_left_or_used(id, b)
 }
 
 proof fn sum_by_demand(id: Int, a: [Demand], b: [Demand]) {
@@ -69,10 +63,7 @@ proof fn equal_demands_give_alike(id: Int, a: [Demand], b: [Demand], at: Int) {
   decreases (id, 1)
   claim ways_giving(id, b, at) == ways_giving_to(id, a, b[at])
 
-  permutation_has_same_items(a, b)
   twin = a.find(b[at]) else -1
-  prove 0 <= twin < a.size and a[twin] == b[at]
-  prove is_permutation(after_giving(a, twin), after_giving(b, at))
   order_of_sections_is_ignored(id, after_giving(a, twin), after_giving(b, at))
 }
 
@@ -88,8 +79,6 @@ pub proof fn separate_draws_multiply(questions: Int, a: [Demand], b: [Demand]) {
 
   if questions <= 0 { return }
   id = questions - 1
-  last_is_left_or_used(id, a)
-  last_is_left_or_used(id, b)
   if is_wanted(id, a) {
     one_side_takes(id, a, b)
   } else {
@@ -119,12 +108,7 @@ proof fn one_side_takes(id: Int, a: [Demand], b: [Demand]) {
   sum_bounds(range_list(0, b.size), at => ways_giving(id, b, at), 0, 0)
   sum_bounds(range_list(a.size, a.size + b.size), at => ways_giving(id, a + b, at), 0, 0)
   range_list_join(0, a.size, a.size + b.size)
-  prove ways_using(id, a + b) == ways(id, b) * ways_using(id, a)
-  prove ways_using(id, b) == 0
   separate_draws_multiply(id, a, b)
-  last_is_left_or_used(id, a)
-  last_is_left_or_used(id, b)
-  last_is_left_or_used(id, a + b)
 }
 
 proof fn one_section_takes(id: Int, a: [Demand], b: [Demand], at: Int) {
@@ -132,11 +116,6 @@ proof fn one_section_takes(id: Int, a: [Demand], b: [Demand], at: Int) {
   require every other in 0..id { not (is_wanted(other, a) and is_wanted(other, b)) }
   decreases (id, 1)
   claim ways_giving(id, a + b, at) == ways(id, b) * ways_giving(id, a, at)
-
-  prove after_giving(a + b, at) == after_giving(a, at) + b
-  prove every other in 0..id {
-    if is_wanted(other, after_giving(a, at)) { is_wanted(other, a) }
-  }
 
   separate_draws_multiply(id, after_giving(a, at), b)
 }
@@ -161,8 +140,6 @@ pub proof fn later_questions_are_ignored(questions: Int, a: [Demand], b: [Demand
   }
 
   later_questions_are_ignored(id, a, b)
-  last_is_left_or_used(id, a)
-  last_is_left_or_used(id, b)
 }
 
 // A question that's offered to a section, and the demands before it and after each answer.
@@ -201,8 +178,6 @@ pub proof fn offer_is_declined_or_accepted(questions: Int, offer: Offer) {
   (open, declined, accepted) = (offer.open, offer.declined, offer.accepted)
   takers = range_list(0, open.size)
   last_is_left_or_used(id, open)
-  last_is_left_or_used(id, declined)
-  last_is_left_or_used(id, accepted)
   if id == offer.id {
     later_questions_are_ignored(id, open, declined)
     later_questions_are_ignored(id, after_giving(open, offer.taker), accepted)
@@ -253,7 +228,6 @@ pub proof fn no_way_to_meet(questions: Int, demands: [Demand], section: Int) {
   }
 
   no_way_to_meet(id, demands, section)
-  last_is_left_or_used(id, demands)
 }
 
 pub proof fn unwanted_questions_are_ignored(questions: Int, demands: [Demand]) {
@@ -263,9 +237,7 @@ pub proof fn unwanted_questions_are_ignored(questions: Int, demands: [Demand]) {
 
   if questions <= 0 { return }
   id = questions - 1
-  prove every at in 0..demands.size { ways_giving(id, demands, at) == 0 }
   unwanted_questions_are_ignored(id, demands)
-  last_is_left_or_used(id, demands)
 }
 
 // Adds up `values[picked + count]` over every subset of some items, where `count` is its size.
@@ -290,8 +262,6 @@ pub proof fn last_item_is_left_or_picked(items: Int, picked: Int, values: [Int])
     == sum_over_subsets(items, picked, values) + sum_over_subsets(items, picked + 1, values)
 
   pascals_rule(items + 2, items, picked, values)
-  prove subsets_below(items + 2, items, picked, values)
-    == subsets_below(items + 1, items, picked, values)
 }
 
 proof fn pascals_rule(limit: Int, items: Int, picked: Int, values: [Int]) {
@@ -301,10 +271,7 @@ proof fn pascals_rule(limit: Int, items: Int, picked: Int, values: [Int]) {
     == subsets_below(limit, items, picked, values)
       + subsets_below(limit - 1, items, picked + 1, values)
 
-  if limit > 0 {
-    pascals_rule(limit - 1, items, picked, values)
-    prove binomial(items + 1, limit - 1) == binomial(items, limit - 1) + binomial(items, limit - 2)
-  }
+  if limit > 0 { pascals_rule(limit - 1, items, picked, values) }
 }
 
 pub proof fn zeros_add_nothing(from: Int, to: Int, items: Int, values: [Int]) {
@@ -331,7 +298,6 @@ pub proof fn a_shuffle_is_a_permutation<T: Exact>(places: [Int], a: [T], b: [T])
 
   prove every item in a + b { a.count_of(item) == b.count_of(item) } by {
     other_places_count_alike(places, a, b, item)
-    permutation_count_of(places.map(at => a[at]), places.map(at => b[at]), item)
   }
 }
 
@@ -346,9 +312,6 @@ proof fn other_places_count_alike<T: Exact>(places: [Int], a: [T], b: [T], item:
     rest = places[..places.size - 1]
     closer = b.with_item_at(last, a[last])
     other_places_count_alike(rest, a, closer, item)
-    prove identical(places.map(at => a[at]), rest.map(at => a[at]) + [a[last]])
     prove identical(places.map(at => b[at]), rest.map(at => closer[at]) + [b[last]])
-  } else {
-    prove identical(a, b)
   }
 }

@@ -140,7 +140,6 @@ proof fn completions_for_a_count(turn: Turn, draft: Draft, count: Int, most: Int
     values.get(count) == turn.next().completions(turn.closing(turn.drawing(draft, count)))
   }
 
-  unfold turn.completions_by_count(draft, most)
   if most >= 0 { completions_for_a_count(turn, draft, count, most - 1) }
 }
 
@@ -156,7 +155,6 @@ proof fn available_means_not_on_the_paper(turn: Turn, draft: Draft, paper: Paper
   claim turn.available(draft) == turn.unused(paper, agenda.bank_size)
 
   unfold agenda.matches(turn.batch(), turn.position)
-  unfold turn.waiting(paper, turn.position)
   prove turn.waiting(paper, turn.position)
     == agenda.ids().count(id => turn.meets(id) and paper.has(id))
   prove turn.batch().size == agenda.ids().count(id => turn.meets(id))
@@ -207,7 +205,6 @@ proof fn used_questions_move_on(turn: Turn, paper: Paper, later: Int) {
   claim turn.next().waiting(paper, later) == turn.waiting(paper, later) + arriving
 
   agenda = turn.agenda()
-  unfold agenda.matches(turn.batch(), turn.position)
   prove every id in 0..agenda.bank_size {
     now = agenda.next_meeting(turn.position, id)
     (agenda.next_meeting(turn.position + 1, id) == later)
@@ -224,15 +221,11 @@ proof fn counts_are_enough(turn: Turn, draft: Draft, paper: Paper) {
 
   claim turn.completions(draft) == turn.ways_from(draft.drawn, paper)
 
-  unfold turn.completions(draft)
   if turn.left() == 0 {
     demands = turn.remaining(draft.drawn, paper, agenda.bank_size)
     counting.unwanted_questions_are_ignored(agenda.bank_size, demands)
-    prove (draft.drawn == agenda.demands.map(demand => demand.wanted))
-      == every demand in demands { demand.wanted == 0 }
   } else {
     available_means_not_on_the_paper(turn, draft, paper)
-    prove turn.drawing(draft, 0) == draft
     a_batch_offers_each_subset(turn, draft, 0, paper, agenda.bank_size)
   }
 }
@@ -302,13 +295,9 @@ proof fn settling_a_question(turn: Turn, drawn: [Int], paper: Paper, id: Int) {
   claim ways(questions, open)
     == ways(questions, declined) + if is_offered { ways(questions, accepted) } else { 0 }
 
-  unfold agenda.matches(turn.batch(), turn.position)
-  offered_now_or_later(agenda, turn.position, taker)
   prove every section in 0..drawn.size {
     agenda.offers(turn.position, section, id)
       == ((section == taker and turn.meets(id)) or agenda.offers(turn.position + 1, section, id))
-  } by {
-    offered_now_or_later(agenda, turn.position, section)
   }
 
   if is_offered {
@@ -353,8 +342,6 @@ proof fn every_paper_completes_the_empty_one(schedule: Schedule) {
   claim turn.completions(draft) == ways(questions, schedule.agenda.demands)
 
   paper = Paper { questions: schedule.agenda.ids().map(_ => false) }
-  prove every later in 0..draft.used.size { turn.waiting(paper, later) == 0 }
-  prove turn.describes(draft, paper)
   counts_are_enough(turn, draft, paper)
   counting.later_questions_are_ignored(
     questions,

@@ -54,10 +54,7 @@ proof fn available_questions_can_be_drawn(turn: Turn, draft: Draft, count: Int) 
   decreases count
   claim turn.can_have(turn.drawing(draft, count))
 
-  if count == 0 {
-    prove turn.drawing(draft, 0) == draft
-    return
-  }
+  if count == 0 { return }
 
   available_questions_can_be_drawn(turn, draft, count - 1)
   prove every paper: Paper {
@@ -75,7 +72,6 @@ proof fn one_more_can_be_drawn(turn: Turn, draft: Draft, count: Int, paper: Pape
     count < turn.available(draft)
   claim turn.can_have(turn.drawing(draft, count + 1))
 
-  available_means_not_on_the_paper(turn, turn.drawing(draft, count), paper)
   unused = turn.agenda().ids().find_where(id => turn.meets(id) and not paper.has(id))
   drawing_adds_a_new_question(turn, draft, count, paper, unused else -1)
 }
@@ -92,11 +88,7 @@ proof fn twins_can_swap(turn: Turn, paper: Paper, drawn: [Int], swapped: [Int]) 
   b = turn.next().remaining(swapped, paper, agenda.bank_size)
   wanted = agenda.demands[batch.section].wanted
   candidates = a[batch.section].candidates
-  prove every twin in batch.twins {
-    a[twin].candidates == candidates and b[twin].candidates == candidates
-  }
 
-  prove every at in 0..a.size { a[at].candidates == b[at].candidates }
   (before, after) = (batch.twins.map(at => drawn[at]), batch.twins.map(at => swapped[at]))
   prove batch.twins.map(at => a[at])
     == before.map(count => Demand { wanted: wanted - count, candidates })
@@ -131,15 +123,10 @@ proof fn a_step_keeps_its_papers(turn: Turn, before: Progress, count: Int, after
   claim turn.ahead_below(before, count + 1)
     == turn.ahead_below(before, count) + binomial(available, count) * turn.next().ahead(after)
 
-  unfold turn.allows(before)
-  unfold turn.agenda().matches(turn.batch(), turn.position)
   start = turn.schedule.draft(before)
   closed = turn.closing(turn.drawing(start, count))
   stored = turn.schedule.draft(after)
   prove turn.available(start) == available
-  prove every later in turn.position + 1..start.used.size {
-    stored.used[later] == closed.used[later]
-  }
 
   available_questions_can_be_drawn(turn, start, count)
   prove every paper: Paper {
@@ -151,11 +138,12 @@ proof fn a_step_keeps_its_papers(turn: Turn, before: Progress, count: Int, after
     closing_keeps_the_paper(turn, turn.drawing(start, count), paper)
     prove turn.next().describes(stored, paper)
     counts_are_enough(turn.next(), closed, paper)
+
+    // Both drafts have their true counts, which differ only by a swap of twins.
     counts_are_enough(turn.next(), stored, paper)
     twins_can_swap(turn, paper, closed.drawn, stored.drawn)
   }
 
-  prove turn.next().can_have(stored) and turn.next().ahead(after) == turn.next().completions(closed)
   completions_for_a_count(turn, start, count, available)
 }
 
@@ -182,14 +170,7 @@ proof fn a_step_adds_its_answers(turn: Turn, before: Progress, count: Int, after
   permutation_map(unsorted, sorted, held => min(held, limit))
   counting.a_shuffle_is_a_permutation(batch.twins, a, b)
   prove a.sum() == b.sum() by { permutation_sum(a, b, answered => answered) }
-  prove a.sum() == agenda.answered(before.drawn).sum() + min(count, to_answer) by {
-    adding_raises_the_sum(agenda.answered(before.drawn), batch.section, min(count, to_answer))
-  }
-}
-
-proof fn adding_raises_the_sum(counts: [Int], at: Int, extra: Int) {
-  require 0 <= at < counts.size
-  claim added_at(counts, at, extra).sum() == counts.sum() + extra
+  prove a.sum() == agenda.answered(before.drawn).sum() + min(count, to_answer)
 }
 
 // True if a section that drew this many questions from a batch would be neither overfull, nor too
@@ -211,7 +192,6 @@ proof fn unworkable_counts_lead_nowhere(turn: Turn, draft: Draft, count: Int) {
 
   agenda = turn.agenda()
   section = turn.batch().section
-  unfold agenda.matches(turn.batch(), turn.position)
   closed = turn.closing(turn.drawing(draft, count))
   available_questions_can_be_drawn(turn, draft, count)
   prove every paper: Paper {
@@ -220,7 +200,6 @@ proof fn unworkable_counts_lead_nowhere(turn: Turn, draft: Draft, count: Int) {
     closing_keeps_the_paper(turn, turn.drawing(draft, count), paper)
     counts_are_enough(turn.next(), closed, paper)
     demands = turn.next().remaining(closed.drawn, paper, agenda.bank_size)
-    prove agenda.ids().count(id => demands[section].accepts(id)) <= turn.batch().still_to_come
     counting.no_way_to_meet(agenda.bank_size, demands, section)
   }
 
@@ -240,13 +219,7 @@ proof fn skipped_counts_lose_nothing(turn: Turn, progress: Progress, from: Int, 
 
   unfold turn.allows(progress)
   prove turn.available(draft) == available
-  prove every paper: Paper {
-    if turn.describes(draft, paper) { available >= 0 }
-  } by {
-    available_means_not_on_the_paper(turn, draft, paper)
-  }
 
-  prove available >= 0
   values = turn.completions_by_count(draft, available)
   prove every count in 0..=available {
     if count < from or count >= to { values.get(count) == 0 }
@@ -256,7 +229,6 @@ proof fn skipped_counts_lose_nothing(turn: Turn, progress: Progress, from: Int, 
 
   counting.zeros_add_nothing(0, from, available, values)
   counting.zeros_add_nothing(min(to, available + 1), max(to, available + 1), available, values)
-  unfold turn.completions(draft)
 }
 
 proof fn only_full_papers_count<S: Summary>(turn: Turn, partial: Map<Progress, S>, full: Progress) {
@@ -267,7 +239,6 @@ proof fn only_full_papers_count<S: Summary>(turn: Turn, partial: Map<Progress, S
 
   prove every progress, _ in partial { turn.ahead(progress) == Int(progress == full) } by {
     unfold turn.allows(progress)
-    unfold turn.completions(turn.schedule.draft(progress))
   }
 }
 
@@ -279,7 +250,6 @@ proof fn one_more_cluster(bank: [Question], found: [List<Section>], sections: [S
   earlier = found[..at].flat_map(cluster => cluster)
   (a, b) = (demands_of(bank, earlier), demands_of(bank, found[at]))
   prove found[..at + 1].flat_map(cluster => cluster) == earlier + found[at]
-  prove demands_of(bank, earlier + found[at]) == a + b
   prove are_apart(bank, earlier, found[at])
   counting.separate_draws_multiply(bank.size, a, b)
 }
@@ -295,7 +265,6 @@ proof fn clusters_give_every_paper(bank: [Question], found: [List<Section>], sec
 
   placed = found.flat_map(cluster => cluster)
   counting.unwanted_questions_are_ignored(bank.size, [])
-  permutation_map(placed, sections, section => demand_of(bank, section))
   counting.order_of_sections_is_ignored(
     bank.size,
     demands_of(bank, placed),
