@@ -16,14 +16,16 @@
 2. No paper repeats a question, even when two sections draw from the same pool.
 3. Each group's score chances are exact, and total exactly one.
 4. No plan that was compared gives its worst-placed group a better chance than the recommended one.
-5. No other catch-up lesson would raise pass chances more than the one that's named.
+5. No other catch-up lesson would raise pass chances more than the one that's named. A lesson adds
+   just its own topic, and expected passes are each group's pupils times its chance, added up.
 6. Having covered more topics never lowers a group's chances.
 
 ## Other rules
 - Plans that tie for their worst-placed group are decided by expected passes, and then by their
   order in the file. The others in the tie are named.
 - Lessons that tie are decided by the worst-placed group's chance, and then by the order of the
-  topics. A tie for a group's own best lesson goes to the one that does more for the class.
+  topics. A tie for a group's own best lesson goes to the one that does more for the class, and
+  then to the first.
 - Lessons are tried one at a time, so two topics that only help together aren't suggested.
 - A file is refused for an unknown topic, pool or field, a repeated name, an untaught rate above the
   taught one, a pass mark above full marks, or a plan that the bank can't fill.

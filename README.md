@@ -75,19 +75,42 @@ five, and may run out of memory with a dozen. Giving that last section its own p
 
 ## What's proved and what's tested
 
-Proved, for every input:
-- A question counts as taught exactly when all its prerequisites were covered, and gets the taught
-  or untaught rate accordingly. A lesson never lowers the rate of any question.
-- The chances in a score distribution total exactly one, before they're printed.
-- Going by the computed pass chances, no plan does better for its worst-placed group than the
-  recommended one.
-- There's a lesson for every topic, and going by their computed effects, none gives more expected
-  passes than the one that's picked. None is picked exactly when none would add any.
+Proved, for every exam on which the program finishes:
+- **Taught questions.** A question counts as taught exactly when all its prerequisites were covered,
+  and gets the taught or untaught rate accordingly.
+- **No repeats.** The program counts papers without listing them. It counts exactly as many as there
+  are ways to fill the sections with questions of the right marks and pools, using none twice, and a
+  pass chance is out of that many papers of equal weight. A plan with no such paper is never
+  accepted. `ways` in src/counting.stet defines the count. The proof stops at how many papers there
+  are: the scores that they're credited with are only tested.
+- **Totals.** The chances in a score distribution total exactly one, before they're printed.
+- **Expected passes** are each group's pupils times its computed pass chance, added up, for every
+  plan and every lesson.
+- **The plan.** Going by the computed pass chances, no plan does better for its worst-placed group
+  than the recommended one.
+- **Lessons.** There's one for every topic, and its chances are those computed for the groups with
+  just that topic added. It never lowers the rate of any question. No lesson gives more expected
+  passes than the class's best, or gives a group a better chance than its own best. None is picked
+  exactly when none would raise that number.
+- **Ties** for the best plan and the best lessons are broken as NOTES.md says.
+- **The advice.** The report has "Recommended plan:" with that plan's name. It has "Best catch-up
+  lesson:" with the best lesson under that plan, or under the one that you asked for, or else says
+  that none would help. A group's row in the lesson table is built from its own best lesson and its
+  chance after that one. Putting the rows into the table, finding the plan that `--plan` names and
+  sending the report to the terminal are only tested.
 
 Only tested:
-- That no paper repeats a question, and that the chances themselves are right. They're compared, on
-  hundreds of small exams, with a model that lists every paper, choice and outcome. So are expected
-  passes, each lesson's effect, the unluckiest and luckiest papers and the draw's share.
+- That the chances themselves are right, including which questions a pupil chooses to answer.
+  They're compared with:
+  - a model that lists every paper, choice and outcome, on hundreds of small exams;
+  - a second model, on 200 exams with three to six sections and any rates, and on banks of 300
+    questions;
+  - answers that were worked out separately, for a lottery's odds and for a bank of 600 questions.
+- The unluckiest and luckiest papers, "Too little taught", the draw's share, the order of the lesson
+  table, and the rest of the report. On small exams, every line that `--exact --scores` prints is
+  compared with the first model.
 - That a lesson never lowers a group's pass chance.
-- "Too little taught", how ties are broken, a group's own best lesson, reading the file, and printing
-  the report.
+- Reading the file, its other refusals, rounding, and putting fractions in lowest terms.
+
+Nothing proves that the program finishes, or that it never stops with a panic. Its arithmetic and
+indexes are checked as it runs, where the compiler couldn't prove them safe.

@@ -3,6 +3,9 @@
 // Questions are interchangeable if they have the same success rate and fit the same sections, so
 // only how many are drawn from each such batch matters. Each section goes through its batches from
 // the highest rate down, so the first questions that it draws are the ones that a pupil answers.
+//
+// `summarize` claims to count just the papers that repeat no question. Its proof is in the parts
+// below, which are best read in the order that they're listed.
 import big { Nat }
 import ./counting { Demand, binomial, ways }
 import ./exam { Group, Percent, Plan, Question, Section }
