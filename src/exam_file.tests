@@ -80,3 +80,12 @@ test "a damaged file is read or refused, without a panic" (position: u16, new_by
   if new_byte is some(byte) { bytes[index] = byte } else { bytes.truncate(index) }
   _ = parse(bytes.utf8_lossy()) catch _ { return }
 }
+
+test "a field that has run into a name is refused" {
+  expect complaint("untaught 25%", "pool Algebra needs angles")
+    == "4: the name 'Algebra needs angles' runs into 'needs'. Separate them, or change the name"
+  expect complaint("group B:", "group B covered angles:")
+    == "6: the name 'B covered angles' runs into 'covered'. Separate them, or change the name"
+  expect complaint("pool Algebra", each("pool Algebra # hard", "pool Algebra question 3: marks 2"))
+    .starts_with("3: 'pool' takes a name with no '#' or ':' in it")
+}
