@@ -1,3 +1,5 @@
+import ./model
+
 const sample = """
   topics: Дроби, angles
   rates: taught 80%; untaught 10%
@@ -88,4 +90,45 @@ test "a field that has run into a name is refused" {
     == "6: the name 'B covered angles' runs into 'covered'. Separate them, or change the name"
   expect complaint("pool Algebra", each("pool Algebra # hard", "pool Algebra question 3: marks 2"))
     .starts_with("3: 'pool' takes a name with no '#' or ':' in it")
+}
+
+// Ways to get one of a line's separators wrong, with its fields in several orders.
+fn slips(head: Str, fields: [Text]) -> List<Text> {
+  var found = List<Text>()
+  for turn in 0..fields.size {
+    turned = fields[turn..] + fields[..turn]
+    for ordered in [copy turned, turned.reversed()] {
+      for at in 1..=ordered.size {
+        (before, after) = (ordered[..at].join("; "), ordered[at..].join("; "))
+        for typed in [" ", ", ", ",", ": ", ":", ". ", "."] {
+          found.push("{head}{typed}{before}: {after}\n")
+          if after != "" { found.push("{head}: {before}{typed}{after}\n") }
+        }
+      }
+
+      for ending in [" ", " # a note\n", "#a note\n"] {
+        found.push("{head}: {ordered.join("; ")}{ending}")
+      }
+    }
+  }
+
+  found
+}
+
+test "a slip in punctuation is refused, or else changes nothing" {
+  small = model.valid_exam(each(0..10)) else return
+  plans = small.plans.map(plan => Plan { ..plan, pass_mark: 1 })
+  lines = model.file_text(Exam { ..small, plans }).lines().map(line => "{line}\n")
+  intended = parse(lines.join(""))
+  var misread = List<Text>()
+  for at, line in lines {
+    (head, some(body)) = line.trim().cut_text(": ") else panic("every line has a colon")
+    if head == "topics" { continue }  // It has no fields.
+    for slip in slips(head, body.split(';').map(field => "{field.trim()}")) {
+      found = parse(lines[..at].join("") + slip + lines[at + 1..].join("")) catch _ { continue }
+      if found != intended { misread.push(slip) }
+    }
+  }
+
+  expect misread == []
 }
