@@ -29,6 +29,9 @@
 - Lessons are tried one at a time, so two topics that only help together aren't suggested.
 - A file is refused for an unknown topic, pool or field, a repeated name, an untaught rate above the
   taught one, a pass mark above full marks, or a plan that the bank can't fill.
+- A name is refused if a field seems to have run into it: if the word for a field that its line
+  lacks is in the middle of a question's, group's, plan's or pool's name. A pool's name can't have
+  `#` or `:` in it either.
 - Names match whatever their spacing, and whether an apostrophe is typed as ', ’ or ʼ.
 - A percentage needs its % sign, and may have a decimal comma.
 - Rounding never shows a chance as 0.0% or 100.0% unless it's exactly that. It shows <0.1% or >99.9%.

@@ -19,7 +19,10 @@ pub data Entry { line: Int, keyword: Keyword, name: Text, body: Text }
 // One of the parts between an entry's semicolons, such as `marks 2`.
 pub data Field { line: Int, name: Text, value: Text }
 
-pub type Fields { line: Int, by_name: Map<Text, Field> }
+// `absent` names the fields that the line may have, but doesn't.
+pub type Fields { line: Int, by_name: Map<Text, Field>, absent: List<Text> }
+
+const word_breaks = ascii_set(" ,.:;")
 
 fn words(text: Str) -> List<Text> {
   var spaced = ""
@@ -79,7 +82,22 @@ pub fn Entry.fields(self, allowed: [Str]) -> Fields {
     by_name[name] = Field { line: @line, name, value: part_words[1..].join(" ") }
   }
 
-  Fields { line: @line, by_name }
+  absent = allowed.filter(name => not by_name.has(name)).map(name => "{name}")
+  fields = Fields { line: @line, by_name, absent }
+  fields.check_new_name(@name)
+  fields
+}
+
+// A new name is looked up nowhere, so it could hide a field whose separator was left out, as in
+// `pool algebra needs angles`. The field's word would be inside it, and not at either end.
+pub fn Fields.check_new_name(self, name: Str) {
+  parts = name.split_in(word_breaks).filter(part => part != "")
+  for at in 1..parts.size - 1 {
+    if @absent.has(parts[at].lower_ascii()) {
+      message = "the name '{name}' runs into '{parts[at]}'. Separate them, or change the name"
+      fail Mistake { line: @line, message }
+    }
+  }
 }
 
 pub fn Fields.optional(self, name: Str) -> Field? { @by_name.get(name) }

@@ -1,5 +1,5 @@
 // Reads an exam from the file that a teacher writes, and refuses anything that looks like a slip.
-import ./entries { Entry, Field, Keyword, Mistake, name_key }
+import ./entries { Entry, Field, Fields, Keyword, Mistake, name_key }
 import ./exam { Exam, Group, Percent, Plan, Question, Rates, Section }
 import ./luck { Moments }
 import ./papers { papers_without_repeats }
@@ -49,16 +49,22 @@ fn read_rates(lines: [Entry]) -> Rates {
   )
 }
 
+fn read_own_pool(field: Field, fields: Fields) -> Text {
+  [name] = field.names() else fail field.expected("one name")
+  fields.check_new_name(name)
+
+  // These are signs that a comment, or the next line, has run into the name.
+  if name.has('#') or name.has(':') { fail field.expected("a name with no '#' or ':' in it") }
+  name_key(name)
+}
+
 fn read_question(entry: Entry, syllabus: Syllabus, usual: Rates) -> Question {
   fields = entry.fields(["marks", "pool", "needs", "taught", "untaught"])
   taught = if fields.optional("taught") is some(own) { own.percent() } else { usual.taught }
   untaught = if fields.optional("untaught") is some(own) { own.percent() } else { usual.untaught }
   Question {
     marks: fields.required("marks").positive(),
-    pool: fields.optional("pool").map(field => {
-      [name] = field.names() else fail field.expected("one name")
-      name_key(name)
-    }),
+    pool: fields.optional("pool").map(field => read_own_pool(field, fields)),
     needs: read_topics(fields.optional("needs"), syllabus),
     rates: checked_rates(entry, taught, untaught),
   }

@@ -92,6 +92,13 @@ test "a field that has run into a name is refused" {
     .starts_with("3: 'pool' takes a name with no '#' or ':' in it")
 }
 
+test "a name may have a field's word at either end, or anywhere if the line has that field" {
+  expect complaint("group B", each("group New pupils", "group Pupils from Kharkiv")) == "none"
+  expect complaint("group A", "group New pupils from Kharkiv") == "none"
+  expect complaint("untaught 25%", each("pool basic needs", "pool needs and wants")) == "none"
+  expect complaint("angles", "Geometry: not taught yet") == "none"
+}
+
 // Ways to get one of a line's separators wrong, with its fields in several orders.
 fn slips(head: Str, fields: [Text]) -> List<Text> {
   var found = List<Text>()
