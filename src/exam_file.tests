@@ -139,3 +139,9 @@ test "a slip in punctuation is refused, or else changes nothing" {
 
   expect misread == []
 }
+
+test "a comment doesn't hide the line after it" {
+  line_break = each("\r", "\u{2028}")
+  commented = sample.replace("group B:", "# Arrived in May{line_break}group B:")
+  expect parse(commented).groups.map(group => group.name) == ["A", "B"]
+}
