@@ -41,3 +41,12 @@ test "names are separated by commas" {
   expect field("right  angles ,fractions,").names() == ["right angles", "fractions"]
   expect field(",").names() fails Mistake { .. }
 }
+
+test "lines are read and numbered alike, with any mix of Unicode's line breaks" {
+  breaks = ["\n", "\r\n", "\r", "\u{b}", "\u{c}", "\u{85}", "\u{2028}", "\u{2029}"]
+  text = "# Form 9{each(breaks)}group A: pupils 3{each(breaks)} {each(breaks)}group B:"
+  expect read_all(text) == [
+    Entry { line: 2, keyword: :group, name: "A", body: " pupils 3" },
+    Entry { line: 4, keyword: :group, name: "B", body: "" },
+  ]
+}
