@@ -55,10 +55,21 @@ fn read_entry(line: Int, text: Str) -> Entry {
   fail Mistake { line, message: "this line has to start with '{form}'" }
 }
 
+// Pasted text may have any of Unicode's line breaks, and `lines` only knows LF and CR LF.
+fn split_lines(text: Str) -> List<Text> {
+  var plain = ""
+  for char in text.replace("\r\n", "\n").chars {
+    is_break = char is '\r' | '\u{b}' | '\u{c}' | '\u{85}' | '\u{2028}' | '\u{2029}'
+    plain.push_char(if is_break { '\n' } else { char })
+  }
+
+  plain.lines().map(line => "{line}")
+}
+
 // Skips blank lines, and comments, which start with #.
 pub fn read_all(text: Str) -> List<Entry> {
   var found = List<Entry>()
-  for index, line in text.trim_prefix("\u{feff}").lines() {
+  for index, line in split_lines(text) {
     trimmed = unicode.trim(line)
     if trimmed != "" and not trimmed.starts_with("#") { found.push(read_entry(index + 1, trimmed)) }
   }
