@@ -181,3 +181,12 @@ test "every line of the report matches the model" with scenarios {
       == model_report.lines(small, chosen_plan)
   })
 }
+
+// This code makes a terminal hide all the text after it.
+test "a name in an error message can't send commands to the terminal" with scenarios {
+  with_tool(() => {
+    write_file("exam", sample.replace(each("Choice", "pupils 2"), "\u{1b}[8m"))
+    complaint = run_command("exam --plan Oral").stderr
+    expect complaint.contains("[8m") and not complaint.contains("\u{1b}")
+  })
+}
