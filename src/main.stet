@@ -17,7 +17,7 @@ data Options {
 Options is cli.Cli { file as "FILE", plan as "--plan NAME" }
 
 fn complain(exit_code: u8, message: Str) -> u8 {
-  io.print_error("fair-exams: {message}")
+  io.print_error("fair-exams: {printf.replace_control_chars(message)}")
   exit_code
 }
 
