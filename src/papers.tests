@@ -130,3 +130,24 @@ test "six questions out of 49 have a lottery's odds, however they're split into 
   expect listed(bank, sections)
     == List.filled_by(7, hits => "{hits}: {Fraction(tickets[hits], 13_983_816)}").join(", ")
 }
+
+// Each pool is named by its number, and has one question at each rate from 5% up, in steps of 5%.
+fn pools_of(count: Int, rates: Int) -> List<Question> {
+  List.filled_by(count * rates, at => Question {
+    ..question(Hundredths.units(500 + 500 * (at % rates))),
+    pool: "{at / rates}",
+  })
+}
+
+fn mean_score(bank: [Question], sections: [Section]) -> Text? {
+  found = try summarize<Scores>(bank, sections, anyone)
+  "{fraction.total(found.chances().map(row => row.chance.times(row.score)))}"
+}
+
+// All questions are as likely to be drawn, so each of the 24 answers is right 32.5% of the time.
+test "ten pools with a dozen rates may have a section each, and another over them all" {
+  two = Section { ..one_question, draw: 2, answer: 2 }
+  narrow = List.filled_by(10, pool => Section { ..two, pools: ["{pool}"] })
+  wide = Section { ..one_question, draw: 4, answer: 4 }
+  expect mean_score(pools_of(10, rates: 12), narrow + [wide]) == "39/5"
+}
