@@ -1,3 +1,4 @@
+import random
 import ./exam { Hundredths, Rates }
 import ./fraction { Fraction }
 import ./model
@@ -150,4 +151,31 @@ test "ten pools with a dozen rates may have a section each, and another over the
   narrow = List.filled_by(10, pool => Section { ..two, pools: ["{pool}"] })
   wide = Section { ..one_question, draw: 4, answer: 4 }
   expect mean_score(pools_of(10, rates: 12), narrow + [wide]) == "39/5"
+}
+
+// A section for each pool, which may offer a choice, and one or two over several pools, in any
+// order. Those offer `spare` more questions than are answered.
+fn narrow_and_wide(edit rng: random.Rng, pools: Int, spare: Int) -> List<Section> {
+  var sections = List<Section>()
+  for pool in 0..pools {
+    sections.push(Section { ..model.small_section(edit rng), marks: 1, pools: ["{pool}"] })
+  }
+
+  for _ in 0..=rng.below(2) {
+    answer = 1 + rng.below(2)
+    from = List.filled_by(pools - rng.below(2), pool => "{pool}")
+    sections.push(Section { marks: 1, pools: from, draw: answer + spare, answer })
+  }
+
+  rng.shuffle(edit sections)
+  sections
+}
+
+// These run out of time if the work multiplies with each pool or each rate.
+test "a plan may have many pools and rates, if the sections that span pools offer no choice" {
+  var rng = random.new(each(0..6))
+  pools = 10 + rng.below(5)
+  sections = narrow_and_wide(edit rng, pools, spare: 0)
+  found = summarize<Scores>(pools_of(pools, rates: 10 + rng.below(5)), sections, anyone)
+  expect found?.chances().size == sections.sum(section => section.answer) + 1
 }
