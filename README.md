@@ -70,8 +70,9 @@ rates that you give.
 
 A bank of 600 questions with 40 topics and 30 groups usually takes a few seconds. The exception is a
 plan in which many different sections compete for questions that have many different rates. One
-section for each of ten pools and another over them all is quick with two rates, takes minutes with
-five, and may run out of memory with a dozen. Giving that last section its own pool avoids this.
+section for each of ten pools and another over them all is quick if that last section offers no
+choice, or if there are just two rates. With a choice and five or more rates, it can use gigabytes
+within seconds, and run out of memory. Giving that last section its own pool avoids this.
 
 ## What's proved and what's tested
 

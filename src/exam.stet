@@ -74,4 +74,6 @@ pub fn Section.can_draw(self, question: Question) -> Bool {
   question.pool is some(pool) and pools.has(pool)
 }
 
+pub fn Section.offers_choice(self) -> Bool { @answer < @draw }
+
 pub fn Plan.full_marks(self) -> Int { @sections.sum(section => section.marks * section.answer) }

@@ -1,8 +1,9 @@
 // Summarizes all the papers that a plan can draw, without listing them.
 //
 // Questions are interchangeable if they have the same success rate and fit the same sections, so
-// only how many are drawn from each such batch matters. Each section goes through its batches from
-// the highest rate down, so the first questions that it draws are the ones that a pupil answers.
+// only how many are drawn from each such batch matters. A section that offers a choice goes through
+// its batches from the highest rate down, so the first questions that it draws are the ones that a
+// pupil answers.
 //
 // `summarize` claims to count just the papers that repeat no question. Its proof is in the parts
 // below, which are best read in the order that they're listed.
@@ -113,26 +114,85 @@ fn choose(available: Int, count: Int) -> Nat {
   ways
 }
 
-// Going section by section or rate by rate gives the same result. But the first has a state for
-// each mix of rates that's been used, and the second for each way to have the sections part full.
-fn in_cheaper_order(kinds: [Kind], sections: [Section]) -> List<Kind> {
-  proved require every kind in kinds { kind.sections.size > 0 }
-  claim is_permutation(result, kinds) and is_in_turn(result)
+// The orders in which batches can be drawn. They give the same result, with more or fewer states.
+type Order =
+  | by_section  // This has a state for each mix of rates that's been used.
+  | by_rate     // This has one for each way to have the sections part full.
+  | by_pool     // So does this, but only one pool's sections, and any that span it, are part full.
 
-  rates = Set.of(kinds.map(kind => kind.rate)).size
-  if rates == 0 { return [] }
+data Cost { order: Order, states: Nat }
 
-  drawn_early = sections[..sections.size - 1].sum(section => section.draw)
-  mixes = choose(drawn_early + rates - 1, rates - 1)
-  var fillings = nat(1)
+// For drawing in order, a pool is the questions that the same section is the last to meet.
+fn Kind.pool(self) -> Int { @sections[@sections.size - 1] }
+
+fn fillings(sections: [Section]) -> Nat {
+  var count = nat(1)
   for section, twins in sections.group_by(each => each) {
-    fillings = fillings.mul(choose(section.draw + twins.size, twins.size))
+    count = count.mul(choose(section.draw + twins.size, twins.size))
   }
 
-  if mixes.compare(fillings) <= 0 {
-    kinds.sorted_by(kind => (kind.sections[0], -kind.rate.units))
-  } else {
-    kinds.sorted_by(kind => (-kind.rate.units, kind.sections[0]))
+  count
+}
+
+fn most_fillings_at_a_pool(kinds: [Kind], sections: [Section]) -> Nat {
+  var open_at = List.filled(sections.size, List<Section>())
+  for at, own in kinds.group_by(kind => kind.sections[0]) {
+    pools = own.map(kind => kind.pool()).sorted()
+    for pool in pools[0]..=pools[pools.size - 1] { open_at[pool].push(sections[at]) }
+  }
+
+  var most = nat(1)
+  for count in open_at.map(open => fillings(open)) {
+    if count.compare(most) > 0 { most = count }
+  }
+
+  most
+}
+
+// Going by pool would take such a section back up to a higher rate.
+fn has_choice_across_pools(kinds: [Kind], sections: [Section]) -> Bool {
+  kinds.any(kind => {
+    sections[kind.sections[0]].offers_choice()
+      and kinds.any(other => other.sections[0] == kind.sections[0] and other.pool() != kind.pool())
+  })
+}
+
+// The numbers of states are estimates.
+fn cheapest_order(kinds: [Kind], sections: [Section]) -> Cost {
+  claim if result.order is :by_pool { not has_choice_across_pools(kinds, sections) }
+
+  rates = Set.of(kinds.map(kind => kind.rate)).size
+  if rates == 0 { return Cost { order: :by_section, states: nat(1) } }
+
+  drawn_early = sections[..sections.size - 1].sum(section => section.draw)
+  var best = Cost { order: :by_section, states: choose(drawn_early + rates - 1, rates - 1) }
+  by_rate = Cost { order: :by_rate, states: fillings(sections) }
+  if by_rate.is_below(best) { best = by_rate }
+  if has_choice_across_pools(kinds, sections) { return best }
+
+  by_pool = Cost { order: :by_pool, states: most_fillings_at_a_pool(kinds, sections) }
+  if by_pool.is_below(best) { by_pool } else { best }
+}
+
+fn Cost.is_below(self, other: Cost) -> Bool { @states.compare(other.states) < 0 }
+
+fn in_cheapest_order(kinds: [Kind], sections: [Section]) -> List<Kind> {
+  proved require every kind in kinds { 0 <= kind.first() < sections.size }
+  claim is_permutation(result, kinds) and is_in_turn(result)
+
+  // A section that offers a choice meets its likeliest questions first.
+  claim every later, kind in result {
+    every earlier in 0..later {
+      if result[earlier].first() == kind.first() and sections[kind.first()].offers_choice() {
+        result[earlier].rate >= kind.rate
+      }
+    }
+  }
+
+  match cheapest_order(kinds, sections).order {
+    :by_section => kinds.sorted_by(kind => (kind.sections[0], -kind.rate.units))
+    :by_rate => kinds.sorted_by(kind => (-kind.rate.units, kind.sections[0]))
+    :by_pool => kinds.sorted_by(kind => (kind.pool(), -kind.rate.units, kind.sections[0]))
   }
 }
 
@@ -214,7 +274,7 @@ fn make_schedule(bank: [Question], sections: [Section], group: Group) -> Schedul
   claim result.turn(0).completions(result.empty_draft()) == papers_without_repeats(bank, sections)
 
   sizes = count_kinds(bank, sections, group)
-  kinds = in_cheaper_order(sizes.keys(), sections)
+  kinds = in_cheapest_order(sizes.keys(), sections)
   spec sorting = Sorting { bank, sections, group, kinds }
   spec agenda = sorting.agenda()
   prove sorting.is_right()
@@ -394,6 +454,20 @@ fn gather<S: Summary + Copy + Owned>(
   }
 }
 
+// A cluster has its widest sections last, but they have to come first for it to be drawn by pool.
+fn arranged(bank: [Question], cluster: [Section], group: Group) -> List<Section> {
+  claim papers_without_repeats(bank, result) == papers_without_repeats(bank, cluster)
+  claim answers_in(result) == answers_in(cluster)
+
+  if cluster.size < 3 { return cluster }
+
+  widest_first = cluster.reversed()
+  proof order_changes_no_count(bank, widest_first, cluster)
+  usual = cheapest_order(count_kinds(bank, cluster, group).keys(), cluster)
+  other = cheapest_order(count_kinds(bank, widest_first, group).keys(), widest_first)
+  if other.order is :by_pool and other.is_below(usual) { widest_first } else { cluster }
+}
+
 fn summarize_cluster<S: Summary + Copy + Owned>(
   bank: [Question],
   sections: [Section],
@@ -509,7 +583,7 @@ pub fn summarize<S: Summary + Copy + Owned>(
     invariant whole.extent().answers == answers_in(found[..at].flat_map(each => each))
 
     proof one_more_cluster(bank, found, sections, at)
-    summary = summarize_cluster<S>(bank, cluster, group) else {
+    summary = summarize_cluster<S>(bank, arranged(bank, cluster, group), group) else {
       proof an_unfilled_cluster_leaves_no_paper(bank, found, sections, at + 1)
       return none
     }

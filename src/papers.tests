@@ -179,3 +179,11 @@ test "a plan may have many pools and rates, if the sections that span pools offe
   found = summarize<Scores>(pools_of(pools, rates: 10 + rng.below(5)), sections, anyone)
   expect found?.chances().size == sections.sum(section => section.answer) + 1
 }
+
+test "sections that span pools match the second model, whether or not they offer a choice" {
+  var rng = random.new(each(0..20))
+  sections = narrow_and_wide(edit rng, pools: 3, spare: each(0, 1))
+  var bank = pools_of(3, rates: 8)
+  rng.shuffle(edit bank)
+  expect_walk_agrees(bank[..18], sections, anyone)
+}

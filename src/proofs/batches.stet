@@ -89,6 +89,16 @@ proof fn takers_start_at_the_first(sections: [Section], question: Question, firs
   if first < sections.size { takers_start_at_the_first(sections, question, first + 1) }
 }
 
+proof fn takers_end_at_the_last(sections: [Section], question: Question, first: Int) {
+  require first >= 0
+  decreases max(sections.size - first, 0)
+
+  last = takers(sections, question, first).last() else (first - 1)
+  claim every at in last + 1..sections.size { not sections[at].suits(question) }
+
+  if first < sections.size { takers_end_at_the_last(sections, question, first + 1) }
+}
+
 spec fn Kind.includes(self, question: Question, sections: [Section], group: Group) -> Bool {
   opaque
 
@@ -131,11 +141,13 @@ spec fn are_kinds_of(kinds: [Kind], bank: [Question], sections: [Section], group
     }
 }
 
-// True if the sections take their turns in order, at each rate.
+// True if the sections take their turns in order, at each rate in each pool.
 spec fn is_in_turn(kinds: [Kind]) -> Bool {
   every later in 0..kinds.size {
     every earlier in 0..later {
-      kinds[earlier].rate != kinds[later].rate or kinds[earlier].first() <= kinds[later].first()
+      kinds[earlier].rate != kinds[later].rate
+        or kinds[earlier].sections.last() != kinds[later].sections.last()
+        or kinds[earlier].first() <= kinds[later].first()
     }
   }
 }
@@ -175,6 +187,10 @@ proof fn sections_meet_a_question_in_turn(sorting: Sorting, a: Int, b: Int, id: 
   require sorting.is_right(), sorting.has(a, id), sorting.has(b, id)
   claim (a < b) == (sorting.kinds[a].first() < sorting.kinds[b].first())
   claim (a == b) == (sorting.kinds[a].first() == sorting.kinds[b].first())
+
+  takers_end_at_the_last(sorting.sections, sorting.bank[id], sorting.kinds[a].first())
+  takers_end_at_the_last(sorting.sections, sorting.bank[id], sorting.kinds[b].first())
+  prove sorting.kinds[a].sections.last() == sorting.kinds[b].sections.last()
 }
 
 // Where a section meets a question that it can draw.

@@ -242,6 +242,15 @@ proof fn only_full_papers_count<S: Summary>(turn: Turn, partial: Map<Progress, S
   }
 }
 
+proof fn order_changes_no_count(bank: [Question], a: [Section], b: [Section]) {
+  require is_permutation(a, b)
+  claim papers_without_repeats(bank, a) == papers_without_repeats(bank, b)
+  claim answers_in(a) == answers_in(b)
+
+  counting.order_of_sections_is_ignored(bank.size, demands_of(bank, a), demands_of(bank, b))
+  permutation_sum(a, b, section => section.answer)
+}
+
 proof fn one_more_cluster(bank: [Question], found: [List<Section>], sections: [Section], at: Int) {
   require are_clusters_of(bank, found, sections), 0 <= at < found.size
   claim papers_from_clusters(bank, found[..at + 1])
