@@ -108,13 +108,20 @@ fn read_section(entry: Entry, bank: [Question]) -> Section {
   section
 }
 
-// A percentage is rounded up to a whole mark.
-fn read_pass_mark(field: Field, full_marks: Int) -> Int {
-  if field.value.ends_with("%") {
-    return full_marks.mul_div(field.percent().units, certainty, :up)
-      else panic("a share of the full marks is no larger than they are")
+fn mark_for(share: Percent, full_marks: Int) -> Int {
+  require full_marks >= 0
+
+  // A score reaches this mark exactly when it's at least that share of the full marks.
+  claim every score: Int {
+    (score >= result) == (score * 10_000 >= full_marks * share.units)
   }
 
+  full_marks.mul_div(share.units, certainty, :up)
+    else panic("a share of the full marks is no larger than they are")
+}
+
+fn read_pass_mark(field: Field, full_marks: Int) -> Int {
+  if field.value.ends_with("%") { return mark_for(field.percent(), full_marks) }
   if field.value.to_int() is some(mark) and 0 <= mark <= full_marks { return mark }
   fail field.expected("a percentage or a mark from 0 to {full_marks}")
 }

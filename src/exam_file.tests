@@ -34,6 +34,12 @@ test "every part of an exam is read" {
   }
 }
 
+test "a pass percentage is a share of the marks that can be earned, to two decimals" {
+  (share, mark) = each(("0%", 0), ("33.33%", 1), ("33.34%", 2), ("100%", 3))
+  text = sample.replace("marks 2", "marks 3").replace("draw 2", "draw 2; answer 1")
+  expect parse(text.replace("51%", share)).plans[0].pass_mark == mark
+}
+
 // What's said about the sample once some of its text is replaced.
 fn complaint(right: Str, wrong: Str) -> Text {
   _ = parse(sample.replace(right, wrong)) catch e {
