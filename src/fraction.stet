@@ -93,9 +93,17 @@ pub Fraction is Shown {
   }
 }
 
-// Rounds to one decimal place, with a half going up. Only zero itself is written as 0.0.
+fn Fraction.nearest_tenths(self) -> Nat {
+  // It's off by no more than half a tenth, and a half goes up.
+  spec excess = result.value() * @denominator.value() - 10 * @numerator.value()
+  claim -@denominator.value() < 2 * excess <= @denominator.value()
+
+  quotient(@numerator.mul(nat(20)).add(@denominator), @denominator.mul(nat(2)))
+}
+
+// Rounds to one decimal place. Only zero itself is written as 0.0.
 pub fn Fraction.decimal(self) -> Text {
-  tenths = quotient(@numerator.mul(nat(20)).add(@denominator), @denominator.mul(nat(2)))
+  tenths = @nearest_tenths()
   if tenths.is_zero() and not @numerator.is_zero() { return "<0.1" }
 
   digits = tenths.decimal().pad_start(2, '0')

@@ -23,3 +23,10 @@ test "a percentage is rounded, but never to nothing or to certainty" {
   expect Fraction(0).percent() == "0.0%"
   expect Fraction(1).percent() == "100.0%"
 }
+
+test "every chance from 0.05% to 99.94% is shown to the nearest tenth" {
+  for hundredths in 5..9995 {
+    tenths = hundredths / 10 + Int(hundredths % 10 >= 5)
+    expect Fraction(hundredths, 10_000).percent() == "{tenths / 10}.{tenths % 10}%"
+  }
+}
