@@ -59,6 +59,12 @@ test "a name that's unknown or repeated is refused" {
   expect complaint("plan Algebra", "plan both") == "9: there's already a plan named 'both'"
 }
 
+test "pools and topics in Ukrainian match whatever their case and apostrophes" {
+  text = sample.replace("pool Algebra", "pool Об’єм").replace("from algebra", "from ОБ'ЄМ")
+  expect parse(text).plans[1].sections[0].pools == ["об'єм"]
+  expect complaint("Дроби,", "Дроби, ДРОБИ,") == "1: topic 'ДРОБИ' is listed twice"
+}
+
 test "a missing, misplaced or contradictory line is refused" {
   expect complaint("group", "# group") == "there's no 'group' line"
   expect complaint("group B:", "rates:") == "6: there's already a 'rates:' line"

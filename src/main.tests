@@ -50,6 +50,26 @@ test "ties between plans and between groups are named" with scenarios {
   })
 }
 
+test "chances that only round alike aren't called a tie" with scenarios {
+  close_call = """
+    topics: a
+    rates: taught 50.02%; untaught 50.01%
+    question 1: marks 1; needs a; untaught 50%
+    question 2: marks 2; needs a
+    group Taught: covered a
+    group Untaught:
+    plan One: pass 1
+      section: marks 1; draw 1
+    plan Two: pass 2
+      section: marks 2; draw 1
+    """
+  with_tool(() => {
+    write_file("exam", close_call)
+    expect run_command("exam").stdout
+      .contains("Recommended plan: Two\nWorst placed under it: Untaught, at 50.0%\n\nLUCK")
+  })
+}
+
 test "a name can't send commands to the terminal" with scenarios {
   with_tool(() => {
     write_file("exam", sample.replace("Choice", "\u{1b}[2J"))
