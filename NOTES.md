@@ -10,6 +10,10 @@
   is one topic, given to everyone who missed it, and the best one adds the most expected passes.
 - **Are there part marks?** Taken as no. An answer earns all its marks or none, independently of the
   other answers.
+- **Should a question that no plan can draw be reported?** Taken as no, since a bank may serve other
+  exams too. But a question whose pool or marks are mistyped then drops out of the draw unnoticed.
+- **Should a plan that's too costly to work out be refused?** Taken as no, since the spec gives no
+  limit. Such a plan runs until memory runs out. README.md says which plans those are.
 
 ## Rules that must always hold
 1. A question counts as taught only when the group covered all its prerequisites.
@@ -27,11 +31,14 @@
   topics. A tie for a group's own best lesson goes to the one that does more for the class, and
   then to the first.
 - Lessons are tried one at a time, so two topics that only help together aren't suggested.
-- A file is refused for an unknown topic, pool or field, a repeated name, an untaught rate above the
-  taught one, a pass mark above full marks, or a plan that the bank can't fill.
+- A file is refused for an unknown topic or field, a section's pool that has no question, a repeated
+  name, an untaught rate above the taught one, a pass mark above full marks, or a plan that the bank
+  can't fill.
 - A name is refused if a field seems to have run into it: if the word for a field that its line
   lacks is in the middle of a question's, group's, plan's or pool's name. A pool's name can't have
   `#` or `:` in it either.
+- Any of Unicode's line breaks ends a line.
+- A control character in a name is shown as U+FFFD, in the report and in error messages.
 - Names match whatever their spacing, and whether an apostrophe is typed as ', ’ or ʼ.
 - A percentage needs its % sign, and may have a decimal comma.
 - Rounding never shows a chance as 0.0% or 100.0% unless it's exactly that. It shows <0.1% or >99.9%.

@@ -72,19 +72,24 @@ A bank of 600 questions with 40 topics and 30 groups usually takes a few seconds
 plan in which many different sections compete for questions that have many different rates. One
 section for each of ten pools and another over them all is quick if that last section offers no
 choice, or if there are just two rates. With a choice and five or more rates, it can use gigabytes
-within seconds, and run out of memory. Giving that last section its own pool avoids this.
+within seconds, and run out of memory. Giving that last section its own pool avoids this. A dozen
+sections that each offer a choice from two overlapping pools are as costly, with a dozen rates.
 
 ## What's proved and what's tested
 
 Proved, for every exam on which the program finishes:
 - **Taught questions.** A question counts as taught exactly when all its prerequisites were covered,
-  and gets the taught or untaught rate accordingly.
+  and gets the taught or untaught rate accordingly. Reading the prerequisites from the file is only
+  tested.
 - **No repeats.** The program counts papers without listing them. It counts exactly as many as there
   are ways to fill the sections with questions of the right marks and pools, using none twice, and a
   pass chance is out of that many papers of equal weight. A plan with no such paper is never
   accepted. `ways` in src/counting.stet defines the count. The proof stops at how many papers there
   are: the scores that they're credited with are only tested.
 - **Totals.** The chances in a score distribution total exactly one, before they're printed.
+- **Rounding.** A pass percentage becomes the lowest mark that's at least that share of full marks,
+  and a number is rounded to its nearest tenth. Reading the percentage, adding up the full marks and
+  writing out the digits are only tested.
 - **Expected passes** are each group's pupils times its computed pass chance, added up, for every
   plan and every lesson.
 - **The plan.** Going by the computed pass chances, no plan does better for its worst-placed group
@@ -111,7 +116,8 @@ Only tested:
   table, and the rest of the report. On small exams, every line that `--exact --scores` prints is
   compared with the first model.
 - That a lesson never lowers a group's pass chance.
-- Reading the file, its other refusals, rounding, and putting fractions in lowest terms.
+- Reading the file, its other refusals, writing out rounded numbers, and putting fractions in lowest
+  terms.
 
 Nothing proves that the program finishes, or that it never stops with a panic. Its arithmetic and
 indexes are checked as it runs, where the compiler couldn't prove them safe.
