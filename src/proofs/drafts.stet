@@ -157,7 +157,6 @@ proof fn available_means_not_on_the_paper(turn: Turn, draft: Draft, paper: Paper
   unfold agenda.matches(turn.batch(), turn.position)
   prove turn.waiting(paper, turn.position)
     == agenda.ids().count(id => turn.meets(id) and paper.has(id))
-  prove turn.batch().size == agenda.ids().count(id => turn.meets(id))
 }
 
 spec fn Paper.plus(self, id: Int) -> Paper {
@@ -203,13 +202,6 @@ proof fn used_questions_move_on(turn: Turn, paper: Paper, later: Int) {
 
   arriving = if turn.batch().next == later { turn.waiting(paper, turn.position) } else { 0 }
   claim turn.next().waiting(paper, later) == turn.waiting(paper, later) + arriving
-
-  agenda = turn.agenda()
-  prove every id in 0..agenda.bank_size {
-    now = agenda.next_meeting(turn.position, id)
-    (agenda.next_meeting(turn.position + 1, id) == later)
-      == (now == later or (now == turn.position and turn.batch().next == later))
-  }
 }
 
 proof fn counts_are_enough(turn: Turn, draft: Draft, paper: Paper) {
@@ -308,8 +300,6 @@ proof fn settling_a_question(turn: Turn, drawn: [Int], paper: Paper, id: Int) {
       declined,
       accepted,
     })
-  } else {
-    counting.later_questions_are_ignored(questions, open, declined)
   }
 }
 

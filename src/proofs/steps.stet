@@ -136,7 +136,6 @@ proof fn a_step_keeps_its_papers(turn: Turn, before: Progress, count: Int, after
     }
   } by {
     closing_keeps_the_paper(turn, turn.drawing(start, count), paper)
-    prove turn.next().describes(stored, paper)
     counts_are_enough(turn.next(), closed, paper)
 
     // Both drafts have their true counts, which differ only by a swap of twins.
@@ -248,7 +247,6 @@ proof fn order_changes_no_count(bank: [Question], a: [Section], b: [Section]) {
   claim answers_in(a) == answers_in(b)
 
   counting.order_of_sections_is_ignored(bank.size, demands_of(bank, a), demands_of(bank, b))
-  permutation_sum(a, b, section => section.answer)
 }
 
 proof fn one_more_cluster(bank: [Question], found: [List<Section>], sections: [Section], at: Int) {
