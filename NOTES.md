@@ -1,19 +1,7 @@
 # Notes
 
 ## Open questions about the spec
-- **May one section mix questions of different marks?** Taken as no: a section draws among the
-  questions that carry the marks it names. Otherwise papers of one plan would have different totals,
-  and a pupil's best choice would depend on their taste for risk.
-- **How are sections drawn when they share questions?** Every paper that fits the plan and repeats
-  no question is taken as equally likely.
-- **Whose pass chances should the catch-up lesson raise most?** Taken as the whole class's: a lesson
-  is one topic, given to everyone who missed it, and the best one adds the most expected passes.
-- **Are there part marks?** Taken as no. An answer earns all its marks or none, independently of the
-  other answers.
-- **Should a question that no plan can draw be reported?** Taken as no, since a bank may serve other
-  exams too. But a question whose pool or marks are mistyped then drops out of the draw unnoticed.
-- **Should a plan that's too costly to work out be refused?** Taken as no, since the spec gives no
-  limit. Such a plan runs until memory runs out. README.md says which plans those are.
+None.
 
 ## Rules that must always hold
 1. A question counts as taught only when the group covered all its prerequisites.
@@ -23,8 +11,19 @@
 5. No other catch-up lesson would raise pass chances more than the one that's named. A lesson adds
    just its own topic, and expected passes are each group's pupils times its chance, added up.
 6. Having covered more topics never lowers a group's chances.
+7. A plan that's too costly is refused, and never left to exhaust the memory. No chance is estimated.
+8. A question is listed as left out of a plan exactly when no paper of that plan can contain it.
 
 ## Other rules
+- All of a section's questions carry the marks that it names, and there are no part marks.
+- Every paper that fits a plan and repeats no question is equally likely.
+- A lesson is one topic, given to everyone who missed it. The best adds the most expected passes.
+- A plan with a section for each pool, and one that spans them with a choice, is answered in seconds,
+  in any order of sections.
+- Questions that are left out are listed for every plan, whatever `--plan` says, with a line for each
+  pairing of marks and pool. Plans, lines and questions go in file order, and a line spells its pool
+  as its first question does.
+- The luckiest and unluckiest papers are found for each mark separately.
 - Plans that tie for their worst-placed group are decided by expected passes, and then by their
   order in the file. The others in the tie are named.
 - Lessons that tie are decided by the worst-placed group's chance, and then by the order of the
