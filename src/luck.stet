@@ -64,10 +64,16 @@ fn Extremes.consider(edit self, worst: [Scores], best: [Scores]) {
 }
 
 pub fn Extremes.lowest_chance(self, mark: Int) -> Fraction {
+  claim any paper in @worst { result == paper.chance_of_at_least(mark) }
+  claim every paper in @worst { result.is_at_most(paper.chance_of_at_least(mark)) }
+
   fraction.lowest(@worst.map(paper => paper.chance_of_at_least(mark)))
 }
 
 pub fn Extremes.highest_chance(self, mark: Int) -> Fraction {
+  claim any paper in @best { result == paper.chance_of_at_least(mark) }
+  claim every paper in @best { paper.chance_of_at_least(mark).is_at_most(result) }
+
   fraction.highest(@best.map(paper => paper.chance_of_at_least(mark)))
 }
 

@@ -1,10 +1,19 @@
-import ./exam { Section }
+import ./exam { Hundredths, Section }
 import ./model
 import ./papers { summarize }
 
 // In these rare exams, which paper is the unluckiest depends on the pass mark.
 const rare_seeds: List<Int> = [1045, 1785, 1866, 2405, 7645]
 const seeds = List.filled_by(300, seed => seed) + rare_seeds
+
+fn expect_model_agrees(extremes: Extremes, bank: [Question], plan: Plan, group: Group) {
+  whole = model.whole(plan.sections)
+  for mark in 0..=plan.full_marks() {
+    weights = model.pass_weights(bank, plan.sections, group, mark).sorted()
+    expect extremes.lowest_chance(mark).compare(Fraction(weights[0], whole)) == 0
+    expect extremes.highest_chance(mark).compare(Fraction(weights[weights.size - 1], whole)) == 0
+  }
+}
 
 test "the unluckiest and luckiest papers match the model, at every mark" {
   seed = each(seeds)
@@ -13,12 +22,49 @@ test "the unluckiest and luckiest papers match the model, at every mark" {
   extremes = summarize<Extremes>(small.bank, plan.sections, small.groups[0]) else return
   if rare_seeds.has(seed) { expect extremes.worst.size > 1 }
 
-  whole = model.whole(plan.sections)
-  for mark in 0..=plan.full_marks() {
-    weights = model.pass_weights(small.bank, plan.sections, small.groups[0], mark).sorted()
-    expect extremes.lowest_chance(mark).compare(Fraction(weights[0], whole)) == 0
-    expect extremes.highest_chance(mark).compare(Fraction(weights[weights.size - 1], whole)) == 0
-  }
+  expect_model_agrees(extremes, small.bank, plan, small.groups[0])
+}
+
+// The last section uses up three of the four questions in c and d, and the other two compete for
+// the fourth. So a paper can have a likelier answer in one of them only at the other's cost.
+const rivals: List<Section> = [
+  Section { marks: 1, pools: ["a", "d"], draw: 1, answer: 1 },
+  Section { marks: 1, pools: ["b", "c"], draw: 1, answer: 1 },
+  Section { marks: 1, pools: ["c", "d"], draw: 3, answer: 1 },
+]
+
+// `quarters` has the rates of a question in each of a, b and c, and then of three in d.
+fn bank_for_rivals(quarters: [Int]) -> List<Question> {
+  List.filled_by(6, at => {
+    rate = Hundredths.units(2500 * quarters[at])
+    pool = ["a", "b", "c", "d"][min(at, 3)]
+    Question { marks: 1, pool, needs: [], rates: Rates { taught: rate, untaught: rate } }
+  })
+}
+
+// No one paper would do for the first of these banks: answers at 100% and 0% are sure of a mark,
+// and only those at 75% and 25% can earn two.
+test "the luckiest paper may differ from mark to mark, in any order of sections" {
+  bank = bank_for_rivals([each(3, 2), 0, each(1, 2), 4, 4, each(4, 3)])
+  turn = each(0..3)
+  turned = rivals[turn..] + rivals[..turn]
+  plan = Plan { name: "A", pass_mark: 0, sections: each(turned, turned.reversed()) }
+  group = Group { name: "A", pupils: 1, covered: Set() }
+  expect_model_agrees(papers.summarize_plan<Extremes>(bank, plan, group), bank, plan, group)
+}
+
+test "joining or merging papers keeps each one that's the luckiest at some mark" {
+  steady = Extremes.of_answer(1, 100).followed_by(Extremes.of_answer(1, 0))
+  risky = Extremes.of_answer(1, 50).followed_by(Extremes.of_answer(1, 50))
+  var both = steady
+  both.merge(risky)
+  blank = Extremes.blank(nat(1))
+  var merged = each(steady, risky)
+  merged.merge(both)
+
+  found = each(both, merged, both.followed_by(blank), blank.followed_by(both))
+  expect [1, 2].map(mark => "{found.highest_chance(mark)}") == ["1", "1/4"]
+  expect [1, 2].map(mark => "{found.lowest_chance(mark)}") == ["3/4", "0"]
 }
 
 test "the draw's share of the variance matches the model" {

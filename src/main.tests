@@ -210,3 +210,63 @@ test "a name in an error message can't send commands to the terminal" with scena
     expect complaint.contains("[8m") and not complaint.contains("\u{1b}")
   })
 }
+
+test "the luckiest paper is found for each mark separately" with scenarios {
+  shared_pools = """
+    topics: t
+    rates: taught 80%; untaught 0%
+    question 1: marks 1; pool a; taught 30%
+    question 2: marks 1; pool b; taught 10%
+    question 3: marks 1; pool c; taught 30%
+    question 4: marks 1; pool d; taught 90%
+    question 5: marks 1; pool d; taught 60%
+    question 6: marks 1; pool d; taught 50%
+    group All: pupils 1
+    plan Shared: pass 2
+      section: marks 1; from a, d; draw 1
+      section: marks 1; from b, c; draw 1
+      section: marks 1; from c, d; draw 3; answer 1
+    """
+  expected = """
+    PASS CHANCES
+
+    Group (pupils)   Shared
+    All (1)           42.2%
+
+    Worst-placed      42.2%
+    Expected passes     0.4
+    Pass mark        2 of 3
+
+    Recommended plan: Shared
+    Worst placed under it: All, at 42.2%
+
+    LUCK OF THE DRAW (Shared)
+
+    Group  Unluckiest  Overall  Luckiest  Too little taught  Draw's share
+    All         23.4%    42.2%     58.2%               0.0%          7.6%
+
+    Unluckiest, luckiest: the pass chance on the group's worst and best paper.
+    Too little taught: papers on which taught questions alone can't earn a pass.
+    Draw's share: how much of the score's variance comes from which paper is drawn.
+
+    CATCH-UP LESSONS (Shared)
+
+    No single lesson would raise a pass chance.
+
+    SCORES OF All (Shared)
+
+    Score     Chance  This or more  if unluckiest  if luckiest
+    0           7.6%        100.0%         100.0%       100.0%
+    1          50.2%         92.4%          74.8%        96.4%
+    2 (pass)   38.0%         42.2%          23.4%        58.2%
+    3 (pass)    4.2%          4.2%           1.8%         8.1%
+    Total     100.0%
+    """
+  with_tool(() => {
+    write_file("exam", shared_pools)
+    expect run_command("exam --scores").stdout == "{expected}\n"
+
+    write_file("exam", shared_pools.replace("pass 2", "pass 3"))
+    expect run_command("exam").stdout.contains("All          1.8%     4.2%      8.1%")
+  })
+}
