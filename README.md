@@ -66,7 +66,16 @@ plan З вибором: pass 50%
 Every paper that fits a plan without repeating a question is equally likely. Pupils choose the
 questions that they're likeliest to get right. Each answer earns all its marks or none,
 independently of the others. The results are exact under those assumptions, and only as good as the
-rates that you give.
+rates that you give. If sections share questions, drawing them one after another can make some
+papers likelier than others, and so give other chances than the report's.
+
+A bank may serve other exams, so a question that fits none of a plan's sections isn't refused. It's
+listed below the first table, where a mistyped pool or mark will show:
+
+    Left out of No choice (marks 2; pool geometyr): C5
+
+A mistyped question that still fits another section of the plan, such as one that draws from the
+whole bank, isn't listed.
 
 A bank of 600 questions with 40 topics and 30 groups usually takes a few seconds. The exception is a
 plan in which many different sections compete for questions that have many different rates. One

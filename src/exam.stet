@@ -7,7 +7,14 @@ pub type Percent = Hundredths where 0 <= it <= 100
 // A pupil's assumed chances of answering a question correctly.
 pub data Rates { taught: Percent, untaught: Percent } where untaught <= taught
 
-pub data Question { marks: Positive, pool: Text?, needs: List<Text>, rates: Rates }
+pub data Question {
+  name: Text = "",
+  marks: Positive,
+  pool: Text?,  // Its `name_key`, by which sections match it.
+  pool_as_typed: Text? = none,
+  needs: List<Text>,
+  rates: Rates,
+}
 
 // Pupils who have covered the same topics.
 pub data Group { name: Text, pupils: Positive, covered: Set<Text> }
@@ -77,3 +84,8 @@ pub fn Section.can_draw(self, question: Question) -> Bool {
 pub fn Section.offers_choice(self) -> Bool { @answer < @draw }
 
 pub fn Plan.full_marks(self) -> Int { @sections.sum(section => section.marks * section.answer) }
+
+// The questions that fit none of the plan's sections, in the bank's order.
+pub fn Plan.left_out(self, bank: [Question]) -> List<Question> {
+  bank.filter(question => not @sections.any(section => section.can_draw(question)))
+}

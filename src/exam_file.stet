@@ -55,16 +55,20 @@ fn read_own_pool(field: Field, fields: Fields) -> Text {
 
   // These are signs that a comment, or the next line, has run into the name.
   if name.has('#') or name.has(':') { fail field.expected("a name with no '#' or ':' in it") }
-  name_key(name)
+  name
 }
 
 fn read_question(entry: Entry, syllabus: Syllabus, usual: Rates) -> Question {
   fields = entry.fields(["marks", "pool", "needs", "taught", "untaught"])
   taught = if fields.optional("taught") is some(own) { own.percent() } else { usual.taught }
   untaught = if fields.optional("untaught") is some(own) { own.percent() } else { usual.untaught }
+  marks = fields.required("marks").positive()
+  pool_as_typed = fields.optional("pool").map(field => read_own_pool(field, fields))
   Question {
-    marks: fields.required("marks").positive(),
-    pool: fields.optional("pool").map(field => read_own_pool(field, fields)),
+    name: entry.name,
+    marks,
+    pool: pool_as_typed.map(name => name_key(name)),
+    pool_as_typed,
     needs: read_topics(fields.optional("needs"), syllabus),
     rates: checked_rates(entry, taught, untaught),
   }

@@ -20,8 +20,21 @@ test "every part of an exam is read" {
   expect parse(sample) == Exam {
     topics: ["Дроби", "angles"],
     bank: [
-      Question { marks: 2, pool: "algebra", needs: ["Дроби", "angles"], rates },
-      Question { marks: 2, pool: none, needs: [], rates: Rates { ..rates, untaught: 25 } },
+      Question {
+        name: "1",
+        marks: 2,
+        pool: "algebra",
+        pool_as_typed: "Algebra",
+        needs: ["Дроби", "angles"],
+        rates,
+      },
+      Question {
+        name: "2",
+        marks: 2,
+        pool: none,
+        needs: [],
+        rates: Rates { ..rates, untaught: 25 },
+      },
     ],
     groups: [
       Group { name: "A", pupils: 3, covered: Set.of(["Дроби"]) },

@@ -24,6 +24,23 @@ fn Standing.is_fairer_than(self, other: Standing) -> Bool {
   (@worst * other.total, @passes * other.total) > (other.worst * @total, other.passes * @total)
 }
 
+// This goes by what's on the papers, and not by which sections a question fits.
+fn left_out_lines(bank: [Question], plan: Plan) -> List<Text> {
+  drawn = model.all_papers(bank, plan.sections).flat_map(paper => paper.flat_map(part => part))
+  var rest = List.filled_by(bank.size, id => id).filter(id => not drawn.has(id))
+  var lines = List<Text>()
+  while not rest.is_empty() {
+    first = bank[rest[0]]
+    alike = rest.filter(id => bank[id].marks == first.marks and bank[id].pool == first.pool)
+    pool = if first.pool is some(name) { "pool {name}" } else { "no pool" }
+    names = alike.map(id => "{id}").join(", ")
+    lines.push("Left out of {plan.name} (marks {first.marks}; {pool}): {names}")
+    rest.retain(id => not alike.has(id))
+  }
+
+  lines
+}
+
 fn comparison_lines(exam: Exam, standings: [Standing], best: Standing) -> List<Text> {
   var lines: List<Text> = [
     "PASS CHANCES",
@@ -41,6 +58,9 @@ fn comparison_lines(exam: Exam, standings: [Standing], best: Standing) -> List<T
     "Worst-placed {standings.map(it => it.show(it.worst)).join(" ")}",
     "Expected passes {standings.map(it => it.show(it.passes)).join(" ")}",
     "Pass mark {marks.join(" ")}",
+  ]
+  lines += exam.plans.flat_map(plan => left_out_lines(exam.bank, plan))
+  lines += [
     "Recommended plan: {best.name}",
     "Worst placed under it: {worst_placed.join(", ")}, at {best.show(best.worst)}",
   ]

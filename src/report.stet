@@ -1,7 +1,7 @@
 // Puts the results into words and tables.
 import parallel
 import unicode
-import ./exam { Exam, Group, Plan }
+import ./exam { Exam, Group, Plan, Question }
 import ./fraction { Fraction }
 import ./lessons { CatchUp, Lesson }
 import ./luck { Extremes, Moments }
@@ -41,6 +41,17 @@ fn plan_table(exam: Exam, comparison: Comparison, numbers: Numbers) -> Text {
   rows.push(labeled("Expected passes", outlooks.map(outlook => numbers.amount(outlook.passes))))
   rows.push(labeled("Pass mark", exam.plans.map(plan => "{plan.pass_mark} of {plan.full_marks()}")))
   "PASS CHANCES\n\n{lay_out(rows)}"
+}
+
+fn left_out_lines(bank: [Question], plan: Plan) -> Text {
+  var lines = ""
+  for _, alike in plan.left_out(bank).group_by(question => (question.marks, copy question.pool)) {
+    pool = if alike[0].pool_as_typed is some(name) { "pool {name}" } else { "no pool" }
+    names = alike.map(question => question.name).join(", ")
+    lines += "Left out of {plan.name} (marks {alike[0].marks}; {pool}): {names}\n"
+  }
+
+  lines
 }
 
 fn recommendation(exam: Exam, comparison: Comparison, numbers: Numbers) -> Text {
@@ -185,8 +196,10 @@ pub fn write(exam: Exam, chosen_plan: Int?, shows_scores: Bool, numbers: Numbers
 
   comparison = plans.compare(exam)
   plan = exam.plans[chosen_plan else comparison.recommended]
-  var parts: List<Text> = [
-    plan_table(exam, comparison, numbers),
+  var parts: List<Text> = [plan_table(exam, comparison, numbers)]
+  left_out = exam.plans.map(each => left_out_lines(exam.bank, each)).join("")
+  if left_out != "" { parts.push(left_out) }
+  parts += [
     recommendation(exam, comparison, numbers),
     luck_table(exam, plan, numbers),
     lesson_advice(exam, plan, numbers),
