@@ -48,7 +48,15 @@ spec fn ways_giving(id: Int, demands: [Demand], taker: Int) -> Int {
   }
 }
 
-// A check on that definition. If papers could repeat a question, they could be larger than the
+// The same demands, for papers that don't have question `id`.
+pub spec fn without(id: Int, demands: [Demand]) -> [Demand] {
+  demands.map(demand => Demand {
+    ..demand,
+    candidates: range_list(0, demand.candidates.size).map(at => at != id and demand.accepts(at)),
+  })
+}
+
+// A check on `ways`. If papers could repeat a question, they could be larger than the
 // bank.
 pub proof fn no_paper_outgrows_the_bank(questions: Int, demands: [Demand]) {
   require 0 <= questions < demands.sum(demand => demand.wanted)

@@ -84,8 +84,3 @@ pub fn Section.can_draw(self, question: Question) -> Bool {
 pub fn Section.offers_choice(self) -> Bool { @answer < @draw }
 
 pub fn Plan.full_marks(self) -> Int { @sections.sum(section => section.marks * section.answer) }
-
-// The questions that fit none of the plan's sections, in the bank's order.
-pub fn Plan.left_out(self, bank: [Question]) -> List<Question> {
-  bank.filter(question => not @sections.any(section => section.can_draw(question)))
-}

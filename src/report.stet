@@ -45,7 +45,8 @@ fn plan_table(exam: Exam, comparison: Comparison, numbers: Numbers) -> Text {
 
 fn left_out_lines(bank: [Question], plan: Plan) -> Text {
   var lines = ""
-  for _, alike in plan.left_out(bank).group_by(question => (question.marks, copy question.pool)) {
+  for _, alike in papers.left_out(bank, plan.sections)
+      .group_by(question => (question.marks, copy question.pool)) {
     pool = if alike[0].pool_as_typed is some(name) { "pool {name}" } else { "no pool" }
     names = alike.map(question => question.name).join(", ")
     lines += "Left out of {plan.name} (marks {alike[0].marks}; {pool}): {names}\n"

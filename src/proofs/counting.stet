@@ -315,3 +315,74 @@ proof fn other_places_count_alike<T: Exact>(places: [Int], a: [T], b: [T], item:
     prove identical(places.map(at => b[at]), rest.map(at => closer[at]) + [b[last]])
   }
 }
+
+proof fn more_candidates_give_more_ways(questions: Int, a: [Demand], b: [Demand]) {
+  require a.size == b.size,
+    every at in 0..a.size {
+      a[at].wanted == b[at].wanted and every id in 0..questions {
+        if a[at].accepts(id) { b[at].accepts(id) }
+      }
+    }
+
+  decreases max(questions, 0)
+  claim 0 <= ways(questions, a) <= ways(questions, b)
+
+  if questions <= 0 { return }
+  id = questions - 1
+  prove every at in 0..a.size { 0 <= ways_giving(id, a, at) <= ways_giving(id, b, at) } by {
+    more_candidates_give_more_ways(id, after_giving(a, at), after_giving(b, at))
+  }
+
+  more_candidates_give_more_ways(id, a, b)
+}
+
+proof fn a_paper_leaves_or_uses_the_last(id: Int, demands: [Demand]) {
+  require id >= 0
+  claim (ways(id + 1, demands) > 0)
+    == (ways(id, demands) > 0 or any at in 0..demands.size { ways_giving(id, demands, at) > 0 })
+
+  more_candidates_give_more_ways(id, demands, demands)
+  prove every at in 0..demands.size { ways_giving(id, demands, at) >= 0 } by {
+    more_candidates_give_more_ways(id, after_giving(demands, at), after_giving(demands, at))
+  }
+}
+
+proof fn a_section_can_give_one_up(questions: Int, demands: [Demand], section: Int) {
+  require 0 <= section < demands.size, demands[section].wanted > 0
+  decreases max(questions, 0)
+
+  fewer = after_giving(demands, section)
+  claim if ways(questions, demands) > 0 { ways(questions, fewer) > 0 }
+
+  if questions <= 0 { return }
+  id = questions - 1
+  a_paper_leaves_or_uses_the_last(id, demands)
+  a_paper_leaves_or_uses_the_last(id, fewer)
+  a_section_can_give_one_up(id, demands, section)
+  prove every at in 0..demands.size {
+    if at != section and ways_giving(id, demands, at) > 0 { ways_giving(id, fewer, at) > 0 }
+  } by {
+    a_section_can_give_one_up(id, after_giving(demands, at), section)
+    prove after_giving(after_giving(demands, at), section) == after_giving(fewer, at)
+  }
+}
+
+// On a paper that lacks it, it can take the place of one of its section's questions.
+pub proof fn a_wanted_question_is_on_some_paper(questions: Int, demands: [Demand], id: Int) {
+  require 0 <= id < questions, ways(questions, demands) > 0
+  require every demand in demands { demand.wanted > 0 }
+
+  rest = without(id, demands)
+  claim (ways(questions, rest) != ways(questions, demands)) == is_wanted(id, demands)
+
+  taker = demands.find_where(demand => demand.accepts(id)) else {
+    later_questions_are_ignored(questions, rest, demands)
+    return
+  }
+
+  declined = demands.with_item_at(taker, rest[taker])
+  accepted = after_giving(rest, taker)
+  offer_is_declined_or_accepted(questions, Offer { id, taker, open: demands, declined, accepted })
+  more_candidates_give_more_ways(questions, rest, declined)
+  a_section_can_give_one_up(questions, rest, taker)
+}
