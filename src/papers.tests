@@ -2,6 +2,7 @@ import random
 import ./exam { Hundredths, Rates }
 import ./fraction { Fraction }
 import ./model
+import ./pool_model
 import ./scores { Scores }
 import ./walk_model
 
@@ -80,9 +81,9 @@ test "a shared pool may have many rates, or many sections" {
   expect listed(two_rates, List.filled(30, one_question)) == "10: 1"
 }
 
-fn expect_walk_agrees(bank: [Question], sections: [Section], group: Group) {
-  expected = walk_model.score_weights(bank, sections, group)
-  rows = summarize<Scores>(bank, sections, group)?.chances() else []
+// `expected` has each score that can occur, and a weight that's in proportion to its chance.
+fn expect_weights(found: Scores?, expected: [(Int, Nat)]) {
+  rows = found?.chances() else []
   expect rows.map(row => row.score) == expected.map(row => row.0)
 
   var total = Nat.zero()
@@ -90,6 +91,13 @@ fn expect_walk_agrees(bank: [Question], sections: [Section], group: Group) {
   for at, row in rows {
     expect row.chance.compare(Fraction { numerator: expected[at].1, denominator: total }) == 0
   }
+}
+
+fn expect_walk_agrees(bank: [Question], sections: [Section], group: Group) {
+  expect_weights(
+    summarize<Scores>(bank, sections, group),
+    walk_model.score_weights(bank, sections, group),
+  )
 }
 
 test "exams with up to six sections and any rates match the second model" {
@@ -186,4 +194,36 @@ test "sections that span pools match the second model, whether or not they offer
   var bank = pools_of(3, rates: 8)
   rng.shuffle(edit bank)
   expect_walk_agrees(bank[..18], sections, anyone)
+}
+
+// These run out of time if the work multiplies with each pool or each rate.
+test "many pools with a section each, and a choice that spans them, match the third model" {
+  var rng = random.new(each(0..6))
+  pools = 10 + rng.below(3)
+  var bank = pools_of(pools, rates: 12 + rng.below(4))
+  rng.shuffle(edit bank)
+  bank.truncate(10 * pools)
+
+  own = List.filled_by(pools, pool => Section {
+    ..one_question,
+    pools: ["{pool}"],
+    draw: 2 + rng.below(2),
+    answer: 1 + rng.below(2),
+  })
+
+  answer = 1 + rng.below(2)
+  free = Section {
+    marks: 1,
+    pools: List.filled_by(pools - rng.below(2), pool => "{pool}"),
+    draw: answer + 1 + rng.below(2),
+    answer,
+  }
+
+  var sections = own + [free]
+  rng.shuffle(edit sections)
+  expected = pool_model.weights(bank, own, free, anyone)
+  expect_weights(
+    summarize<Scores>(bank, sections, anyone),
+    List.filled_by(expected.size, score => (score, copy expected[score])),
+  )
 }
