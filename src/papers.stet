@@ -3,7 +3,7 @@
 // Questions are interchangeable if they have the same success rate and fit the same sections, so
 // only how many are drawn from each such batch matters. A section that offers a choice goes through
 // its batches from the highest rate down, so the first questions that it draws are the ones that a
-// pupil answers.
+// pupil answers. choices.stet has the one exception.
 //
 // `summarize` claims to count just the papers that repeat no question. Its proof is in the parts
 // below, which are best read in the order that they're listed.
@@ -12,7 +12,7 @@ import ./counting { Demand, binomial, ways }
 import ./exam { Group, Percent, Plan, Question, Section }
 import ./fraction { nat, quotient }
 
-part proofs/batches, proofs/drafts, proofs/steps
+part choices, proofs/batches, proofs/drafts, proofs/steps
 
 pub type PaperCount = Nat where not it.is_zero()
 
@@ -104,7 +104,7 @@ data Batch {
 }
 
 // The batches in the order that they're drawn. Only proofs know which questions are in each.
-type Schedule { batches: List<Batch>, agenda: ProofOnly<Agenda> }
+type Schedule { batches: List<Batch>, order: Order, agenda: ProofOnly<Agenda> }
   claim @agenda.meetings.size == @batches.size
   claim every position, batch in @batches { @agenda.matches(batch, position) }
 
@@ -115,6 +115,8 @@ data Progress {
   // For each drawn question that another section has yet to meet, the batch where it will. This is
   // what stops a question from being repeated. It's sorted, so that equal states are merged.
   used: List<Int>,
+
+  choice: Choice?,  // This is only for drawing by cutoff.
 }
 
 // The number of ways to pick `count` different questions.
@@ -137,8 +139,9 @@ fn choose(available: Int, count: Int) -> Nat {
 // The orders in which batches can be drawn. They give the same result, with more or fewer states.
 type Order =
   | by_section  // This has a state for each mix of rates that's been used.
-  | by_rate     // This has one for each way to have the sections part full.
-  | by_pool     // So does this, but only one pool's sections, and any that span it, are part full.
+  | by_rate  // This has one for each way to have the sections part full.
+  | by_pool  // So does this, but only one pool's sections, and any that span it, are part full.
+  | by_cutoff(section: Int)  // By pool, once for each rate in a section with a choice across pools.
 
 data Cost { order: Order, states: Nat }
 
@@ -154,7 +157,13 @@ fn fillings(sections: [Section]) -> Nat {
   count
 }
 
-fn most_fillings_at_a_pool(kinds: [Kind], sections: [Section]) -> Nat {
+fn fillings_without_twins(sections: [Section]) -> Nat {
+  var count = nat(1)
+  for section in sections { count = count.mul(nat(section.draw + 1)) }
+  count
+}
+
+fn most_at_a_pool(kinds: [Kind], sections: [Section], states: fn([Section]) -> Nat) -> Nat {
   var open_at = List.filled(sections.size, List<Section>())
   for at, own in kinds.group_by(kind => kind.sections[0]) {
     pools = own.map(kind => kind.pool()).sorted()
@@ -162,7 +171,7 @@ fn most_fillings_at_a_pool(kinds: [Kind], sections: [Section]) -> Nat {
   }
 
   var most = nat(1)
-  for count in open_at.map(open => fillings(open)) {
+  for count in open_at.map(open => states(open)) {
     if count.compare(most) > 0 { most = count }
   }
 
@@ -170,16 +179,38 @@ fn most_fillings_at_a_pool(kinds: [Kind], sections: [Section]) -> Nat {
 }
 
 // Going by pool would take such a section back up to a higher rate.
-fn has_choice_across_pools(kinds: [Kind], sections: [Section]) -> Bool {
-  kinds.any(kind => {
-    sections[kind.sections[0]].offers_choice()
-      and kinds.any(other => other.sections[0] == kind.sections[0] and other.pool() != kind.pool())
-  })
+fn has_choice_across_pools(at: Int, kinds: [Kind], sections: [Section]) -> Bool {
+  own = kinds.first_where(kind => kind.sections[0] == at) else return false
+  sections[at].offers_choice()
+    and kinds.any(kind => kind.sections[0] == at and kind.pool() != own.pool())
+}
+
+spec fn Order.suits(self, kinds: [Kind], sections: [Section]) -> Bool {
+  self is :by_section | :by_rate or every at in 0..sections.size {
+    self == :by_cutoff(at) or not has_choice_across_pools(at, kinds, sections)
+  }
+}
+
+fn cost_by_pool(kinds: [Kind], sections: [Section], rates: Int) -> Cost? {
+  claim if result is some(cost) { cost.order.suits(kinds, sections) }
+
+  spanning = List
+    .filled_by(sections.size, at => at)
+    .filter(at => has_choice_across_pools(at, kinds, sections))
+  if spanning.is_empty() {
+    return Cost { order: :by_pool, states: most_at_a_pool(kinds, sections, fillings) }
+  }
+
+  [at] = spanning else return none
+  Section { draw, answer, .. } = sections[at]
+  choices = nat(rates).mul(nat(2 * min(answer, draw - answer + 1)))
+  states = most_at_a_pool(kinds, sections, fillings_without_twins).mul(choices)
+  Cost { order: :by_cutoff(at), states }
 }
 
 // The numbers of states are estimates.
 fn cheapest_order(kinds: [Kind], sections: [Section]) -> Cost {
-  claim if result.order is :by_pool { not has_choice_across_pools(kinds, sections) }
+  claim result.order.suits(kinds, sections)
 
   rates = Set.of(kinds.map(kind => kind.rate)).size
   if rates == 0 { return Cost { order: :by_section, states: nat(1) } }
@@ -188,31 +219,33 @@ fn cheapest_order(kinds: [Kind], sections: [Section]) -> Cost {
   var best = Cost { order: :by_section, states: choose(drawn_early + rates - 1, rates - 1) }
   by_rate = Cost { order: :by_rate, states: fillings(sections) }
   if by_rate.is_below(best) { best = by_rate }
-  if has_choice_across_pools(kinds, sections) { return best }
 
-  by_pool = Cost { order: :by_pool, states: most_fillings_at_a_pool(kinds, sections) }
+  by_pool = cost_by_pool(kinds, sections, rates) else return best
   if by_pool.is_below(best) { by_pool } else { best }
 }
 
 fn Cost.is_below(self, other: Cost) -> Bool { @states.compare(other.states) < 0 }
 
-fn in_cheapest_order(kinds: [Kind], sections: [Section]) -> List<Kind> {
+fn in_order(kinds: [Kind], sections: [Section], order: Order) -> List<Kind> {
   proved require every kind in kinds { 0 <= kind.first() < sections.size }
+  proved require order.suits(kinds, sections)
   claim is_permutation(result, kinds) and is_in_turn(result)
 
-  // A section that offers a choice meets its likeliest questions first.
+  // A section that offers a choice meets its likeliest questions first, unless it has a cutoff.
   claim every later, kind in result {
     every earlier in 0..later {
       if result[earlier].first() == kind.first() and sections[kind.first()].offers_choice() {
-        result[earlier].rate >= kind.rate
+        result[earlier].rate >= kind.rate or order == :by_cutoff(kind.first())
       }
     }
   }
 
-  match cheapest_order(kinds, sections).order {
+  match order {
     :by_section => kinds.sorted_by(kind => (kind.sections[0], -kind.rate.units))
     :by_rate => kinds.sorted_by(kind => (-kind.rate.units, kind.sections[0]))
-    :by_pool => kinds.sorted_by(kind => (kind.pool(), -kind.rate.units, kind.sections[0]))
+    :by_pool | :by_cutoff(_) => {
+      kinds.sorted_by(kind => (kind.pool(), -kind.rate.units, kind.sections[0]))
+    }
   }
 }
 
@@ -294,7 +327,8 @@ fn make_schedule(bank: [Question], sections: [Section], group: Group) -> Schedul
   claim result.turn(0).completions(result.empty_draft()) == papers_without_repeats(bank, sections)
 
   sizes = count_kinds(bank, sections, group)
-  kinds = in_cheapest_order(sizes.keys(), sections)
+  order = cheapest_order(sizes.keys(), sections).order
+  kinds = in_order(sizes.keys(), sections, order)
   spec sorting = Sorting { bank, sections, group, kinds }
   spec agenda = sorting.agenda()
   prove sorting.is_right()
@@ -325,14 +359,14 @@ fn make_schedule(bank: [Question], sections: [Section], group: Group) -> Schedul
       size: sizes[kind],
       still_to_come: to_come[section],
       next: kinds.find(Kind { rate: kind.rate, sections: kind.sections[1..] }),
-      twins,
+      twins: if order is :by_cutoff(_) { [] } else { twins },
     }
 
     proof batch_matches(sorting, position, batch, to_come)
     batches.push(batch)
   }
 
-  schedule = Schedule { batches, agenda: proof_only(agenda) }
+  schedule = Schedule { batches, order, agenda: proof_only(agenda) }
   proof every_paper_completes_the_empty_one(schedule)
   schedule
 }
@@ -403,7 +437,7 @@ fn draw_batch<S: Summary + Copy + Owned>(
         + turn.papers_ahead(_rest.entry_list())
       == turn.papers_ahead(partial.entry_list())
 
-    extend(edit extended, progress, summary, section, batch, position, answers, proof_only(turn))
+    extend(edit extended, progress, summary, section, schedule, position, answers, proof_only(turn))
   }
 
   extended
@@ -416,13 +450,13 @@ fn extend<S: Summary + Copy + Owned>(
   progress: Progress,
   summary: S,
   section: Section,
-  batch: Batch,
+  schedule: Schedule,
   position: Int,
   answers: [S],
   turn: ProofOnly<Turn>,
 ) {
-  proved require turn.left() > 0, turn.position == position, turn.batch() == batch
-  proved require turn.agenda().sections.get(batch.section) == section
+  proved require turn.left() > 0, turn.position == position, identical(turn.schedule, schedule)
+  proved require turn.agenda().sections.get(turn.batch().section) == section
   proved require turn.admits(progress, summary),
     every at, run in answers { run.extent() == Extent { papers: 1, answers: at } }
   proved require every later, papers in extended { turn.next().admits(later, papers) }
@@ -431,6 +465,7 @@ fn extend<S: Summary + Copy + Owned>(
     == turn.next().papers_ahead((old extended).entry_list())
       + summary.extent().papers * turn.ahead(progress)
 
+  batch = schedule.batches[position]
   available = batch.size - progress.used.count(at => at == position)
   to_draw = section.draw - progress.drawn[batch.section]
   to_answer = max(section.answer - progress.drawn[batch.section], 0)
@@ -443,8 +478,31 @@ fn extend<S: Summary + Copy + Owned>(
       == turn.next().papers_ahead((old extended).entry_list())
         + summary.extent().papers * turn.ahead_below(progress, count)
 
-    picks = S.blank(choose(available, count)).followed_by(answers[min(count, to_answer)])
+    ways = S.blank(choose(available, count))
     after = progress.after_drawing(count, batch, position)
+    if progress.choice is some(choice) and choice.section == batch.section {
+      for next in choice.after_drawing(count, batch.rate) {
+        if not next.can_be_finished(
+          section,
+          after.drawn[batch.section],
+          schedule.batches[position + 1..],
+        ) {
+          continue
+        }
+
+        picks = ways.followed_by(answers[next.answered - choice.answered])
+        gather(
+          edit extended,
+          Progress { ..after, choice: next },
+          summary.followed_by(picks),
+          proof_only(turn.next()),
+        )
+      }
+
+      continue
+    }
+
+    picks = ways.followed_by(answers[min(count, to_answer)])
     proof a_step_keeps_its_papers(turn, progress, count, after)
     proof a_step_adds_its_answers(turn, progress, count, after)
     gather(edit extended, after, summary.followed_by(picks), proof_only(turn.next()))
@@ -485,7 +543,33 @@ fn arranged(bank: [Question], cluster: [Section], group: Group) -> List<Section>
   proof order_changes_no_count(bank, widest_first, cluster)
   usual = cheapest_order(count_kinds(bank, cluster, group).keys(), cluster)
   other = cheapest_order(count_kinds(bank, widest_first, group).keys(), widest_first)
-  if other.order is :by_pool and other.is_below(usual) { widest_first } else { cluster }
+  if other.order is :by_pool | :by_cutoff(_) and other.is_below(usual) {
+    widest_first
+  } else {
+    cluster
+  }
+}
+
+fn draw_papers<S: Summary + Copy + Owned>(
+  schedule: Schedule,
+  sections: [Section],
+  choice: Choice?,
+) -> S? {
+  var partial = Map<Progress, S>()
+  partial[Progress { drawn: List.filled(sections.size, 0), used: [], choice }] = S.blank(nat(1))
+  for position, batch in schedule.batches {
+    partial = draw_batch(partial, sections[batch.section], schedule, position)
+  }
+
+  partial.swap_remove(Progress {
+    drawn: sections.map(section => Int(section.draw)),
+    used: [],
+    choice: choice.map(start => Choice {
+      ..start,
+      answered: sections[start.section].answer,
+      is_cut_off: true,
+    }),
+  })
 }
 
 fn summarize_cluster<S: Summary + Copy + Owned>(
@@ -497,24 +581,8 @@ fn summarize_cluster<S: Summary + Copy + Owned>(
   claim if result is some(papers) { papers.extent().answers == answers_in(sections) }
 
   schedule = make_schedule(bank, sections, group)
-  empty = Progress { drawn: List.filled(sections.size, 0), used: [] }
-  prove schedule.draft(empty) == schedule.empty_draft()
-  var partial = Map<Progress, S>()
-  partial[empty] = S.blank(nat(1))
-  for position, batch in schedule.batches {
-    invariant every progress, summary in partial {
-      schedule.turn(position).admits(progress, summary)
-    }
-
-    invariant schedule.turn(position).papers_ahead(partial.entry_list())
-      == papers_without_repeats(bank, sections)
-
-    partial = draw_batch(partial, sections[batch.section], schedule, position)
-  }
-
-  full = Progress { drawn: sections.map(section => Int(section.draw)), used: [] }
-  proof only_full_papers_count(schedule.turn(schedule.batches.size), partial, full)
-  partial.swap_remove(full)
+  if schedule.order is :by_cutoff(section) { return draw_by_cutoff<S>(schedule, sections, section) }
+  draw_papers<S>(schedule, sections, none)
 }
 
 spec fn is_open_to(question: Question, sections: [Section]) -> Bool {

@@ -1,6 +1,7 @@
 import random
 import ./exam { Hundredths, Rates }
 import ./fraction { Fraction }
+import ./luck { Extremes, Moments }
 import ./model
 import ./pool_model
 import ./scores { Scores }
@@ -226,4 +227,55 @@ test "many pools with a section each, and a choice that spans them, match the th
     summarize<Scores>(bank, sections, anyone),
     List.filled_by(expected.size, score => (score, copy expected[score])),
   )
+}
+
+fn by_cutoff<S: Summary + Copy + Owned>(bank: [Question], sections: [Section]) -> S? {
+  expect make_schedule(bank, sections, anyone).order is :by_cutoff(_)
+  summarize_cluster<S>(bank, sections, anyone)
+}
+
+// Six pools of two to four questions at a dozen rates, and perhaps some questions in no pool. The
+// first section spans them with a choice. Some of these banks are too small.
+fn crowded_exam(seed: Int) -> (List<Question>, List<Section>) {
+  var rng = random.new(seed), bank = List<Question>()
+  answer = 1 + rng.below(3)
+  var sections: List<Section> = [
+    Section { ..one_question, draw: answer + 1 + rng.below(2), answer },
+  ]
+  for pool in 0..6 + rng.below(2) {
+    for _ in 0..2 + rng.below(3) {
+      bank.push(Question { ..question(Hundredths.units(909 * rng.below(12))), pool: "{pool}" })
+    }
+
+    if pool < 6 {
+      sections.push(Section { ..one_question, pools: ["{pool}"], draw: 1 + pool % 2 })
+    }
+  }
+
+  (bank, sections)
+}
+
+test "drawing by cutoff matches the second model" {
+  (bank, sections) = crowded_exam(each(0..25))
+  expect_weights(
+    by_cutoff<Scores>(bank, sections),
+    walk_model.score_weights(bank, sections, anyone),
+  )
+}
+
+test "the luck of the draw is the same by cutoff as when every section meets its rates in order" {
+  (bank, sections) = crowded_exam(each(0..25))
+  widest_last = sections.reversed()
+  expect make_schedule(bank, widest_last, anyone).order is not :by_cutoff(_)
+
+  moments = summarize_cluster<Moments>(bank, widest_last, anyone)
+  expect by_cutoff<Moments>(bank, sections).map(it => it.share_of_draw())
+    == moments.map(it => it.share_of_draw())
+
+  expected = summarize_cluster<Extremes>(bank, widest_last, anyone) else return
+  found = by_cutoff<Extremes>(bank, sections) else panic("there are papers")
+  for mark in 0..=sections.sum(section => section.answer) {
+    expect found.lowest_chance(mark) == expected.lowest_chance(mark)
+    expect found.highest_chance(mark) == expected.highest_chance(mark)
+  }
 }
