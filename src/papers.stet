@@ -478,35 +478,32 @@ fn extend<S: Summary + Copy + Owned>(
       == turn.next().papers_ahead((old extended).entry_list())
         + summary.extent().papers * turn.ahead_below(progress, count)
 
-    ways = S.blank(choose(available, count))
+    ways = choose(available, count)
     after = progress.after_drawing(count, batch, position)
     if progress.choice is some(choice) and choice.section == batch.section {
+      later = schedule.batches[position + 1..]
       for next in choice.after_drawing(count, batch.rate) {
-        if not next.can_be_finished(
-          section,
-          after.drawn[batch.section],
-          schedule.batches[position + 1..],
-        ) {
-          continue
-        }
-
-        picks = ways.followed_by(answers[next.answered - choice.answered])
-        gather(
-          edit extended,
-          Progress { ..after, choice: next },
-          summary.followed_by(picks),
-          proof_only(turn.next()),
-        )
+        if not next.can_be_finished(section, after.drawn[batch.section], later) { continue }
+        papers = with_picks(summary, ways, answers, next.answered - choice.answered)
+        gather(edit extended, Progress { ..after, choice: next }, papers, proof_only(turn.next()))
       }
 
       continue
     }
 
-    picks = ways.followed_by(answers[min(count, to_answer)])
     proof a_step_keeps_its_papers(turn, progress, count, after)
     proof a_step_adds_its_answers(turn, progress, count, after)
-    gather(edit extended, after, summary.followed_by(picks), proof_only(turn.next()))
+    papers = with_picks(summary, ways, answers, min(count, to_answer))
+    gather(edit extended, after, papers, proof_only(turn.next()))
   }
+}
+
+// Follows some papers by each of the ways to pick from a batch, with `answered` of the picks
+// answered.
+fn with_picks<S: Summary + Copy + Owned>(papers: S, ways: Nat, answers: [S], answered: Int) -> S {
+  // Most steps add nothing, and a copy is much quicker than a product.
+  if answered == 0 and ways == nat(1) { return papers }
+  papers.followed_by(S.blank(ways).followed_by(answers[answered]))
 }
 
 // Puts some papers with any others that have made the same progress.
