@@ -461,3 +461,31 @@ test "the free choice may come first" with scenarios {
     expect output.contains(luck) and output.ends_with("{scores}\n")
   })
 }
+
+// Sections that each draw from six pools, so that any two of the 31 share one.
+fn tangled_sections() -> Text {
+  List
+    .filled_by(31, at => {
+      pools = [0, 1, 3, 8, 12, 18].map(step => "u{(at + step) % 31}")
+      "section: marks 1; from {pools.join(", ")}; draw 4; answer 2\n"
+    })
+    .join("")
+}
+
+fn expect_too_costly(result: CommandResult, plan: Str) {
+  expect result.exit_code == 1 and result.stdout == ""
+  expect result.stderr.contains("plan '{plan}' is too costly to work out exactly. It would help to")
+}
+
+test "a plan with 31 overlapping sections is refused" with scenarios {
+  var text = "topics: t\nrates: taught 80%; untaught 0%\n"
+  for at in 0..186 {
+    text += "question {at / 6}-{at % 6}: marks 1; pool u{at / 6}; taught {35 + at % 12 * 5}%\n"
+  }
+
+  text += "group All: pupils 20\nplan Tangle: pass 50%\n{tangled_sections()}"
+  with_tool(() => {
+    write_file("exam", text)
+    expect_too_costly(run_command("exam"), "Tangle")
+  })
+}
