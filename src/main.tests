@@ -1,3 +1,4 @@
+import random
 import server/scenarios { CommandResult, run_command, write_file }
 import ./model
 import ./model_report
@@ -488,4 +489,49 @@ test "a plan with 31 overlapping sections is refused" with scenarios {
     write_file("exam", text)
     expect_too_costly(run_command("exam"), "Tangle")
   })
+}
+
+// The first plan is always cheap. The group was taught the questions only if it has `covered`.
+fn expect_second_plan_refused(questions: [Text], covered: Bool, sections: [Text]) {
+  var text = "topics: t\nrates: taught 100%; untaught 0%\nquestion Easy: marks 7\n"
+  for at, fields in questions { text += "question {at}: needs t; {fields}\n" }
+  text += "group All: {if covered { "covered t" } else { "" }}\n"
+  text += "plan Cheap: pass 1\nsection: marks 7; draw 1\nplan Costly: pass 1\n"
+  for fields in sections { text += "section: {fields}\n" }
+  with_tool(() => {
+    write_file("exam", text)
+    expect_too_costly(run_command("exam --plan Costly"), "Costly")
+  })
+}
+
+// With one rate this plan is cheap, so it's only found to be costly when a group's chances are
+// worked out, or those after a lesson. By then, some of the report is ready.
+test "a plan is refused if it's too costly for one group, or after one lesson" with scenarios {
+  seed = each(0..2)
+  var rng = random.new(seed), questions = List<Text>()
+  for at in 0..140 {
+    questions.push("marks 1; pool u{at % 14}; taught {5 + 5 * rng.below(18)}%")
+  }
+
+  own = List.filled_by(14, pool => "marks 1; from u{pool}; draw 3; answer 2")
+  var sections = own + ["marks 1; draw 4; answer 2", "marks 1; draw 5; answer 2"]
+  rng.shuffle(edit sections)
+  expect_second_plan_refused(questions, covered: seed == 0, sections)
+}
+
+// No two sections share a question, but the paper has 2^40 possible scores.
+test "a plan is refused if it has too many different scores" with scenarios {
+  marks = List.filled_by(40, at => "marks {1 << at}")
+  questions = marks.map(each => "{each}; taught 50%")
+  expect_second_plan_refused(questions, covered: true, marks.map(each => "{each}; draw 1"))
+}
+
+test "a plan is refused if its paper is so long that the exact chances won't fit" with scenarios {
+  questions: List<Text> = List.filled(5000, "marks 1; taught 33.33%")
+  expect_second_plan_refused(questions, covered: true, ["marks 1; draw 5000"])
+}
+
+test "a plan is refused if a great many sections each meet a great many rates" with scenarios {
+  questions = List.filled_by(1500, at => "marks 1; taught {at / 100}.{(at % 100).zero_pad(2)}%")
+  expect_second_plan_refused(questions, covered: true, List.filled(1000, "marks 1; draw 1"))
 }
