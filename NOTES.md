@@ -23,6 +23,8 @@ None.
 - Questions that are left out are listed for every plan, whatever `--plan` says, with a line for each
   pairing of marks and pool. Plans, lines and questions go in file order, and a line spells its pool
   as its first question does.
+- A plan that's too costly refuses the whole file, even if it's only so for one group, after one
+  lesson or for the luck table. Lessons and luck are only worked out for the plan that's detailed.
 - The luckiest and unluckiest papers are found for each mark separately.
 - Plans that tie for their worst-placed group are decided by expected passes, and then by their
   order in the file. The others in the tie are named.

@@ -13,7 +13,7 @@ Build it with `stet release -o out/fair-exams`, and then try:
 
 `--scores` adds each group's whole score distribution, `--exact` prints fractions in place of
 rounded numbers, and `--plan` gives the details of another plan than the recommended one. The exit
-code is 1 for a mistake in the file, and 2 for a wrong command or a file that can't be read.
+code is 1 for a mistake in the file or a plan that's too costly, and 2 for a wrong command or a file that can't be read.
 
 The first command's report includes:
 
@@ -77,12 +77,21 @@ listed below the first table, where a mistyped pool or mark will show:
 A mistyped question that still fits another section of the plan, such as one that draws from the
 whole bank, isn't listed.
 
-A bank of 600 questions with 40 topics and 30 groups usually takes a few seconds. The exception is a
-plan in which many different sections compete for questions that have many different rates. One
-section for each of ten pools and another over them all is quick if that last section offers no
-choice, or if there are just two rates. With a choice and five or more rates, it can use gigabytes
-within seconds, and run out of memory. Giving that last section its own pool avoids this. A dozen
-sections that each offer a choice from two overlapping pools are as costly, with a dozen rates.
+## Time and memory
+
+A bank of 600 questions with 40 topics and 30 groups usually takes a few seconds. A section for each
+of ten pools of ten questions, with a dozen rates, and another section over them all, takes about a
+second for one group if that section offers four questions. If it offers eight, it takes about four.
+
+**A plan is refused if working out one group's chances under it would hold more than 300 MB.** The
+program reckons that from the sizes of its numbers, so every machine refuses the same plans. It then
+prints no report, and names the plan that's "too costly to work out exactly". It never estimates a
+chance. This happens when many sections compete for questions that have many different rates, as
+when two sections with a choice span many pools. It helps to give such sections pools of their own,
+or to use fewer different rates.
+
+Each core works on one group at a time, and no more than eight do at once, so a refusal can take
+that many times 300 MB. Time has no limit, and a plan that's just within this one can take minutes.
 
 ## What's proved and what's tested
 

@@ -53,7 +53,12 @@ fn draw_by_cutoff<S: Summary + Copy + Owned>(
   while schedule.lowest_rate(section, floor) is some(cutoff) {
     floor = cutoff.units + 1
     papers = draw_papers<S>(schedule, sections, Choice { section, cutoff }) else continue
-    if edit found is some(others) { others.merge(papers) } else { found = papers }
+    if edit found is some(others) {
+      others.merge(papers)
+      limit.check(others.bytes())
+    } else {
+      found = papers
+    }
   }
 
   found

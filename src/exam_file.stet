@@ -1,6 +1,7 @@
 // Reads an exam from the file that a teacher writes, and refuses anything that looks like a slip.
 import ./entries { Entry, Field, Fields, Keyword, Mistake, name_key }
 import ./exam { Exam, Group, Percent, Plan, Question, Rates, Section }
+import ./limit { OverLimit, TooCostly }
 import ./luck { Moments }
 import ./papers { papers_without_repeats }
 import ./scores { certainty }
@@ -131,7 +132,7 @@ fn read_pass_mark(field: Field, full_marks: Int) -> Int {
 }
 
 fn can_be_filled(bank: [Question], sections: [Section]) -> Bool {
-  claim result == (papers_without_repeats(bank, sections) > 0)
+  claim if succeeds { result == (papers_without_repeats(bank, sections) > 0) }
 
   nobody = Group { name: "", pupils: 1, covered: Set() }
   papers.summarize<Moments>(bank, sections, nobody) is not none
@@ -152,7 +153,11 @@ fn read_plan(entry: Entry, section_lines: [Entry], bank: [Question]) -> Plan {
       else fail entry.mistake("this plan has too many marks to count")
   }
 
-  if not can_be_filled(bank, sections) {
+  has_papers = can_be_filled(bank, sections) catch OverLimit(_) {
+    fail entry.mistake(TooCostly { plan: entry.name }.message())
+  }
+
+  if not has_papers {
     fail entry.mistake("this plan's sections can't all be filled without repeating a question")
   }
 

@@ -1,7 +1,7 @@
 // Finds the catch-up lesson that helps most. A lesson is one topic, taught to all who missed it.
-import parallel
 import ./exam { Exam, Plan }
 import ./fraction
+import ./limit
 import ./plans { Outlook }
 
 pub data Lesson { topic: Text, after: Outlook }
@@ -12,10 +12,15 @@ pub type CatchUp { pub readonly before: Outlook, pub readonly lessons: List<Less
 
 fn try_lesson(exam: Exam, plan: Plan, before: Outlook, topic: Str) -> Lesson {
   proved require before.chances == plans.pass_chances(exam, plan)
-  claim result.topic == topic
-  claim result.after.chances.size == exam.groups.size and result.after.counts_pupils_of(exam.groups)
-  claim every at, group in exam.groups {
-    result.after.chances[at] == plans.pass_chance(exam.bank, plan, group.after_lesson(topic))
+  claim if succeeds { result.topic == topic }
+  claim if succeeds {
+    result.after.chances.size == exam.groups.size and result.after.counts_pupils_of(exam.groups)
+  }
+
+  claim if succeeds {
+    every at, group in exam.groups {
+      result.after.chances[at] == plans.pass_chance(exam.bank, plan, group.after_lesson(topic))
+    }
   }
 
   chances = List.filled_by(exam.groups.size, at => {
@@ -29,23 +34,29 @@ fn try_lesson(exam: Exam, plan: Plan, before: Outlook, topic: Str) -> Lesson {
 
 pub fn CatchUp.new(exam: Exam, plan: Plan) -> CatchUp {
   // No topic is overlooked.
-  claim result.lessons.size == exam.topics.size
-  claim every at, topic in exam.topics { result.lessons[at].topic == topic }
+  claim if succeeds { result.lessons.size == exam.topics.size }
+  claim if succeeds {
+    every at, topic in exam.topics { result.lessons[at].topic == topic }
+  }
 
   // Each lesson's chances are those of the groups with just its topic added.
-  claim result.before.chances == plans.pass_chances(exam, plan)
-  claim every lesson in result.lessons {
-    lesson.after.chances.size == exam.groups.size and every at, group in exam.groups {
-      lesson.after.chances[at]
-        == plans.pass_chance(exam.bank, plan, group.after_lesson(lesson.topic))
+  claim if succeeds { result.before.chances == plans.pass_chances(exam, plan) }
+  claim if succeeds {
+    every lesson in result.lessons {
+      lesson.after.chances.size == exam.groups.size and every at, group in exam.groups {
+        lesson.after.chances[at]
+          == plans.pass_chance(exam.bank, plan, group.after_lesson(lesson.topic))
+      }
     }
   }
 
-  claim result.before.counts_pupils_of(exam.groups)
-  claim every lesson in result.lessons { lesson.after.counts_pupils_of(exam.groups) }
+  claim if succeeds { result.before.counts_pupils_of(exam.groups) }
+  claim if succeeds {
+    every lesson in result.lessons { lesson.after.counts_pupils_of(exam.groups) }
+  }
 
   before = Outlook(exam.groups, plans.pass_chances(exam, plan))
-  lessons = parallel.map(exam.topics, topic => try_lesson(exam, plan, before, topic))
+  lessons = limit.map(exam.topics, topic => try_lesson(exam, plan, before, topic))
   CatchUp { before, lessons }
 }
 

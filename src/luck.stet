@@ -2,6 +2,7 @@
 import big { Nat }
 import ./exam { Group, Percent, Plan, Question, Rates }
 import ./fraction { Fraction, nat }
+import ./limit { nat_bytes }
 import ./papers { Extent, PaperCount, Summary }
 import ./plans
 import ./scores { Scores, certainty }
@@ -18,6 +19,10 @@ fn admit(edit kept: List<Scores>, candidate: Scores, displaces: fn(Scores, Score
 
 fn all_joins(firsts: [Scores], seconds: [Scores]) -> List<Scores> {
   firsts.flat_map(first => seconds.map(second => first.followed_by(second)))
+}
+
+fn bytes_of_joins(firsts: [Scores], seconds: [Scores]) -> Int {
+  firsts.sum(first => seconds.sum(second => first.bytes_followed_by(second)))
 }
 
 pub Extremes is Summary {
@@ -55,6 +60,14 @@ pub Extremes is Summary {
   fn merge(edit self, other: Extremes) {
     @consider(other.worst, other.best)
     @stands_for = proof_only(@stands_for.merged(other.stands_for))
+  }
+
+  fn bytes(self) -> Int {
+    @worst.sum(paper => paper.bytes()) + @best.sum(paper => paper.bytes())
+  }
+
+  fn bytes_followed_by(self, other: Extremes) -> Int {
+    bytes_of_joins(@worst, other.worst) + bytes_of_joins(@best, other.best)
   }
 }
 
@@ -133,6 +146,12 @@ pub Moments is Summary {
     @variances = @variances.add(other.variances)
     @stands_for = proof_only(@stands_for.merged(other.stands_for))
   }
+
+  fn bytes(self) -> Int {
+    nat_bytes(@count) + nat_bytes(@means) + nat_bytes(@squared_means) + nat_bytes(@variances)
+  }
+
+  fn bytes_followed_by(self, other: Moments) -> Int { @bytes() + other.bytes() }
 }
 
 // The share of the score's variance that lies between papers, and not between attempts at the same

@@ -36,7 +36,10 @@ fn main() -> u8 {
   }
 
   numbers: report.Numbers = if options.exact { :exact } else { :rounded }
-  output = report.write(exam, chosen_plan, options.scores, numbers)
+  output = report.write(exam, chosen_plan, options.scores, numbers) catch refusal {
+    return complain(1, "{options.file.text()}: {refusal.message()}")
+  }
+
   for line in output.lines() { Console.print(printf.replace_control_chars(line)) }
   0
 }

@@ -11,6 +11,7 @@ import big { Nat }
 import ./counting { Demand, binomial, ways }
 import ./exam { Group, Percent, Plan, Question, Section }
 import ./fraction { nat, quotient }
+import ./limit { OverLimit, TooCostly, list_bytes }
 
 part choices, proofs/batches, proofs/drafts, proofs/steps
 
@@ -47,6 +48,10 @@ pub trait Summary {
   merge(edit self, other: Self)
     proved require @extent().answers == other.extent().answers
     claim @extent() == (old self).extent().merged(other.extent())
+
+  // About how much memory it takes, and the most that `followed_by` would.
+  bytes(self) -> Int
+  bytes_followed_by(self, other: Self) -> Int
 }
 
 spec fn demand_of(bank: [Question], section: Section) -> Demand {
@@ -118,6 +123,8 @@ data Progress {
 
   choice: Choice?,  // This is only for drawing by cutoff.
 }
+
+fn Progress.bytes(self) -> Int { list_bytes(@drawn.size) + list_bytes(@used.size) }
 
 // The number of ways to pick `count` different questions.
 fn choose(available: Int, count: Int) -> Nat {
@@ -296,9 +303,11 @@ fn count_question(
 }
 
 fn count_kinds(bank: [Question], sections: [Section], group: Group) -> Map<Kind, Int> {
-  claim are_kinds_of(result.keys(), bank, sections, group)
-  claim every kind: Kind {
-    (result.get(kind) else 0) == bank.count(question => kind.includes(question, sections, group))
+  claim if succeeds { are_kinds_of(result.keys(), bank, sections, group) }
+  claim if succeeds {
+    every kind: Kind {
+      (result.get(kind) else 0) == bank.count(question => kind.includes(question, sections, group))
+    }
   }
 
   var sizes = Map<Kind, Int>()
@@ -316,15 +325,18 @@ fn count_kinds(bank: [Question], sections: [Section], group: Group) -> Map<Kind,
     }
 
     count_question(edit sizes, question, sections, group)
+    limit.check(sizes.size * list_bytes(sections.size))
   }
 
   sizes
 }
 
 fn make_schedule(bank: [Question], sections: [Section], group: Group) -> Schedule {
-  claim result.agenda.sections == sections
-  claim result.turn(0).can_have(result.empty_draft())
-  claim result.turn(0).completions(result.empty_draft()) == papers_without_repeats(bank, sections)
+  claim if succeeds { result.agenda.sections == sections }
+  claim if succeeds { result.turn(0).can_have(result.empty_draft()) }
+  claim if succeeds {
+    result.turn(0).completions(result.empty_draft()) == papers_without_repeats(bank, sections)
+  }
 
   sizes = count_kinds(bank, sections, group)
   order = cheapest_order(sizes.keys(), sections).order
@@ -421,13 +433,21 @@ fn draw_batch<S: Summary + Copy + Owned>(
   spec now = schedule.turn(position)
   proved require schedule.agenda.sections.get(now.batch().section) == section
   proved require every progress, summary in partial { now.admits(progress, summary) }
-  claim every progress, summary in result { now.next().admits(progress, summary) }
-  claim now.next().papers_ahead(result.entry_list()) == now.papers_ahead(partial.entry_list())
+  claim if succeeds {
+    every progress, summary in result { now.next().admits(progress, summary) }
+  }
+
+  claim if succeeds {
+    now.next().papers_ahead(result.entry_list()) == now.papers_ahead(partial.entry_list())
+  }
 
   batch = schedule.batches[position]
+  var bytes = partial.map((progress, summary) => progress.bytes() + summary.bytes()).sum()
   var answers: List<S> = [S.blank(nat(1))]
   for count in 0..min(batch.size, section.answer) {
     answers.push(answers[count].followed_by(S.of_answer(section.marks, batch.rate)))
+    bytes += answers[count + 1].bytes()
+    limit.check(bytes)
   }
 
   spec turn = schedule.turn(position)
@@ -437,7 +457,17 @@ fn draw_batch<S: Summary + Copy + Owned>(
         + turn.papers_ahead(_rest.entry_list())
       == turn.papers_ahead(partial.entry_list())
 
-    extend(edit extended, progress, summary, section, schedule, position, answers, proof_only(turn))
+    extend(
+      edit extended,
+      edit bytes,
+      progress,
+      summary,
+      section,
+      schedule,
+      position,
+      answers,
+      proof_only(turn),
+    )
   }
 
   extended
@@ -447,6 +477,7 @@ fn draw_batch<S: Summary + Copy + Owned>(
 // questions.
 fn extend<S: Summary + Copy + Owned>(
   edit extended: Map<Progress, S>,
+  edit bytes: Int,
   progress: Progress,
   summary: S,
   section: Section,
@@ -460,10 +491,15 @@ fn extend<S: Summary + Copy + Owned>(
   proved require turn.admits(progress, summary),
     every at, run in answers { run.extent() == Extent { papers: 1, answers: at } }
   proved require every later, papers in extended { turn.next().admits(later, papers) }
-  claim every later, papers in extended { turn.next().admits(later, papers) }
-  claim turn.next().papers_ahead(extended.entry_list())
-    == turn.next().papers_ahead((old extended).entry_list())
-      + summary.extent().papers * turn.ahead(progress)
+  claim if succeeds {
+    every later, papers in extended { turn.next().admits(later, papers) }
+  }
+
+  claim if succeeds {
+    turn.next().papers_ahead(extended.entry_list())
+      == turn.next().papers_ahead((old extended).entry_list())
+        + summary.extent().papers * turn.ahead(progress)
+  }
 
   batch = schedule.batches[position]
   available = batch.size - progress.used.count(at => at == position)
@@ -485,7 +521,13 @@ fn extend<S: Summary + Copy + Owned>(
       for next in choice.after_drawing(count, batch.rate) {
         if not next.can_be_finished(section, after.drawn[batch.section], later) { continue }
         papers = with_picks(summary, ways, answers, next.answered - choice.answered)
-        gather(edit extended, Progress { ..after, choice: next }, papers, proof_only(turn.next()))
+        gather(
+          edit extended,
+          edit bytes,
+          Progress { ..after, choice: next },
+          papers,
+          proof_only(turn.next()),
+        )
       }
 
       continue
@@ -494,7 +536,7 @@ fn extend<S: Summary + Copy + Owned>(
     proof a_step_keeps_its_papers(turn, progress, count, after)
     proof a_step_adds_its_answers(turn, progress, count, after)
     papers = with_picks(summary, ways, answers, min(count, to_answer))
-    gather(edit extended, after, papers, proof_only(turn.next()))
+    gather(edit extended, edit bytes, after, papers, proof_only(turn.next()))
   }
 }
 
@@ -506,33 +548,48 @@ fn with_picks<S: Summary + Copy + Owned>(papers: S, ways: Nat, answers: [S], ans
   papers.followed_by(S.blank(ways).followed_by(answers[answered]))
 }
 
-// Puts some papers with any others that have made the same progress.
+// Puts some papers with any others that have made the same progress, and counts the bytes held.
 fn gather<S: Summary + Copy + Owned>(
   edit partial: Map<Progress, S>,
+  edit bytes: Int,
   take progress: Progress,
   take papers: S,
   turn: ProofOnly<Turn>,
 ) {
   proved require turn.admits(progress, papers)
   proved require every other, summary in partial { turn.admits(other, summary) }
-  claim every other, summary in partial { turn.admits(other, summary) }
-  claim turn.papers_ahead(partial.entry_list())
-    == turn.papers_ahead((old partial).entry_list()) + papers.extent().papers * turn.ahead(progress)
+  claim if succeeds {
+    every other, summary in partial { turn.admits(other, summary) }
+  }
+
+  claim if succeeds {
+    turn.papers_ahead(partial.entry_list())
+      == turn.papers_ahead((old partial).entry_list())
+        + papers.extent().papers * turn.ahead(progress)
+  }
 
   if edit partial.get(progress) is some(others) {
     spec had = others.extent().papers
+    bytes -= others.bytes()
     others.merge(papers)
+    bytes += others.bytes()
     prove others.extent().papers * turn.ahead(progress)
       == had * turn.ahead(progress) + papers.extent().papers * turn.ahead(progress)
   } else {
+    bytes += progress.bytes() + papers.bytes()
     partial[progress] = papers
   }
+
+  limit.check(bytes)
 }
 
 // A cluster has its widest sections last, but they have to come first for it to be drawn by pool.
 fn arranged(bank: [Question], cluster: [Section], group: Group) -> List<Section> {
-  claim papers_without_repeats(bank, result) == papers_without_repeats(bank, cluster)
-  claim answers_in(result) == answers_in(cluster)
+  claim if succeeds {
+    papers_without_repeats(bank, result) == papers_without_repeats(bank, cluster)
+  }
+
+  claim if succeeds { answers_in(result) == answers_in(cluster) }
 
   if cluster.size < 3 { return cluster }
 
@@ -574,8 +631,13 @@ fn summarize_cluster<S: Summary + Copy + Owned>(
   sections: [Section],
   group: Group,
 ) -> S? {
-  claim (result?.extent().papers else 0) == papers_without_repeats(bank, sections)
-  claim if result is some(papers) { papers.extent().answers == answers_in(sections) }
+  claim if succeeds {
+    (result?.extent().papers else 0) == papers_without_repeats(bank, sections)
+  }
+
+  claim if succeeds {
+    if result is some(papers) { papers.extent().answers == answers_in(sections) }
+  }
 
   schedule = make_schedule(bank, sections, group)
   if schedule.order is :by_cutoff(section) { return draw_by_cutoff<S>(schedule, sections, section) }
@@ -650,15 +712,21 @@ fn clusters(bank: [Question], sections: [Section]) -> List<List<Section>> {
   found
 }
 
-// Returns none if the bank can't fill the sections without repeating a question.
+// Returns none if the bank can't fill the sections without repeating a question, and fails with
+// OverLimit if finding out would take too much memory.
 pub fn summarize<S: Summary + Copy + Owned>(
   bank: [Question],
   sections: [Section],
   group: Group,
 ) -> S? {
   // It stands for exactly as many papers as there are that repeat no question.
-  claim (result?.extent().papers else 0) == papers_without_repeats(bank, sections)
-  claim if result is some(papers) { papers.extent().answers == answers_in(sections) }
+  claim if succeeds {
+    (result?.extent().papers else 0) == papers_without_repeats(bank, sections)
+  }
+
+  claim if succeeds {
+    if result is some(papers) { papers.extent().answers == answers_in(sections) }
+  }
 
   found = clusters(bank, sections)
   proof clusters_give_every_paper(bank, found, sections)
@@ -673,6 +741,7 @@ pub fn summarize<S: Summary + Copy + Owned>(
       return none
     }
 
+    limit.check(whole.bytes_followed_by(summary))
     whole = whole.followed_by(summary)
   }
 
@@ -680,6 +749,9 @@ pub fn summarize<S: Summary + Copy + Owned>(
 }
 
 pub fn summarize_plan<S: Summary + Copy + Owned>(bank: [Question], plan: Plan, group: Group) -> S {
-  summarize<S>(bank, plan.sections, group)
-    else panic("a plan with no papers is refused as it's read")
+  found = summarize<S>(bank, plan.sections, group) catch OverLimit(_) {
+    fail TooCostly { plan: plan.name }
+  }
+
+  found else panic("a plan with no papers is refused as it's read")
 }

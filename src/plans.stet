@@ -1,15 +1,17 @@
 // Compares exam plans by how their worst-placed groups fare.
-import parallel
 import ./exam { Exam, Group, Plan, Question }
 import ./fraction { Fraction }
+import ./limit
 import ./papers
 import ./scores { Scores, certainty }
 
 pub fn pass_chance(bank: [Question], plan: Plan, group: Group) -> Fraction {
   // It's out of the papers that repeat no question, times the outcomes of each one's answers.
-  claim result.denominator.value()
-    == papers.papers_without_repeats(bank, plan.sections)
-      * certainty.power(papers.answers_in(plan.sections))
+  claim if succeeds {
+    result.denominator.value()
+      == papers.papers_without_repeats(bank, plan.sections)
+        * certainty.power(papers.answers_in(plan.sections))
+  }
 
   papers.summarize_plan<Scores>(bank, plan, group).chance_of_at_least(plan.pass_mark)
 }
@@ -44,22 +46,34 @@ pub fn Outlook.new(groups: [Group], chances: [Fraction]) -> Outlook {
 pub data Comparison { outlooks: List<Outlook>, recommended: Int }
 
 pub fn compare(exam: Exam) -> Comparison {
-  claim result.outlooks.size == exam.plans.size and 0 <= result.recommended < exam.plans.size
-  claim every at, plan in exam.plans { result.outlooks[at].chances == pass_chances(exam, plan) }
-  claim every outlook in result.outlooks { outlook.counts_pupils_of(exam.groups) }
+  claim if succeeds {
+    result.outlooks.size == exam.plans.size and 0 <= result.recommended < exam.plans.size
+  }
+
+  claim if succeeds {
+    every at, plan in exam.plans { result.outlooks[at].chances == pass_chances(exam, plan) }
+  }
+
+  claim if succeeds {
+    every outlook in result.outlooks { outlook.counts_pupils_of(exam.groups) }
+  }
 
   // Under every plan, some group does no better than any group does under the recommended one.
-  claim every outlook in result.outlooks {
-    any theirs in outlook.chances {
-      every ours in result.outlooks[result.recommended].chances { theirs.is_at_most(ours) }
+  claim if succeeds {
+    every outlook in result.outlooks {
+      any theirs in outlook.chances {
+        every ours in result.outlooks[result.recommended].chances { theirs.is_at_most(ours) }
+      }
     }
   }
 
-  claim fraction.is_winner(
-    result.recommended,
-    result.outlooks.map(outlook => outlook.worst),
-    tiebreaks: result.outlooks.map(outlook => outlook.passes),
-  )
+  claim if succeeds {
+    fraction.is_winner(
+      result.recommended,
+      result.outlooks.map(outlook => outlook.worst),
+      tiebreaks: result.outlooks.map(outlook => outlook.passes),
+    )
+  }
 
   outlooks = exam.plans.map(plan => Outlook(exam.groups, pass_chances(exam, plan)))
   recommended = fraction.find_highest(
@@ -70,8 +84,10 @@ pub fn compare(exam: Exam) -> Comparison {
 }
 
 pub fn pass_chances(exam: Exam, plan: Plan) -> List<Fraction> {
-  claim result.size == exam.groups.size
-  claim every at, group in exam.groups { result[at] == pass_chance(exam.bank, plan, group) }
+  claim if succeeds { result.size == exam.groups.size }
+  claim if succeeds {
+    every at, group in exam.groups { result[at] == pass_chance(exam.bank, plan, group) }
+  }
 
-  parallel.map(exam.groups, group => pass_chance(exam.bank, plan, group))
+  limit.map(exam.groups, group => pass_chance(exam.bank, plan, group))
 }

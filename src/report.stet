@@ -1,9 +1,9 @@
 // Puts the results into words and tables.
-import parallel
 import unicode
 import ./exam { Exam, Group, Plan, Question }
 import ./fraction { Fraction }
 import ./lessons { CatchUp, Lesson }
+import ./limit
 import ./luck { Extremes, Moments }
 import ./papers { summarize_plan }
 import ./plans { Comparison }
@@ -98,7 +98,7 @@ fn luck_row(exam: Exam, plan: Plan, group: Group, numbers: Numbers) -> List<Text
 }
 
 fn luck_table(exam: Exam, plan: Plan, numbers: Numbers) -> Text {
-  var rows = parallel.map(exam.groups, group => luck_row(exam, plan, group, numbers))
+  var rows = limit.map(exam.groups, group => luck_row(exam, plan, group, numbers))
   rows.insert(0, [
     "Group", "Unluckiest", "Overall", "Luckiest", "Too little taught", "Draw's share",
   ])
@@ -148,10 +148,12 @@ fn gain_table(exam: Exam, catch_up: CatchUp, best: Lesson, numbers: Numbers) -> 
 }
 
 fn lesson_advice(exam: Exam, plan: Plan, numbers: Numbers) -> Text {
-  claim if CatchUp(exam, plan).best_for_class() is some(best) {
-    result.ends_with("Best catch-up lesson: {best.topic}\n")
-  } else {
-    result.ends_with("No single lesson would raise a pass chance.\n")
+  claim if succeeds {
+    if CatchUp(exam, plan).best_for_class() is some(best) {
+      result.ends_with("Best catch-up lesson: {best.topic}\n")
+    } else {
+      result.ends_with("No single lesson would raise a pass chance.\n")
+    }
   }
 
   heading = "CATCH-UP LESSONS ({plan.name})\n"
@@ -191,9 +193,14 @@ fn score_table(exam: Exam, plan: Plan, group: Group, numbers: Numbers) -> Text {
 // All but the comparison is about one plan: the one at `chosen_plan`, or else the recommended one.
 pub fn write(exam: Exam, chosen_plan: Int?, shows_scores: Bool, numbers: Numbers) -> Text {
   require (chosen_plan else 0) >= 0, (chosen_plan else 0) < exam.plans.size
-  spec detailed = exam.plans[chosen_plan else plans.compare(exam).recommended]
-  claim result.contains(recommendation(exam, plans.compare(exam), numbers))
-  claim result.contains(lesson_advice(exam, detailed, numbers))
+  claim if succeeds {
+    result.contains(recommendation(exam, plans.compare(exam), numbers))
+  }
+
+  claim if succeeds {
+    detailed = exam.plans[chosen_plan else plans.compare(exam).recommended]
+    result.contains(lesson_advice(exam, detailed, numbers))
+  }
 
   comparison = plans.compare(exam)
   plan = exam.plans[chosen_plan else comparison.recommended]
@@ -206,7 +213,7 @@ pub fn write(exam: Exam, chosen_plan: Int?, shows_scores: Bool, numbers: Numbers
     lesson_advice(exam, plan, numbers),
   ]
   if shows_scores {
-    parts += parallel.map(exam.groups, group => score_table(exam, plan, group, numbers))
+    parts += limit.map(exam.groups, group => score_table(exam, plan, group, numbers))
   }
 
   parts.join("\n")

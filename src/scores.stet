@@ -2,6 +2,7 @@
 import big { Nat }
 import ./exam { Percent }
 import ./fraction { Fraction, nat }
+import ./limit { list_bytes }
 import ./papers { Extent, PaperCount, Summary }
 
 // A success rate of 100%, in a Percent's units.
@@ -24,12 +25,12 @@ spec fn entry_sum(entries: [MapEntry<Int, Nat>]) -> Int {
   entries.sum(entry => entry.value.value())
 }
 
-fn add_weight(edit weights: Map<Int, Nat>, score: Int, extra: Nat) {
+fn add_weight(edit weights: Map<Int, Nat>, score: Int, take extra: Nat) {
   claim weight_sum(weights) == weight_sum(old weights) + extra.value()
 
   if extra.is_zero() { return }
   edit held = weights.get_or_insert(score, Nat.zero())
-  held = held.add(extra)
+  held = if held.is_zero() { extra } else { held.add(extra) }
 }
 
 pub Scores is Summary {
@@ -94,7 +95,19 @@ pub Scores is Summary {
     @total = @total.add(other.total)
     @stands_for = proof_only(@stands_for.merged(other.stands_for))
   }
+
+  fn bytes(self) -> Int { bytes_for(@weights.size, @total.limbs.size) }
+
+  fn bytes_followed_by(self, other: Scores) -> Int {
+    count = min(@weights.size * other.weights.size - 1, @highest() + other.highest()) + 1
+    bytes_for(count, @total.limbs.size + other.total.limbs.size)
+  }
 }
+
+// No weight is longer than the total. The total itself and the map count as two more.
+fn bytes_for(scores: Int, limbs: Size) -> Int { (scores + 2) * list_bytes(limbs) }
+
+fn Scores.highest(self) -> Int { @weights.keys().max() else panic("some score can occur") }
 
 // Lists the scores that can occur, from the lowest up.
 pub fn Scores.chances(self) -> List<ScoreChance> {

@@ -1,0 +1,41 @@
+// The limit on what a plan may cost. Memory is reckoned from the sizes of the numbers and lists
+// that are held, and never measured, so every machine refuses the same plans.
+import big { Nat }
+import parallel
+
+// For working out one group's chances under one plan. README.md gives this, and `most_at_once`.
+pub const max_bytes = 300_000_000
+
+// How many such calculations may be under way, however many cores there are.
+const most_at_once = 8
+
+pub data OverLimit {}
+pub data TooCostly { plan: Text }
+
+pub fn TooCostly.message(self) -> Text {
+  "plan '{@plan}' is too costly to work out exactly. It would help to have fewer sections that share "
+    + "questions, fewer different rates or marks, or a shorter paper"
+}
+
+pub fn check(bytes: Int) {
+  claim succeeds == (bytes <= max_bytes)
+
+  if bytes > max_bytes { fail OverLimit {} }
+}
+
+// About what a list of numbers takes, with its header and its spare room.
+pub fn list_bytes(numbers: Size) -> Int { 64 + 8 * numbers }
+
+pub fn nat_bytes(number: Nat) -> Int { list_bytes(number.limbs.size) }
+
+// Like `parallel.map`, for work in which each item may come up to the limit.
+pub fn map<T: Any, U: Owned, E>(items: [T], work: pure fn(T) -> U fails E) -> List<U> fails E {
+  share = items.size.ceil_div(most_at_once)
+  parts = parallel.filled_by(most_at_once, at => {
+    items[min(at * share, items.size)..min(at * share + share, items.size)].map(work)
+  })
+
+  var results = List<U>()
+  for done in take parts { results.append(done) }
+  results
+}
