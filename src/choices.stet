@@ -17,6 +17,9 @@ data Choice {
 
 // The ways to answer `count` more questions that are drawn at one rate.
 fn Choice.after_drawing(self, count: Int, rate: Percent) -> List<Choice> {
+  require count >= 0
+  claim @leads_to(result, count, rate)
+
   if rate < @cutoff or (rate == @cutoff and @is_cut_off) { return [self] }
 
   var choices: List<Choice> = [Choice { ..self, answered: @answered + count }]
@@ -30,6 +33,8 @@ fn Choice.after_drawing(self, count: Int, rate: Percent) -> List<Choice> {
 
 // False if the section would end up with too many answers, or too few, or none at the cutoff.
 fn Choice.can_be_finished(self, section: Section, drawn: Int, later: [Batch]) -> Bool {
+  claim result == not @is_hopeless(section, drawn, later)
+
   if drawn - @answered > section.draw - section.answer { return false }
   if @is_cut_off { return @answered <= section.answer }
   @answered < section.answer
@@ -38,6 +43,13 @@ fn Choice.can_be_finished(self, section: Section, drawn: Int, later: [Batch]) ->
 
 // The lowest rate that a section meets, of those that are at least `floor` units.
 fn Schedule.lowest_rate(self, section: Int, floor: Int) -> Percent? {
+  claim if result is some(lowest) { lowest.units >= floor }
+  claim every batch in @batches {
+    if batch.section == section and batch.rate.units >= floor {
+      result is some(lowest) and lowest <= batch.rate
+    }
+  }
+
   @batches
     .filter(batch => batch.section == section and batch.rate.units >= floor)
     .map(batch => batch.rate)
@@ -49,17 +61,33 @@ fn draw_by_cutoff<S: Summary + Copy + Owned>(
   sections: [Section],
   section: Int,
 ) -> S? {
-  var found: S? = none, floor = 0
-  while schedule.lowest_rate(section, floor) is some(cutoff) {
-    floor = cutoff.units + 1
-    papers = draw_papers<S>(schedule, sections, Choice { section, cutoff }) else continue
-    if edit found is some(others) {
-      others.merge(papers)
-      limit.check(others.bytes())
-    } else {
-      found = papers
-    }
+  spec start = schedule.turn(0)
+  spec empty = schedule.empty_draft()
+  proved require schedule.agenda.sections == sections, start.can_have(empty)
+  proved require schedule.order == :by_cutoff(section)
+  claim if succeeds {
+    papers_in(result) == start.completions(empty) and answers_all(result, sections)
   }
 
+  spec all = Quota { section, floor: 0, needed: sections[section].answer }
+  proof some_completions_fill(start, empty, all)
+  var found: S? = none, floor = 0
+  while schedule.lowest_rate(section, floor) is some(cutoff) {
+    invariant papers_in(found) + start.filling(empty, Quota { ..all, floor })
+      == start.completions(empty)
+    invariant answers_all(found, sections)
+
+    proof the_past_is_ignored(
+      start,
+      empty,
+      empty,
+      Quota { ..all, floor },
+      Quota { ..all, floor: cutoff.units },
+    )
+    draw_papers(edit found, schedule, sections, Choice { section, cutoff })
+    floor = cutoff.units + 1
+  }
+
+  proof some_completions_fill(start, empty, Quota { ..all, floor })
   found
 }

@@ -1,7 +1,8 @@
 // Finds the catch-up lesson that helps most. A lesson is one topic, taught to all who missed it.
-import ./exam { Exam, Plan }
-import ./fraction
-import ./limit
+import parallel
+import ./exam { Exam, Group, Plan }
+import ./fraction { Fraction }
+import ./limit { TooCostly }
 import ./plans { Outlook }
 
 pub data Lesson { topic: Text, after: Outlook }
@@ -10,8 +11,17 @@ pub data Lesson { topic: Text, after: Outlook }
 pub type CatchUp { pub readonly before: Outlook, pub readonly lessons: List<Lesson> }
   claim every lesson in @lessons { lesson.after.chances.size == @before.chances.size }
 
+// This is none where `pass_chance` fails, so that claims needn't show that it succeeds.
+fn chance_for(exam: Exam, plan: Plan, group: Group) -> Fraction? {
+  plans.pass_chance(exam.bank, plan, group) catch TooCostly(_) { none }
+}
+
 fn try_lesson(exam: Exam, plan: Plan, before: Outlook, topic: Str) -> Lesson {
-  proved require before.chances == plans.pass_chances(exam, plan)
+  proved require before.chances.size == exam.groups.size
+  proved require every at, group in exam.groups {
+    before.chances[at] == chance_for(exam, plan, group)
+  }
+
   claim if succeeds { result.topic == topic }
   claim if succeeds {
     result.after.chances.size == exam.groups.size and result.after.counts_pupils_of(exam.groups)
@@ -19,17 +29,47 @@ fn try_lesson(exam: Exam, plan: Plan, before: Outlook, topic: Str) -> Lesson {
 
   claim if succeeds {
     every at, group in exam.groups {
-      result.after.chances[at] == plans.pass_chance(exam.bank, plan, group.after_lesson(topic))
+      result.after.chances[at] == chance_for(exam, plan, group.after_lesson(topic))
     }
   }
 
   chances = List.filled_by(exam.groups.size, at => {
     group = exam.groups[at]
     if group.covered.has(topic) { return copy before.chances[at] }
-    plans.pass_chance(exam.bank, plan, group.after_lesson(topic))
+    chance_for(exam, plan, group.after_lesson(topic)) else fail TooCostly { plan: plan.name }
   })
 
   Lesson { topic, after: Outlook(exam.groups, chances) }
+}
+
+fn try_lessons(exam: Exam, plan: Plan, before: Outlook, topics: [Text]) -> List<Lesson> {
+  proved require before.chances.size == exam.groups.size
+  proved require every at, group in exam.groups {
+    before.chances[at] == chance_for(exam, plan, group)
+  }
+
+  claim if succeeds {
+    result.size == topics.size and every at, lesson in result { lesson.topic == topics[at] }
+  }
+
+  claim if succeeds {
+    every lesson in result {
+      lesson.after.chances.size == exam.groups.size and lesson.after.counts_pupils_of(exam.groups)
+    }
+  }
+
+  claim if succeeds {
+    every lesson in result {
+      every at, group in exam.groups {
+        lesson.after.chances.get(at) == chance_for(exam, plan, group.after_lesson(lesson.topic))
+      }
+    }
+  }
+
+  if topics.is_empty() { return [] }
+  round = limit.next_round(topics, done: 0)
+  lessons = parallel.map(round, topic => try_lesson(exam, plan, before, topic))
+  lessons + try_lessons(exam, plan, before, topics[round.size..])
 }
 
 pub fn CatchUp.new(exam: Exam, plan: Plan) -> CatchUp {
@@ -44,8 +84,7 @@ pub fn CatchUp.new(exam: Exam, plan: Plan) -> CatchUp {
   claim if succeeds {
     every lesson in result.lessons {
       lesson.after.chances.size == exam.groups.size and every at, group in exam.groups {
-        lesson.after.chances[at]
-          == plans.pass_chance(exam.bank, plan, group.after_lesson(lesson.topic))
+        lesson.after.chances[at] == chance_for(exam, plan, group.after_lesson(lesson.topic))
       }
     }
   }
@@ -56,7 +95,7 @@ pub fn CatchUp.new(exam: Exam, plan: Plan) -> CatchUp {
   }
 
   before = Outlook(exam.groups, plans.pass_chances(exam, plan))
-  lessons = limit.map(exam.topics, topic => try_lesson(exam, plan, before, topic))
+  lessons = try_lessons(exam, plan, before, exam.topics)
   CatchUp { before, lessons }
 }
 

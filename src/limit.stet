@@ -1,7 +1,6 @@
 // The limit on what a plan may cost. Memory is reckoned from the sizes of the numbers and lists
 // that are held, and never measured, so every machine refuses the same plans.
 import big { Nat }
-import parallel
 
 // For working out one group's chances under one plan. README.md gives this, and `most_at_once`.
 pub const max_bytes = 300_000_000
@@ -28,14 +27,9 @@ pub fn list_bytes(numbers: Size) -> Int { 64 + 8 * numbers }
 
 pub fn nat_bytes(number: Nat) -> Int { list_bytes(number.limbs.size) }
 
-// Like `parallel.map`, for work in which each item may come up to the limit.
-pub fn map<T: Any, U: Owned, E>(items: [T], work: pure fn(T) -> U fails E) -> List<U> fails E {
-  share = items.size.ceil_div(most_at_once)
-  parts = parallel.filled_by(most_at_once, at => {
-    items[min(at * share, items.size)..min(at * share + share, items.size)].map(work)
-  })
+// The items to work on in parallel next, where each may come up to the limit.
+pub fn next_round<T: Any>(items: [T], done: Size) -> [T] {
+  require done <= items.size
 
-  var results = List<U>()
-  for done in take parts { results.append(done) }
-  results
+  items[done..min(done + most_at_once, items.size)]
 }

@@ -13,7 +13,7 @@ import ./exam { Group, Percent, Plan, Question, Section }
 import ./fraction { nat, quotient }
 import ./limit { OverLimit, TooCostly, list_bytes }
 
-part choices, proofs/batches, proofs/drafts, proofs/steps
+part choices, proofs/batches, proofs/drafts, proofs/steps, proofs/choices
 
 pub type PaperCount = Nat where not it.is_zero()
 
@@ -112,6 +112,10 @@ data Batch {
 type Schedule { batches: List<Batch>, order: Order, agenda: ProofOnly<Agenda> }
   claim @agenda.meetings.size == @batches.size
   claim every position, batch in @batches { @agenda.matches(batch, position) }
+  // A section that has a cutoff is known by its place, so it mustn't swap with a twin.
+  claim if @order is :by_cutoff(section) {
+    0 <= section < @agenda.sections.size and every batch in @batches { batch.twins.is_empty() }
+  }
 
 // All that the rest of a draw needs to know about a partly drawn paper.
 data Progress {
@@ -185,16 +189,28 @@ fn most_at_a_pool(kinds: [Kind], sections: [Section], states: fn([Section]) -> N
   most
 }
 
+spec fn spans_pools(section: Int, kinds: [Kind]) -> Bool {
+  any a in kinds {
+    any b in kinds {
+      a.first() == section and b.first() == section and a.sections.last() != b.sections.last()
+    }
+  }
+}
+
 // Going by pool would take such a section back up to a higher rate.
 fn has_choice_across_pools(at: Int, kinds: [Kind], sections: [Section]) -> Bool {
+  require 0 <= at < sections.size
+  claim result == (sections[at].offers_choice() and spans_pools(at, kinds))
+
   own = kinds.first_where(kind => kind.sections[0] == at) else return false
   sections[at].offers_choice()
     and kinds.any(kind => kind.sections[0] == at and kind.pool() != own.pool())
 }
 
 spec fn Order.suits(self, kinds: [Kind], sections: [Section]) -> Bool {
+  if self is :by_cutoff(section) and not (0 <= section < sections.size) { return false }
   self is :by_section | :by_rate or every at in 0..sections.size {
-    self == :by_cutoff(at) or not has_choice_across_pools(at, kinds, sections)
+    self == :by_cutoff(at) or not (sections[at].offers_choice() and spans_pools(at, kinds))
   }
 }
 
@@ -352,6 +368,9 @@ fn make_schedule(bank: [Question], sections: [Section], group: Group) -> Schedul
     invariant agenda.has_to_come(position, to_come)
     invariant batches.size == position
     invariant every at, batch in batches { agenda.matches(batch, at) }
+    invariant if order is :by_cutoff(_) {
+      every batch in batches { batch.twins.is_empty() }
+    }
 
     section = kind.sections[0]
     prove sizes[kind] == agenda.ids().count(id => agenda.meetings[position].has(id))
@@ -498,7 +517,7 @@ fn extend<S: Summary + Copy + Owned>(
   claim if succeeds {
     turn.next().papers_ahead(extended.entry_list())
       == turn.next().papers_ahead((old extended).entry_list())
-        + summary.extent().papers * turn.ahead(progress)
+        + summary.extent().papers * turn.kept(progress)
   }
 
   batch = schedule.batches[position]
@@ -507,34 +526,48 @@ fn extend<S: Summary + Copy + Owned>(
   to_answer = max(section.answer - progress.drawn[batch.section], 0)
   fewest = max(to_draw - batch.still_to_come, 0)
   most = min(to_draw, available)
-  proof skipped_counts_lose_nothing(turn, progress, fewest, max(fewest, most + 1))
+  proof skipped_counts_keep_nothing(turn, progress, fewest, max(fewest, most + 1))
   for count in fewest..most + 1 {
     invariant every later, papers in extended { turn.next().admits(later, papers) }
     invariant turn.next().papers_ahead(extended.entry_list())
       == turn.next().papers_ahead((old extended).entry_list())
-        + summary.extent().papers * turn.ahead_below(progress, count)
+        + summary.extent().papers * turn.kept_below(progress, count)
 
     ways = choose(available, count)
     after = progress.after_drawing(count, batch, position)
+    proof a_step_keeps_its_choices(turn, progress, count, after)
+    proof a_step_adds_its_answers(turn, progress, count, after)
     if progress.choice is some(choice) and choice.section == batch.section {
-      later = schedule.batches[position + 1..]
-      for next in choice.after_drawing(count, batch.rate) {
-        if not next.can_be_finished(section, after.drawn[batch.section], later) { continue }
+      choices = choice.after_drawing(count, batch.rate)
+      proof choices_share_out_the_papers(turn, after, count, choice, choices, choices.size)
+      spec earlier = turn.next().papers_ahead(extended.entry_list())
+      spec each = summary.extent().papers * ways.value()
+      for at, next in choices {
+        invariant every later, papers in extended { turn.next().admits(later, papers) }
+        invariant turn.next().papers_ahead(extended.entry_list())
+          == earlier + each * turn.next().kept_by_all(after, choices[..at])
+
+        prove turn.next().kept_by_all(after, choices[..at + 1])
+          == turn.next().kept_by_all(after, choices[..at])
+            + turn.next().kept_by(schedule.draft(after), next)
+        if not next.can_be_finished(
+          section,
+          after.drawn[batch.section],
+          schedule.batches[position + 1..],
+        ) {
+          proof a_hopeless_choice_keeps_nothing(turn.next(), after, next)
+          continue
+        }
+
+        chosen = Progress { ..after, choice: next }
+        proof a_choice_changes_no_draft(turn.next(), after, chosen, next)
         papers = with_picks(summary, ways, answers, next.answered - choice.answered)
-        gather(
-          edit extended,
-          edit bytes,
-          Progress { ..after, choice: next },
-          papers,
-          proof_only(turn.next()),
-        )
+        gather(edit extended, edit bytes, chosen, papers, proof_only(turn.next()))
       }
 
       continue
     }
 
-    proof a_step_keeps_its_papers(turn, progress, count, after)
-    proof a_step_adds_its_answers(turn, progress, count, after)
     papers = with_picks(summary, ways, answers, min(count, to_answer))
     gather(edit extended, edit bytes, after, papers, proof_only(turn.next()))
   }
@@ -543,6 +576,11 @@ fn extend<S: Summary + Copy + Owned>(
 // Follows some papers by each of the ways to pick from a batch, with `answered` of the picks
 // answered.
 fn with_picks<S: Summary + Copy + Owned>(papers: S, ways: Nat, answers: [S], answered: Int) -> S {
+  proved require ways.value() > 0,
+    every at, run in answers { run.extent() == Extent { papers: 1, answers: at } }
+  claim result.extent()
+    == papers.extent().followed_by(Extent { papers: ways.value(), answers: answered })
+
   // Most steps add nothing, and a copy is much quicker than a product.
   if answered == 0 and ways == nat(1) { return papers }
   papers.followed_by(S.blank(ways).followed_by(answers[answered]))
@@ -565,7 +603,7 @@ fn gather<S: Summary + Copy + Owned>(
   claim if succeeds {
     turn.papers_ahead(partial.entry_list())
       == turn.papers_ahead((old partial).entry_list())
-        + papers.extent().papers * turn.ahead(progress)
+        + papers.extent().papers * turn.kept(progress)
   }
 
   if edit partial.get(progress) is some(others) {
@@ -573,8 +611,8 @@ fn gather<S: Summary + Copy + Owned>(
     bytes -= others.bytes()
     others.merge(papers)
     bytes += others.bytes()
-    prove others.extent().papers * turn.ahead(progress)
-      == had * turn.ahead(progress) + papers.extent().papers * turn.ahead(progress)
+    prove others.extent().papers * turn.kept(progress)
+      == had * turn.kept(progress) + papers.extent().papers * turn.kept(progress)
   } else {
     bytes += progress.bytes() + papers.bytes()
     partial[progress] = papers
@@ -604,26 +642,69 @@ fn arranged(bank: [Question], cluster: [Section], group: Group) -> List<Section>
   }
 }
 
+spec fn papers_in<S: Summary>(found: S?) -> Int { found?.extent().papers else 0 }
+
+spec fn answers_all<S: Summary>(found: S?, sections: [Section]) -> Bool {
+  if found is some(papers) { papers.extent().answers == answers_in(sections) }
+}
+
+fn Progress.is_finished(self, sections: [Section]) -> Bool {
+  if @drawn != sections.map(section => Int(section.draw)) { return false }
+  choice = @choice else return true
+  choice.is_cut_off and choice.answered == sections[choice.section].answer
+}
+
+// Adds the papers that `choice` keeps to those that have been found, or all papers if it's none.
 fn draw_papers<S: Summary + Copy + Owned>(
+  edit found: S?,
   schedule: Schedule,
   sections: [Section],
   choice: Choice?,
-) -> S? {
+) {
+  spec start = schedule.turn(0)
+  spec wanted = if choice is some(it) {
+    start.kept_by(schedule.empty_draft(), it)
+  } else {
+    start.completions(schedule.empty_draft())
+  }
+
+  proved require schedule.agenda.sections == sections, start.can_have(schedule.empty_draft())
+  proved require schedule.can_make(choice),
+    (choice?.answered else 0) == 0,
+    answers_all(found, sections)
+  claim if succeeds {
+    papers_in(found) == papers_in(old found) + wanted and answers_all(found, sections)
+  }
+
+  empty = Progress { drawn: List.filled(sections.size, 0), used: [], choice }
+  prove schedule.draft(empty) == schedule.empty_draft()
   var partial = Map<Progress, S>()
-  partial[Progress { drawn: List.filled(sections.size, 0), used: [], choice }] = S.blank(nat(1))
+  partial[empty] = S.blank(nat(1))
   for position, batch in schedule.batches {
+    invariant every progress, summary in partial {
+      schedule.turn(position).admits(progress, summary)
+    }
+
+    invariant schedule.turn(position).papers_ahead(partial.entry_list()) == wanted
+
     partial = draw_batch(partial, sections[batch.section], schedule, position)
   }
 
-  partial.swap_remove(Progress {
-    drawn: sections.map(section => Int(section.draw)),
-    used: [],
-    choice: choice.map(start => Choice {
-      ..start,
-      answered: sections[start.section].answer,
-      is_cut_off: true,
-    }),
-  })
+  spec end = schedule.turn(schedule.batches.size)
+  for progress, summary in partial {
+    invariant papers_in(found) + end.papers_ahead(_rest.entry_list())
+      == papers_in(old found) + wanted
+    invariant answers_all(found, sections)
+
+    proof only_full_papers_count(end, progress)
+    if not progress.is_finished(sections) { continue }
+    if edit found is some(others) {
+      others.merge(summary)
+      limit.check(others.bytes())
+    } else {
+      found = copy summary
+    }
+  }
 }
 
 fn summarize_cluster<S: Summary + Copy + Owned>(
@@ -641,7 +722,9 @@ fn summarize_cluster<S: Summary + Copy + Owned>(
 
   schedule = make_schedule(bank, sections, group)
   if schedule.order is :by_cutoff(section) { return draw_by_cutoff<S>(schedule, sections, section) }
-  draw_papers<S>(schedule, sections, none)
+  var found: S? = none
+  draw_papers(edit found, schedule, sections, none)
+  found
 }
 
 spec fn is_open_to(question: Question, sections: [Section]) -> Bool {

@@ -1,4 +1,5 @@
 // Puts the results into words and tables.
+import parallel
 import unicode
 import ./exam { Exam, Group, Plan, Question }
 import ./fraction { Fraction }
@@ -85,6 +86,15 @@ const luck_legend = """
   Draw's share: how much of the score's variance comes from which paper is drawn.
   """
 
+fn for_each_group<T: Owned, E>(exam: Exam, work: pure fn(Group) -> T fails E) -> List<T> fails E {
+  var results = List<T>()
+  while results.size < exam.groups.size {
+    results.append(parallel.map(limit.next_round(exam.groups, done: results.size), work))
+  }
+
+  results
+}
+
 fn luck_row(exam: Exam, plan: Plan, group: Group, numbers: Numbers) -> List<Text> {
   extremes = summarize_plan<Extremes>(exam.bank, plan, group)
   chances = [
@@ -98,7 +108,7 @@ fn luck_row(exam: Exam, plan: Plan, group: Group, numbers: Numbers) -> List<Text
 }
 
 fn luck_table(exam: Exam, plan: Plan, numbers: Numbers) -> Text {
-  var rows = limit.map(exam.groups, group => luck_row(exam, plan, group, numbers))
+  var rows = for_each_group(exam, group => luck_row(exam, plan, group, numbers))
   rows.insert(0, [
     "Group", "Unluckiest", "Overall", "Luckiest", "Too little taught", "Draw's share",
   ])
@@ -213,7 +223,7 @@ pub fn write(exam: Exam, chosen_plan: Int?, shows_scores: Bool, numbers: Numbers
     lesson_advice(exam, plan, numbers),
   ]
   if shows_scores {
-    parts += limit.map(exam.groups, group => score_table(exam, plan, group, numbers))
+    parts += for_each_group(exam, group => score_table(exam, plan, group, numbers))
   }
 
   parts.join("\n")

@@ -60,21 +60,24 @@ pub Scores is Summary {
   fn followed_by(self, other: Scores) -> Scores {
     var weights = Map<Int, Nat>()
     proof power_of_sum(certainty, @stands_for.answers, other.stands_for.answers)
-    firsts = @weights.entry_list()
+    spec firsts = @weights.entry_list()
     seconds = other.weights.entry_list()
-    for i, first in firsts {
+    weights.reserve(@weights.size + seconds.size)
+    for i in 0..@weights.size {
       invariant weight_sum(weights) == entry_sum(firsts[..i]) * other.total.value()
 
+      score = @weights.key_at(i)
+      weight = @weights.value_at(i)
       spec earlier = weight_sum(weights)
       for j, second in seconds {
-        invariant weight_sum(weights) == earlier + first.value.value() * entry_sum(seconds[..j])
+        invariant weight_sum(weights) == earlier + weight.value() * entry_sum(seconds[..j])
 
-        add_weight(edit weights, first.key + second.key, first.value.mul(second.value))
+        add_weight(edit weights, score + second.key, weight.mul(second.value))
       }
 
       // These two steps save a long search.
-      prove weight_sum(weights) == earlier + first.value.value() * other.total.value()
-      prove entry_sum(firsts[..i + 1]) == entry_sum(firsts[..i]) + first.value.value()
+      prove weight_sum(weights) == earlier + weight.value() * other.total.value()
+      prove entry_sum(firsts[..i + 1]) == entry_sum(firsts[..i]) + weight.value()
     }
 
     Scores {

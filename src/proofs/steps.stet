@@ -24,9 +24,24 @@ spec fn Agenda.answered(self, drawn: [Int]) -> [Int] {
   range_list(0, @sections.size).map(at => min(drawn.get(at) else 0, @sections[at].answer))
 }
 
+// How many questions are answered on a partly drawn paper.
+spec fn Agenda.answers_so_far(self, progress: Progress) -> Int {
+  by_drawn = @answered(progress.drawn).sum()
+  choice = progress.choice else return by_drawn
+  by_drawn
+    - min(progress.drawn.get(choice.section) else 0, @answers_in(choice.section))
+    + choice.answered
+}
+
+spec fn Schedule.can_make(self, choice: Choice?) -> Bool {
+  if choice is some(it) { @order == :by_cutoff(it.section) }
+}
+
 // True if a summary could be that of the papers that have made some progress by this turn.
 spec fn Turn.admits<S: Summary>(self, progress: Progress, summary: S) -> Bool {
-  @allows(progress) and summary.extent().answers == @agenda().answered(progress.drawn).sum()
+  @allows(progress)
+    and @schedule.can_make(progress.choice)
+    and summary.extent().answers == @agenda().answers_so_far(progress)
 }
 
 spec fn Turn.ahead(self, progress: Progress) -> Int {
@@ -36,12 +51,13 @@ spec fn Turn.ahead(self, progress: Progress) -> Int {
 
 // How many complete papers can grow out of some partly drawn ones.
 spec fn Turn.papers_ahead<S: Summary>(self, partial: [MapEntry<Progress, S>]) -> Int {
-  partial.sum(entry => entry.value.extent().papers * @ahead(entry.key))
+  partial.sum(entry => entry.value.extent().papers * @kept(entry.key))
 }
 
 spec fn Progress.leads_to(self, after: Progress, count: Int, batch: Batch, position: Int) -> Bool {
   moved = @used_in(position) + count
   counting.is_shuffled_at(batch.twins, added_at(@drawn, batch.section, count), after.drawn)
+    and after.choice == @choice
     and (every at in after.used { batch.next == at or (at != position and @used.has(at)) })
     and every later: Int {
       later == position
@@ -230,15 +246,22 @@ proof fn skipped_counts_lose_nothing(turn: Turn, progress: Progress, from: Int, 
   counting.zeros_add_nothing(min(to, available + 1), max(to, available + 1), available, values)
 }
 
-proof fn only_full_papers_count<S: Summary>(turn: Turn, partial: Map<Progress, S>, full: Progress) {
-  require turn.left() == 0, every progress, _ in partial { turn.allows(progress) }
-  require full.used.is_empty(), full.drawn == turn.agenda().demands.map(demand => demand.wanted)
-  claim turn.papers_ahead(partial.entry_list())
-    == if partial.get(full) is some(found) { found.extent().papers } else { 0 }
+proof fn only_full_papers_count(turn: Turn, progress: Progress) {
+  require turn.left() == 0, turn.allows(progress), turn.schedule.can_make(progress.choice)
 
-  prove every progress, _ in partial { turn.ahead(progress) == Int(progress == full) } by {
-    unfold turn.allows(progress)
+  agenda = turn.agenda()
+  is_finished = progress.drawn == agenda.sections.map(section => Int(section.draw))
+    and if progress.choice is some(choice) {
+      choice.is_cut_off and choice.answered == agenda.answers_in(choice.section)
+    }
+
+  claim turn.kept(progress) == Int(is_finished)
+  claim if is_finished {
+    agenda.answers_so_far(progress) == answers_in(agenda.sections)
   }
+
+  unfold turn.ahead(progress)
+  unfold turn.completions(turn.schedule.draft(progress))
 }
 
 proof fn order_changes_no_count(bank: [Question], a: [Section], b: [Section]) {
