@@ -81,17 +81,19 @@ whole bank, isn't listed.
 
 A bank of 600 questions with 40 topics and 30 groups usually takes a few seconds. A section for each
 of ten pools of ten questions, with a dozen rates, and another section over them all, takes about a
-second for one group if that section offers four questions. If it offers eight, it takes about four.
+second for one group if that section offers four questions. It takes about four seconds if the
+section offers eight, and twenty if it offers twenty.
 
-**A plan is refused if working out one group's chances under it would hold more than 300 MB.** The
+**A plan is refused if working out one group's chances under it would hold more than 240 MB.** The
 program reckons that from the sizes of its numbers, so every machine refuses the same plans. It then
 prints no report, and names the plan that's "too costly to work out exactly". It never estimates a
 chance. This happens when many sections compete for questions that have many different rates, as
 when two sections with a choice span many pools. It helps to give such sections pools of their own,
 or to use fewer different rates.
 
-Each core works on one group at a time, and no more than eight do at once, so a refusal can take
-that many times 300 MB. Time has no limit, and a plan that's just within this one can take minutes.
+Each core works on one group at a time, and no more than eight do at once. So the whole program
+stays within about 1 GB on four cores, and 2 GB on any machine. Time has no limit, and a plan that
+fits in that memory can still take minutes.
 
 ## What's proved and what's tested
 

@@ -3,7 +3,7 @@
 import big { Nat }
 
 // For working out one group's chances under one plan. README.md gives this, and `most_at_once`.
-pub const max_bytes = 300_000_000
+pub const max_bytes = 240_000_000
 
 // How many such calculations may be under way, however many cores there are.
 const most_at_once = 8
