@@ -75,7 +75,6 @@ fn draw_by_cutoff<S: Summary + Copy + Owned>(
   while schedule.lowest_rate(section, floor) is some(cutoff) {
     invariant papers_in(found) + start.filling(empty, Quota { ..all, floor })
       == start.completions(empty)
-    invariant answers_all(found, sections)
 
     proof the_past_is_ignored(
       start,

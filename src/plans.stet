@@ -92,7 +92,6 @@ pub fn pass_chances(exam: Exam, plan: Plan) -> List<Fraction> {
 
   var chances = List<Fraction>()
   while chances.size < exam.groups.size {
-    invariant chances.size <= exam.groups.size
     invariant every at, chance in chances {
       chance == pass_chance(exam.bank, plan, exam.groups[at])
     }

@@ -71,11 +71,8 @@ proof fn some_completions_fill(turn: Turn, draft: Draft, quota: Quota) {
   claim if turn.must_fill(draft, quota) { filling == turn.completions(draft) }
   claim if turn.cannot_fill(draft, quota) { filling == 0 }
 
-  unfold turn.filling(draft, quota)
-  unfold turn.completions(draft)
   if turn.left() > 0 {
     available = turn.available(draft)
-    unfold counting.sum_over_subsets(available, 0, turn.completions_by_count(draft, available))
     some_completions_fill_below(turn, draft, quota, available + 1)
   }
 }
@@ -93,15 +90,12 @@ proof fn some_completions_fill_below(turn: Turn, draft: Draft, quota: Quota, lim
   claim if turn.must_fill(draft, quota) { filling == all }
   claim if turn.cannot_fill(draft, quota) { filling == 0 }
 
-  unfold turn.filling_below(draft, quota, limit)
   if limit <= 0 { return }
   count = limit - 1
   (step, rest) = (turn.step(draft, count), quota.after(turn.batch(), count))
   some_completions_fill_below(turn, draft, quota, count)
   some_completions_fill(turn.next(), step, rest)
   completions_for_a_count(turn, draft, count, available)
-  prove if turn.must_fill(draft, quota) { turn.next().must_fill(step, rest) }
-  prove if turn.cannot_fill(draft, quota) { turn.next().cannot_fill(step, rest) }
 }
 
 // True if two drafts, and two quotas, differ in nothing that's still to come.
@@ -204,7 +198,6 @@ proof fn skipped_counts_fill_nothing(turn: Turn, draft: Draft, quota: Quota, fro
 
   if from == to { return }
   count = to - 1
-  unfold turn.filling_below(draft, quota, to)
   skipped_counts_fill_nothing(turn, draft, quota, from, count)
   if count <= turn.available(draft) {
     unworkable_counts_lead_nowhere(turn, draft, count)
@@ -229,22 +222,11 @@ proof fn skipped_counts_keep_nothing(turn: Turn, progress: Progress, from: Int, 
 
   skipped_counts_lose_nothing(turn, progress, from, to)
   choice = progress.choice else return
-  unfold turn.allows(progress)
-  prove turn.available(draft) == available
-  prove every paper: Paper {
-    if turn.describes(draft, paper) { available >= 0 }
-  } by {
-    available_means_not_on_the_paper(turn, draft, paper)
-  }
-
-  unfold turn.can_have(draft)
 
   prove every quota in [turn.agenda().enough(choice), turn.agenda().too_many(choice)] {
     turn.filling_below(draft, quota, from) == 0
       and turn.filling_below(draft, quota, to) == turn.filling(draft, quota)
   } by {
-    unfold turn.filling(draft, quota)
-    unfold turn.filling_below(draft, quota, 0)
     skipped_counts_fill_nothing(turn, draft, quota, 0, from)
     skipped_counts_fill_nothing(turn, draft, quota, min(to, available + 1), max(to, available + 1))
   }
@@ -282,10 +264,6 @@ proof fn a_step_keeps_its_choices(turn: Turn, before: Progress, count: Int, afte
   enough = turn.agenda().enough(choice)
   too_many = turn.agenda().too_many(choice)
   prove turn.available(start) == available
-  unfold turn.filling_below(start, enough, count + 1)
-  unfold turn.filling_below(start, too_many, count + 1)
-  prove turn.batch().twins.is_empty()
-  prove turn.step(start, count).drawn == stored.drawn
   (a, b) = (enough.after(turn.batch(), count), too_many.after(turn.batch(), count))
   the_past_is_ignored(turn.next(), turn.step(start, count), stored, a, a)
   the_past_is_ignored(turn.next(), turn.step(start, count), stored, b, b)
@@ -327,9 +305,6 @@ proof fn choices_share_out_the_papers(
     - turn.next().filling(draft, Quota { ..above, needed: above.needed - (done - 1) })
   claim turn.next().kept_by_all(after, choices[..done]) + unshared == turn.kept_after(after, count)
 
-  prove turn.next().kept_by_all(after, choices[..done])
-    == turn.next().kept_by_all(after, choices[..done - 1])
-      + turn.next().kept_by(draft, choices[done - 1])
   if done > 1 {
     choices_share_out_the_papers(turn, after, count, choice, choices, done - 1)
   }
@@ -367,6 +342,4 @@ proof fn a_choice_changes_no_draft(turn: Turn, after: Progress, chosen: Progress
   require turn.allows(after), chosen == Progress { ..after, choice }
   claim turn.allows(chosen)
     and turn.kept(chosen) == turn.kept_by(turn.schedule.draft(after), choice)
-
-  prove turn.schedule.draft(chosen) == turn.schedule.draft(after)
 }

@@ -357,7 +357,6 @@ proof fn a_section_can_give_one_up(questions: Int, demands: [Demand], section: I
   if questions <= 0 { return }
   id = questions - 1
   a_paper_leaves_or_uses_the_last(id, demands)
-  a_paper_leaves_or_uses_the_last(id, fewer)
   a_section_can_give_one_up(id, demands, section)
   prove every at in 0..demands.size {
     if at != section and ways_giving(id, demands, at) > 0 { ways_giving(id, fewer, at) > 0 }

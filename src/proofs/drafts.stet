@@ -153,10 +153,6 @@ proof fn available_means_not_on_the_paper(turn: Turn, draft: Draft, paper: Paper
 
   agenda = turn.agenda()
   claim turn.available(draft) == turn.unused(paper, agenda.bank_size)
-
-  unfold agenda.matches(turn.batch(), turn.position)
-  prove turn.waiting(paper, turn.position)
-    == agenda.ids().count(id => turn.meets(id) and paper.has(id))
 }
 
 spec fn Paper.plus(self, id: Int) -> Paper {

@@ -259,9 +259,6 @@ proof fn only_full_papers_count(turn: Turn, progress: Progress) {
   claim if is_finished {
     agenda.answers_so_far(progress) == answers_in(agenda.sections)
   }
-
-  unfold turn.ahead(progress)
-  unfold turn.completions(turn.schedule.draft(progress))
 }
 
 proof fn order_changes_no_count(bank: [Question], a: [Section], b: [Section]) {
