@@ -443,7 +443,7 @@ fn Progress.after_drawing(self, count: Int, batch: Batch, position: Int) -> Prog
 
 // Extends each partly drawn paper by every number of questions that it could take from a batch.
 fn draw_batch<S: Summary + Copy + Owned>(
-  partial: Map<Progress, S>,
+  take partial: Map<Progress, S>,
   section: Section,
   schedule: Schedule,
   position: Int,
@@ -457,7 +457,7 @@ fn draw_batch<S: Summary + Copy + Owned>(
   }
 
   claim if succeeds {
-    now.next().papers_ahead(result.entry_list()) == now.papers_ahead(partial.entry_list())
+    now.next().papers_ahead(result.entry_list()) == now.papers_ahead((old partial).entry_list())
   }
 
   batch = schedule.batches[position]
@@ -471,10 +471,12 @@ fn draw_batch<S: Summary + Copy + Owned>(
 
   spec turn = schedule.turn(position)
   var extended = Map<Progress, S>()
-  for progress, summary in partial {
-    invariant turn.next().papers_ahead(extended.entry_list())
-        + turn.papers_ahead(_rest.entry_list())
-      == turn.papers_ahead(partial.entry_list())
+  spec entries = partial.entry_list()
+  waiting = partial.into_list()
+
+  // Each is dropped once it's been extended, which leaves more of the limit for the rest.
+  for done, (progress, summary) in take waiting {
+    invariant turn.next().papers_ahead(extended.entry_list()) == turn.papers_ahead(entries[..done])
 
     extend(
       edit extended,
@@ -487,6 +489,7 @@ fn draw_batch<S: Summary + Copy + Owned>(
       answers,
       proof_only(turn),
     )
+    bytes -= progress.bytes() + summary.bytes()
   }
 
   extended
