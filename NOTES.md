@@ -1,7 +1,8 @@
 # Notes
 
 ## Open questions about the spec
-None.
+- **Should a plan that's slow, but takes little memory, be refused too?** Taken as no. The one limit
+  is on memory, so such a plan is answered however long that takes.
 
 ## Rules that must always hold
 1. A question counts as taught only when the group covered all its prerequisites.

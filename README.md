@@ -92,12 +92,12 @@ when two sections with a choice span many pools. It helps to give such sections 
 or to use fewer different rates.
 
 Each core works on one group at a time, and no more than eight do at once. So the whole program
-stays within about 1 GB on four cores, and 2 GB on any machine. Time has no limit, and a plan that
-fits in that memory can still take minutes.
+takes up to about 1 GB on four cores, and about 2 GB on eight or more. Time has no limit, and a
+plan that fits in that memory can still take minutes.
 
 ## What's proved and what's tested
 
-Proved, for every exam on which the program finishes:
+Proved, for every exam that gets a report:
 - **Taught questions.** A question counts as taught exactly when all its prerequisites were covered,
   and gets the taught or untaught rate accordingly. Reading the prerequisites from the file is only
   tested.
@@ -106,6 +106,8 @@ Proved, for every exam on which the program finishes:
   pass chance is out of that many papers of equal weight. A plan with no such paper is never
   accepted. `ways` in src/counting.stet defines the count. The proof stops at how many papers there
   are: the scores that they're credited with are only tested.
+- **Questions left out.** The questions that are picked out for a plan's "Left out" lines are exactly
+  those that no paper of that plan can contain. Grouping them into lines is only tested.
 - **Totals.** The chances in a score distribution total exactly one, before they're printed.
 - **Rounding.** A pass percentage becomes the lowest mark that's at least that share of full marks,
   and a number is rounded to its nearest tenth. Reading the percentage, adding up the full marks and
@@ -131,10 +133,15 @@ Only tested:
   - a model that lists every paper, choice and outcome, on hundreds of small exams;
   - a second model, on 200 exams with three to six sections and any rates, and on banks of 300
     questions;
-  - answers that were worked out separately, for a lottery's odds and for a bank of 600 questions.
+  - a third model, on plans with ten to twelve pools and a choice that spans them;
+  - answers that were worked out separately, for a lottery's odds, for ten pools with a free choice
+    and for a bank of 600 questions.
 - The unluckiest and luckiest papers, "Too little taught", the draw's share, the order of the lesson
   table, and the rest of the report. On small exams, every line that `--exact --scores` prints is
-  compared with the first model.
+  compared with the first model. It's proved that "luckiest" and "unluckiest" are the best and worst
+  at each mark among the papers that were kept for that, but not that the right ones are kept.
+- Which plans are refused as too costly, and that the others are answered in time. The memory that
+  they really take was measured by hand.
 - That a lesson never lowers a group's pass chance.
 - Reading the file, its other refusals, writing out rounded numbers, and putting fractions in lowest
   terms.
