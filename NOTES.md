@@ -1,8 +1,7 @@
 # Notes
 
 ## Open questions about the spec
-- **Should a plan that's slow, but takes little memory, be refused too?** Taken as no. The one limit
-  is on memory, so such a plan is answered however long that takes.
+None.
 
 ## Rules that must always hold
 1. A question counts as taught only when the group covered all its prerequisites.
@@ -14,25 +13,38 @@
 6. Having covered more topics never lowers a group's chances.
 7. A plan that's too costly is refused, and never left to exhaust the memory. No chance is estimated.
 8. A question is listed as left out of a plan exactly when no paper of that plan can contain it.
+9. The course that's named fits the hours. No course that fits, under any plan compared, gives its
+   worst-placed group a better chance.
+10. No group is credited with a lesson whose needs it lacks, alone or in a course. What it covered
+    always counts, even without that topic's own needs, and so does what it gained earlier in a course.
+11. Each chance after a course is exactly what that plan would give if the topics gained were written
+    into the group's covered list.
 
 ## Other rules
 - All of a section's questions carry the marks that it names, and there are no part marks.
 - Every paper that fits a plan and repeats no question is equally likely.
-- A lesson is one topic, given to everyone who missed it. The best adds the most expected passes.
+- A lesson is one topic, given to everyone who missed it and has its needs. The best single lesson
+  adds the most expected passes, whatever its hours.
+- A plan is never refused just for being slow.
 - A plan with a section for each pool, and one that spans them with a choice, is answered in seconds,
   in any order of sections.
 - Questions that are left out are listed for every plan, whatever `--plan` says, with a line for each
   pairing of marks and pool. Plans, lines and questions go in file order, and a line spells its pool
   as its first question does.
 - A plan that's too costly refuses the whole file, even if it's only so for one group, after one
-  lesson or for the luck table. Lessons and luck are only worked out for the plan that's detailed.
+  lesson, after any course that fits or for the luck table. Single lessons and luck are only worked
+  out for the plan that's detailed.
 - The luckiest and unluckiest papers are found for each mark separately.
 - Plans that tie for their worst-placed group are decided by expected passes, and then by their
   order in the file. The others in the tie are named.
 - Lessons that tie are decided by the worst-placed group's chance, and then by the order of the
   topics. A tie for a group's own best lesson goes to the one that does more for the class, and
   then to the first.
-- Lessons are tried one at a time, so two topics that only help together aren't suggested.
+- Without `--hours`, lessons are tried one at a time, so two topics that only help together aren't
+  suggested.
+- The limit on courses counts the empty one, and those whose needs no group has.
+- A lesson that needs its own topic is a circle. A circle is reported at the first of its lines.
+- Any topic may have a lesson line, even if its name has a colon or a field's word inside it.
 - A file is refused for an unknown topic or field, a section's pool that has no question, a repeated
   name, an untaught rate above the taught one, a pass mark above full marks, or a plan that the bank
   can't fill.
