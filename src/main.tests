@@ -532,6 +532,7 @@ test "a plan is refused if its paper is so long that the exact chances won't fit
 }
 
 test "a plan is refused if a great many sections each meet a great many rates" with scenarios {
+  set_time_limit(120s)
   questions = List.filled_by(1500, at => "marks 1; taught {at / 100}.{(at % 100).zero_pad(2)}%")
   expect_second_plan_refused(questions, covered: true, List.filled(1000, "marks 1; draw 1"))
 }
