@@ -1,6 +1,6 @@
 // The lines of an exam file, which look like `question A1: marks 2; needs fractions, angles`.
 import unicode
-import ./exam { Hundredths, Percent, Positive }
+import ./exam { Hours, Hundredths, Percent, Positive }
 
 // Something that the teacher has to correct. It has no line if it's about the whole file.
 pub data Mistake { line: Int?, message: Text }
@@ -12,6 +12,7 @@ pub table Keyword | has_name: Bool {
   group           | true
   plan            | true
   section         | false
+  lesson          | true
 }
 
 pub data Entry { line: Int, keyword: Keyword, name: Text, body: Text }
@@ -95,7 +96,7 @@ pub fn Entry.fields(self, allowed: [Str]) -> Fields {
 
   absent = allowed.filter(name => not by_name.has(name)).map(name => "{name}")
   fields = Fields { line: @line, by_name, absent }
-  fields.check_new_name(@name)
+  if @keyword != :lesson { fields.check_new_name(@name) }  // A lesson's name is a topic's.
   fields
 }
 
@@ -124,6 +125,11 @@ pub fn Field.expected(self, what: Str) -> Mistake {
 pub fn Field.positive(self) -> Positive {
   number = @value.to_int() else fail @expected("a whole number")
   Positive.of(number) else fail @expected("a number that's at least 1")
+}
+
+pub fn Field.hours(self) -> Hours {
+  if @value.to_int() is some(number) and Hours.of(number) is some(hours) { return hours }
+  fail @expected("a whole number from 1 to 100")
 }
 
 // The % sign is required, so that 0.8 isn't taken for 0.8%. A decimal comma is as good as a point.

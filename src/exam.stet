@@ -1,6 +1,7 @@
 // What a teacher enters, and the rule for what a group has been taught.
 
 pub type Positive = Int where it >= 1
+pub type Hours = Int where 1 <= it <= 100
 pub type Hundredths = Decimal(2)
 pub type Percent = Hundredths where 0 <= it <= 100
 
@@ -30,8 +31,26 @@ pub data Section {
 
 pub data Plan { name: Text, pass_mark: Int, sections: List<Section> }
 
-pub data Exam { topics: List<Text>, bank: List<Question>, groups: List<Group>, plans: List<Plan> }
-  where topics.size > 0, groups.size > 0, plans.size > 0
+// How long a topic's lesson takes, and the topics that a group needs in order to follow it.
+pub data LessonLine { hours: Hours, needs: List<Text> }
+
+pub const usual_hours: Hours = 1
+
+pub data Exam {
+  topics: List<Text>,
+  bank: List<Question>,
+  groups: List<Group>,
+  plans: List<Plan>,
+  lesson_lines: Map<Text, LessonLine> = Map(),  // By topic, for those that have one.
+} where topics.size > 0, groups.size > 0, plans.size > 0
+
+pub fn Exam.hours_for(self, topic: Str) -> Hours {
+  @lesson_lines.get(topic)?.hours else usual_hours
+}
+
+pub fn Exam.needs_of(self, topic: Str) -> [Text] {
+  if @lesson_lines.get(topic) is some(line) { line.needs } else { [] }
+}
 
 pub fn Group.was_taught(self, question: Question) -> Bool {
   claim result == every topic in question.needs { @covered.has(topic) }

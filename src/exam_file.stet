@@ -1,6 +1,7 @@
 // Reads an exam from the file that a teacher writes, and refuses anything that looks like a slip.
+import graph
 import ./entries { Entry, Field, Fields, Keyword, Mistake, name_key }
-import ./exam { Exam, Group, Percent, Plan, Question, Rates, Section }
+import ./exam { Exam, Group, LessonLine, Percent, Plan, Question, Rates, Section, usual_hours }
 import ./limit { OverLimit, TooCostly }
 import ./luck { Moments }
 import ./papers { papers_without_repeats }
@@ -23,13 +24,68 @@ fn read_syllabus(lines: [Entry]) -> Syllabus {
   syllabus
 }
 
+fn read_topic(name: Str, line: Int, syllabus: Syllabus) -> Text {
+  syllabus.get(name_key(name))
+    else fail Mistake { line, message: "'{name}' isn't on a 'topics:' line" }
+}
+
 fn read_topics(listed: Field?, syllabus: Syllabus) -> List<Text> {
   field = listed else return []
-  field.names().map(name => {
-    topic = syllabus.get(name_key(name))
-      else fail Mistake { line: field.line, message: "'{name}' isn't on a 'topics:' line" }
-    copy topic
-  })
+  field.names().map(name => read_topic(name, field.line, syllabus))
+}
+
+// A line is cut at its first colon, but that may be inside the name of a lesson's topic.
+fn with_whole_topic(entry: Entry, syllabus: Syllabus) -> Entry {
+  parts = entry.body.split(':').list()
+  for cut in reverse 1..parts.size {
+    for colon in [":", " :"] {
+      name = "{entry.name}{colon}{parts[..cut].join(":")}"
+      if syllabus.has(name_key(name)) {
+        return Entry { ..entry, name, body: parts[cut..].join(":") }
+      }
+    }
+  }
+
+  entry
+}
+
+// Each topic in the result needs the next, and the last needs the first.
+fn find_circle(lessons: Map<Text, LessonLine>) -> List<Text>? {
+  var edges = List<(Text, Text)>()
+  for topic, lesson in lessons {
+    for need in lesson.needs {
+      if lessons.has(need) { edges.push((topic, need)) }
+    }
+  }
+
+  if graph.dependency_order(lessons.keys(), edges) is :cycle(circle) { circle } else { none }
+}
+
+fn circle_mistake(circle: [Text], line_of: Map<Text, Int>) -> Mistake {
+  first = circle.find_min_by(topic => line_of[topic]) else panic("a circle has a topic")
+  chain = (circle[first..] + circle[..first + 1]).join(" needs ")
+  Mistake { line: line_of[circle[first]], message: "these needs go in a circle: {chain}" }
+}
+
+fn read_lessons(lines: [Entry], syllabus: Syllabus) -> Map<Text, LessonLine> {
+  var lessons = Map<Text, LessonLine>(), line_of = Map<Text, Int>()
+  for line in lines.filter(each => each.keyword == :lesson) {
+    entry = with_whole_topic(line, syllabus)
+    topic = read_topic(entry.name, entry.line, syllabus)
+    if lessons.has(topic) {
+      fail entry.mistake("there's already a lesson line for '{entry.name}'")
+    }
+
+    fields = entry.fields(["hours", "needs"])
+    line_of[topic] = entry.line
+    lessons[topic] = LessonLine {
+      hours: if fields.optional("hours") is some(field) { field.hours() } else { usual_hours },
+      needs: read_topics(fields.optional("needs"), syllabus),
+    }
+  }
+
+  if find_circle(lessons) is some(circle) { fail circle_mistake(circle, line_of) }
+  lessons
 }
 
 fn checked_rates(entry: Entry, taught: Percent, untaught: Percent) -> Rates {
@@ -204,5 +260,6 @@ pub fn parse(text: Str) -> Exam {
   rates = read_rates(lines_of(:rates, lines))
   bank = lines_of(:question, lines).map(entry => read_question(entry, syllabus, rates))
   groups = lines_of(:group, lines).map(entry => read_group(entry, syllabus))
-  Exam { topics: syllabus.values(), bank, groups, plans: read_plans(lines, bank) }
+  lesson_lines = read_lessons(lines, syllabus)
+  Exam { topics: syllabus.values(), bank, groups, plans: read_plans(lines, bank), lesson_lines }
 }

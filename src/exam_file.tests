@@ -170,3 +170,53 @@ test "a comment doesn't hide the line after it" {
   commented = sample.replace("group B:", "# Arrived in May{line_break}group B:")
   expect parse(commented).groups.map(group => group.name) == ["A", "B"]
 }
+
+test "a lesson line may be anywhere, and may leave out either field" {
+  (fields, hours, has_needs) = each(
+    ("hours 100; needs ДРОБИ", 100, true),
+    ("hours 2", 2, false),
+    ("needs дроби", 1, true),
+    ("", 1, false),
+  )
+  var lines = sample.lines().map(line => "{line}")
+  lines.insert(each(0, 7, 10), "lesson Angles: {fields}")
+  parsed = parse(lines.join("\n"))
+  expect parsed.hours_for("angles") == hours
+  expect parsed.needs_of("angles").join(", ") == if has_needs { "Дроби" } else { "" }
+  expect parsed.hours_for("Дроби") == 1 and parsed.needs_of("Дроби").is_empty()
+  expect parsed.plans == parse(sample).plans
+}
+
+test "a lesson's topic may have a colon or a field's word in its name" {
+  topic = each("angles: acute", "angles : a:b", "special needs education", "in hours and minutes")
+  parsed = parse("{sample}\ntopics: {topic}\nlesson {topic}:\nlesson angles: needs {topic}")
+  expect parsed.lesson_lines.keys() == [topic, "angles"]
+  expect parsed.needs_of("angles") == [topic]
+}
+
+// The lines start at line 2.
+fn lesson_complaint(lines: Str) -> Text {
+  complaint("topics:", "topics: a, b, c, d\n{lines}\ntopics:")
+}
+
+test "a lesson line is refused for bad hours, an unknown topic or a repeat" {
+  hours = each("0", "101", "-1", "1.5", "two", "", "2 needs b", "99999999999999999999")
+  expect lesson_complaint("lesson a: hours {hours}")
+    == "2: 'hours' takes a whole number from 1 to 100, not '{hours}'"
+  expect lesson_complaint(each("lesson x:", "lesson a: needs b, x"))
+    == "2: 'x' isn't on a 'topics:' line"
+  expect lesson_complaint("lesson a hours 2:") == "2: 'a hours 2' isn't on a 'topics:' line"
+  expect lesson_complaint("lesson a: marks 2") == "2: 'marks' isn't one of: hours, needs"
+  expect lesson_complaint("lesson a:\nlesson A:") == "3: there's already a lesson line for 'A'"
+}
+
+test "needs that go in a circle are refused, at the circle's first line" {
+  expect lesson_complaint("lesson a: needs A") == "2: these needs go in a circle: a needs a"
+  expect lesson_complaint("lesson a: needs b\nlesson b: needs c\nlesson c: hours 2; needs a")
+    == "2: these needs go in a circle: a needs b needs c needs a"
+  expect lesson_complaint("lesson a: needs b\nlesson c: needs d, b\nlesson b: needs c")
+    == "3: these needs go in a circle: c needs b needs c"
+  expect lesson_complaint(
+    "lesson a: needs b, c, b\nlesson b: needs d\nlesson c: needs d\nlesson d:"
+  ) == "none"
+}
