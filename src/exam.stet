@@ -67,20 +67,25 @@ pub fn Group.success_rate(self, question: Question) -> Percent {
   if @was_taught(question) { question.rates.taught } else { question.rates.untaught }
 }
 
-pub fn Group.after_lesson(self, topic: Str) -> Group {
-  // It adds that topic, and nothing else changes.
+pub fn Group.gains_from_lesson(self, topic: Str, needs: [Text]) -> Bool {
+  not @covered.has(topic) and needs.all(need => @covered.has(need))
+}
+
+pub fn Group.after_lesson(self, topic: Str, needs: [Text]) -> Group {
+  // It adds that topic if the group has all its needs, and nothing else changes.
+  spec has_needs = every need in needs { @covered.has(need) }
   claim every other: Text {
-    result.covered.has(other) == (other == topic or @covered.has(other))
+    result.covered.has(other) == ((other == topic and has_needs) or @covered.has(other))
   }
 
   claim result.name == @name and result.pupils == @pupils
-  claim if @covered.has(topic) { identical(result, self) }
+  claim if @covered.has(topic) or not has_needs { identical(result, self) }
 
   // A lesson never makes a question harder.
   claim every question: Question { result.success_rate(question) >= @success_rate(question) }
 
   var after = self
-  after.covered.add(topic)
+  if @gains_from_lesson(topic, needs) { after.covered.add(topic) }
   after
 }
 

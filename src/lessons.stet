@@ -1,4 +1,5 @@
-// Finds the catch-up lesson that helps most. A lesson is one topic, taught to all who missed it.
+// Finds the catch-up lesson that helps most. A lesson is one topic, taught to all who missed it and
+// have its needs.
 import parallel
 import ./exam { Exam, Group, Plan }
 import ./fraction { Fraction }
@@ -29,14 +30,16 @@ fn try_lesson(exam: Exam, plan: Plan, before: Outlook, topic: Str) -> Lesson {
 
   claim if succeeds {
     every at, group in exam.groups {
-      result.after.chances[at] == chance_for(exam, plan, group.after_lesson(topic))
+      result.after.chances[at]
+        == chance_for(exam, plan, group.after_lesson(topic, exam.needs_of(topic)))
     }
   }
 
+  needs = exam.needs_of(topic)
   chances = List.filled_by(exam.groups.size, at => {
     group = exam.groups[at]
-    if group.covered.has(topic) { return copy before.chances[at] }
-    chance_for(exam, plan, group.after_lesson(topic)) else fail TooCostly { plan: plan.name }
+    if not group.gains_from_lesson(topic, needs) { return copy before.chances[at] }
+    chance_for(exam, plan, group.after_lesson(topic, needs)) else fail TooCostly { plan: plan.name }
   })
 
   Lesson { topic, after: Outlook(exam.groups, chances) }
@@ -61,7 +64,8 @@ fn try_lessons(exam: Exam, plan: Plan, before: Outlook, topics: [Text]) -> List<
   claim if succeeds {
     every lesson in result {
       every at, group in exam.groups {
-        lesson.after.chances.get(at) == chance_for(exam, plan, group.after_lesson(lesson.topic))
+        lesson.after.chances.get(at)
+          == chance_for(exam, plan, group.after_lesson(lesson.topic, exam.needs_of(lesson.topic)))
       }
     }
   }
@@ -79,12 +83,14 @@ pub fn CatchUp.new(exam: Exam, plan: Plan) -> CatchUp {
     every at, topic in exam.topics { result.lessons[at].topic == topic }
   }
 
-  // Each lesson's chances are those of the groups with just its topic added.
+  // Each lesson's chances are those of the groups with just its topic added, if they have its
+  // needs.
   claim if succeeds { result.before.chances == plans.pass_chances(exam, plan) }
   claim if succeeds {
     every lesson in result.lessons {
       lesson.after.chances.size == exam.groups.size and every at, group in exam.groups {
-        lesson.after.chances[at] == chance_for(exam, plan, group.after_lesson(lesson.topic))
+        lesson.after.chances[at]
+          == chance_for(exam, plan, group.after_lesson(lesson.topic, exam.needs_of(lesson.topic)))
       }
     }
   }

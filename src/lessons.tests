@@ -1,4 +1,3 @@
-import ./exam { Group }
 import ./exam_file
 import ./fraction { Fraction }
 import ./model
@@ -7,13 +6,15 @@ import ./scores { Scores }
 import ./walk_model
 
 test "each lesson's effect matches the model, and none lowers a group's chance" {
-  small = model.valid_exam(each(0..100)) else return
+  seed = each(0..100)
+  var small = model.valid_exam(seed) else return
+  if each(false, true) { small = model.with_lesson_lines(small, seed) }
   plan = small.plans[0]
   total = model.total_weight(small.bank, plan)
   catch_up = CatchUp(small, plan)
   for lesson in catch_up.lessons {
     for at, group in small.groups {
-      taught = Group { ..group, covered: Set.of(group.covered.keys() + [lesson.topic]) }
+      taught = model.after_lesson(small, group, lesson.topic)
       expected = Fraction(model.pass_weight(small.bank, plan, taught), total)
       expect lesson.after.chances[at].compare(expected) == 0
       expect lesson.after.chances[at].compare(catch_up.before.chances[at]) >= 0
@@ -27,7 +28,7 @@ test "on larger exams, no lesson lowers the chance of reaching any mark" {
   group = medium.groups[0]
   before = summarize<Scores>(medium.bank, plan.sections, group) else return
   for topic in medium.topics {
-    after = papers.summarize_plan<Scores>(medium.bank, plan, group.after_lesson(topic))
+    after = papers.summarize_plan<Scores>(medium.bank, plan, group.after_lesson(topic, needs: []))
     for mark in 0..=plan.full_marks() {
       expect after.chance_of_at_least(mark).compare(before.chance_of_at_least(mark)) >= 0
     }
@@ -57,6 +58,18 @@ test "no lesson is named if none is needed, or if one isn't enough" {
   catch_up = catch_up_for(each("group A: covered a, b", "group A:"))
   expect catch_up.best_for_class() is none
   expect catch_up.best_for_group(0) is none
+}
+
+test "a lesson helps only the groups that have its needs, however many hours it takes" {
+  catch_up = catch_up_for("""
+    topics: c, d
+    lesson a: hours 100; needs c
+    lesson c: needs d
+    group Ready: covered b, c
+    group Behind: covered b, d
+    """)
+  expect catch_up.best_for_group(0)?.topic == "a"
+  expect catch_up.best_for_group(1) is none
 }
 
 test "of two lessons that add as many passes, the one for the worst placed comes first" {

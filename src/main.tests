@@ -191,8 +191,9 @@ test "the advice is for the recommended plan, and a group's may differ from the 
 }
 
 test "every line of the report matches the model" with scenarios {
-  seed = each(0..200)
+  seed = each(0..300)
   var small = model.valid_exam(seed) else return
+  if seed >= 200 { small = model.with_lesson_lines(small, seed) }
   for edit plan in small.plans { plan.pass_mark = min(plan.pass_mark, model.full_marks(plan)) }
 
   chosen_plan: Int? = if seed % 5 == 0 { seed % small.plans.size } else { none }

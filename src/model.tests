@@ -1,7 +1,7 @@
 // A slow, obvious model, and small exams to try it on. It lists every paper, every choice of
 // questions and every pattern of right answers, and calls none of the program's functions.
 import random
-import ./exam { Exam, Group, Hundredths, Plan, Question, Rates, Section }
+import ./exam { Exam, Group, Hundredths, LessonLine, Plan, Question, Rates, Section }
 
 const topics: List<Text> = ["a", "b", "c"]
 const pools: List<Text> = ["x", "y", "z"]
@@ -62,6 +62,29 @@ pub fn small_exam(seed: Int) -> Exam {
   }
 
   Exam { topics, bank, groups, plans }
+}
+
+// Gives most topics a line. Each needs only topics that came earlier in a shuffle, so there's no
+// circle.
+pub fn with_lesson_lines(exam: Exam, seed: Int) -> Exam {
+  var rng = random.new(seed), shuffled = copy exam.topics, lesson_lines = Map<Text, LessonLine>()
+  rng.shuffle(edit shuffled)
+  for at, topic in shuffled {
+    if rng.below(4) == 0 { continue }
+    hours = [1, 1, 2, 3][rng.below(4)]
+    lesson_lines[topic] = LessonLine { hours, needs: some_of(edit rng, shuffled[..at]) }
+  }
+
+  Exam { ..exam, lesson_lines }
+}
+
+pub fn line_for(exam: Exam, topic: Str) -> LessonLine {
+  exam.lesson_lines.get(topic) else LessonLine { hours: 1, needs: [] }
+}
+
+pub fn after_lesson(exam: Exam, group: Group, topic: Text) -> Group {
+  if not group.covered.has_all(Set.of(line_for(exam, topic).needs)) { return group }
+  Group { ..group, covered: Set.of(group.covered.keys() + [topic]) }
 }
 
 fn subsets(items: [Int], size: Int) -> List<List<Int>> {
@@ -198,6 +221,10 @@ pub fn file_text(exam: Exam) -> Text {
 
   for group in exam.groups {
     text += "group {group.name}: pupils {group.pupils}{field("covered", group.covered.keys())}\n"
+  }
+
+  for topic, line in exam.lesson_lines {
+    text += "lesson {topic}: hours {line.hours}{field("needs", line.needs)}\n"
   }
 
   for plan in exam.plans {

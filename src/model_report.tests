@@ -106,7 +106,7 @@ fn lesson_lines(exam: Exam, plan: Plan) -> List<Text> {
   heading = "CATCH-UP LESSONS ({plan.name})"
   now = standing("(no lesson)", exam.bank, plan, exam.groups)
   lessons = exam.topics.map(topic => {
-    groups = exam.groups.map(it => Group { ..it, covered: Set.of(it.covered.keys() + [topic]) })
+    groups = exam.groups.map(it => model.after_lesson(exam, it, topic))
     standing(topic, exam.bank, plan, groups)
   })
 
