@@ -1,5 +1,6 @@
-// The limit on what a plan may cost. Memory is reckoned from the sizes of the numbers and lists
-// that are held, and never measured, so every machine refuses the same plans.
+// The limits on what a plan may cost, and on how many courses are tried. Memory is reckoned from
+// the sizes of the numbers and lists that are held, and never measured, so every machine refuses
+// the same plans.
 import big { Nat }
 
 // For working out one group's chances under one plan. README.md gives this, and `most_at_once`.
@@ -8,12 +9,22 @@ pub const max_bytes = 240_000_000
 // How many such calculations may be under way, however many cores there are.
 const most_at_once = 8
 
+// How many catch-up courses may fit into the hours. README.md gives this too.
+pub const max_courses = 200_000
+
 pub data OverLimit {}
 pub data TooCostly { plan: Text }
 
 pub fn TooCostly.message(self) -> Text {
   "plan '{@plan}' is too costly to work out exactly. It would help to have fewer sections that share "
     + "questions, fewer different rates or marks, or a shorter paper"
+}
+
+pub data TooManyCourses { hours: Int }
+
+pub fn TooManyCourses.message(self) -> Text {
+  "there are too many courses to compare, as more than {max_courses.with_commas()} fit into "
+    + "{@hours.with_noun("hour", "hours")}. Try fewer hours"
 }
 
 pub fn check(bytes: Int) {

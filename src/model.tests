@@ -6,7 +6,7 @@ import ./exam { Exam, Group, Hundredths, LessonLine, Plan, Question, Rates, Sect
 const topics: List<Text> = ["a", "b", "c"]
 const pools: List<Text> = ["x", "y", "z"]
 
-fn some_of(edit rng: random.Rng, names: [Text]) -> List<Text> {
+pub fn some_of(edit rng: random.Rng, names: [Text]) -> List<Text> {
   var chosen = List<Text>()
   for name in names {
     if rng.below(2) == 0 { chosen.push(name) }
