@@ -1,7 +1,7 @@
 // A slow, obvious model of catch-up courses. It tries every set of topics, even those that nobody
 // missed, and calls none of the program's functions.
 import random
-import ./exam { Exam }
+import ./exam { Exam, Group }
 import ./model
 
 // One of the model's exams, with five topics that aren't in alphabetical order.
@@ -26,4 +26,19 @@ pub fn subsets(topics: [Text]) -> List<List<Text>> {
 
 pub fn hours_of(exam: Exam, course: [Text]) -> Int {
   course.sum(topic => Int(model.line_for(exam, topic).hours))
+}
+
+pub fn in_teaching_order(exam: Exam, course: [Text]) -> List<Text> {
+  ready = exam.topics.filter(topic => {
+    course.has(topic) and not course.any(other => model.line_for(exam, topic).needs.has(other))
+  })
+
+  first = ready.first() else return []
+  [first] + in_teaching_order(exam, course.filter(topic => topic != first))
+}
+
+pub fn after_course(exam: Exam, group: Group, course: [Text]) -> Group {
+  var after = group
+  for topic in in_teaching_order(exam, course) { after = model.after_lesson(exam, after, topic) }
+  after
 }

@@ -25,3 +25,30 @@ pub fn that_fit(exam: Exam, hours: Hours) -> List<List<Course>> {
 
   by_hours
 }
+
+// Each time, it takes the first remaining lesson that needs no other remaining one.
+pub fn teaching_order(exam: Exam, course: [Int]) -> List<Text> {
+  var remaining = course.map(place => copy exam.topics[place]), order = List<Text>()
+  while not remaining.is_empty() {
+    next = remaining.find_where(topic => exam.needs_of(topic).all(need => not remaining.has(need)))
+      else panic("needs that go in a circle are refused as they're read")
+    order.push(remaining.remove(next))
+  }
+
+  order
+}
+
+// The topics that a group gains from lessons that are taught in this order. They're sorted, so that
+// courses that give a group the same topics give the same list.
+pub fn gains(exam: Exam, group: Group, order: [Text]) -> List<Text> {
+  var gained = List<Text>()
+  for topic in order {
+    if group.covered.has(topic) { continue }
+    if exam.needs_of(topic).all(need => group.covered.has(need) or gained.has(need)) {
+      gained.push(topic)
+    }
+  }
+
+  gained.sort()
+  gained
+}

@@ -39,3 +39,39 @@ test "200,000 courses are listed, and one more is refused" {
 test "a number of courses that no Int could hold is refused" {
   expect that_fit(exam_with_lessons(List.filled(300, 1)), 100) fails TooManyCourses { .. }
 }
+
+test "each course's order and gains match the model" {
+  small = course_model.small_exam(each(0..100)) else return
+  for course in that_fit(small, 100).flat_map(courses => courses) {
+    topics = course.map(at => small.topics[at])
+    order = teaching_order(small, course)
+    expect order == course_model.in_teaching_order(small, topics)
+    for group in small.groups {
+      after = course_model.after_course(small, group, topics)
+      expect gains(small, group, order) == after.covered.difference(group.covered).keys().sorted()
+    }
+  }
+}
+
+// Of the topics a, b and c, each needs the next.
+fn chain() -> Exam {
+  var found = model.small_exam(0)
+  found.lesson_lines["a"] = LessonLine { hours: 1, needs: ["b"] }
+  found.lesson_lines["b"] = LessonLine { hours: 1, needs: ["c"] }
+  found
+}
+
+test "a lesson waits only for the lessons that it needs directly" {
+  expect teaching_order(chain(), [0, 1, 2]) == ["c", "b", "a"]
+  expect teaching_order(chain(), [0, 2]) == ["a", "c"]
+}
+
+fn gains_in_chain(covered: List<Text>, order: List<Text>) -> List<Text> {
+  gains(chain(), Group { name: "A", pupils: 1, covered: Set.of(covered) }, order)
+}
+
+test "a need is met by what was covered or gained, but not by a lesson that was only sat through" {
+  expect gains_in_chain(covered: [], ["c", "b", "a"]) == ["a", "b", "c"]
+  expect gains_in_chain(covered: ["b"], ["a"]) == ["a"]
+  expect gains_in_chain(covered: [], ["b", "a"]) == []
+}
