@@ -42,3 +42,55 @@ pub fn after_course(exam: Exam, group: Group, course: [Text]) -> Group {
   for topic in in_teaching_order(exam, course) { after = model.after_lesson(exam, after, topic) }
   after
 }
+
+// A course, in teaching order, under a plan. The chances and passes are out of `total`.
+pub data Trial {
+  course: List<Text>,
+  hours: Int,
+  plan: Int,
+  chances: List<Int>,
+  worst: Int,
+  passes: Int,
+  total: Int,
+}
+
+fn trial(exam: Exam, course: [Text], plan: Int) -> Trial {
+  chances = exam.groups.map(group => {
+    model.pass_weight(exam.bank, exam.plans[plan], after_course(exam, group, course))
+  })
+
+  Trial {
+    course: in_teaching_order(exam, course),
+    hours: hours_of(exam, course),
+    plan,
+    chances,
+    worst: chances.sorted()[0],
+    passes: List.filled_by(chances.size, at => chances[at] * exam.groups[at].pupils).sum(),
+    total: model.total_weight(exam.bank, exam.plans[plan]),
+  }
+}
+
+// The ticket's five rules, in turn. The higher of two trials' merits wins.
+fn merit(exam: Exam, ours: Trial, theirs: Trial) -> List<Int> {
+  differing = exam.topics.first_where(topic => ours.course.has(topic) != theirs.course.has(topic))
+  has_it = differing is some(topic) and ours.course.has(topic)
+  [ours.worst * theirs.total, ours.passes * theirs.total, -ours.hours, Int(has_it), -ours.plan]
+}
+
+pub fn best_by_hours(exam: Exam, chosen_plan: Int?, hours: Int) -> List<Trial> {
+  var trials = List<Trial>()
+  for course in subsets(exam.topics).filter(it => hours_of(exam, it) <= hours) {
+    for plan in 0..exam.plans.size {
+      if chosen_plan is none or chosen_plan == plan { trials.push(trial(exam, course, plan)) }
+    }
+  }
+
+  List.filled_by(hours + 1, most => {
+    fitting = trials.filter(it => it.hours <= most)
+    best = fitting.first_where(it => {
+      fitting.all(other => merit(exam, it, other) >= merit(exam, other, it))
+    })
+
+    copy (best else panic("some pairing is the best"))
+  })
+}

@@ -89,6 +89,16 @@ pub fn Group.after_lesson(self, topic: Str, needs: [Text]) -> Group {
   after
 }
 
+pub fn Group.with_covered(self, topics: [Text]) -> Group {
+  claim every topic: Text {
+    result.covered.has(topic) == (@covered.has(topic) or topics.has(topic))
+  }
+
+  var after = self
+  after.covered.extend(topics)
+  after
+}
+
 pub spec fn Section.suits(self, question: Question) -> Bool {
   opaque
   question.marks == @marks

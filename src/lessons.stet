@@ -13,7 +13,7 @@ pub type CatchUp { pub readonly before: Outlook, pub readonly lessons: List<Less
   claim every lesson in @lessons { lesson.after.chances.size == @before.chances.size }
 
 // This is none where `pass_chance` fails, so that claims needn't show that it succeeds.
-fn chance_for(exam: Exam, plan: Plan, group: Group) -> Fraction? {
+pub fn chance_for(exam: Exam, plan: Plan, group: Group) -> Fraction? {
   plans.pass_chance(exam.bank, plan, group) catch TooCostly(_) { none }
 }
 

@@ -2,6 +2,7 @@
 // the sizes of the numbers and lists that are held, and never measured, so every machine refuses
 // the same plans.
 import big { Nat }
+import parallel
 
 // For working out one group's chances under one plan. README.md gives this, and `most_at_once`.
 pub const max_bytes = 240_000_000
@@ -43,4 +44,17 @@ pub fn next_round<T: Any>(items: [T], done: Size) -> [T] {
   require done <= items.size
 
   items[done..min(done + most_at_once, items.size)]
+}
+
+// Works through many items, any of which may come up to the limit, without waiting after each
+// round.
+pub fn map_in_shares<T: Any, U: Owned, E>(items: [T], work: pure fn(T) -> U fails E) -> List<U>
+    fails E {
+  shares = parallel.filled_by(most_at_once, share => {
+    items[share * items.size / most_at_once..(share + 1) * items.size / most_at_once].map(work)
+  })
+
+  var results = List<U>()
+  for share in take shares { results.append(share) }
+  results
 }
