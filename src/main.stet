@@ -3,18 +3,21 @@ import cli
 import io
 import printf
 import ./entries { name_key }
+import ./exam { Hours }
 import ./exam_file
+import ./limit { TooCostly, TooManyCourses }
 import ./report
 
 // Compares exam plans for pupils who have covered different topics.
 data Options {
   file: cli.File,  // the topics, rates, questions, groups and plans
   plan: Text?,     // give details of this plan, and not the recommended one
+  hours: Hours?,   // plan a catch-up course of at most N hours
   scores: Bool,    // add each group's whole score distribution
   exact: Bool,     // print exact fractions in place of rounded numbers
 }
 
-Options is cli.Cli { file as "FILE", plan as "--plan NAME" }
+Options is cli.Cli { file as "FILE", plan as "--plan NAME", hours as "--hours N" }
 
 fn complain(exit_code: u8, message: Str) -> u8 {
   io.print_error("fair-exams: {printf.replace_control_chars(message)}")
@@ -36,8 +39,13 @@ fn main() -> u8 {
   }
 
   numbers: report.Numbers = if options.exact { :exact } else { :rounded }
-  output = report.write(exam, chosen_plan, options.scores, numbers) catch refusal {
-    return complain(1, "{options.file.text()}: {refusal.message()}")
+  output = report.write(exam, chosen_plan, options.hours, options.scores, numbers) catch refusal {
+    message = match refusal {
+      TooCostly(reason) => reason.message()
+      TooManyCourses(reason) => reason.message()
+    }
+
+    return complain(1, "{options.file.text()}: {message}")
   }
 
   for line in output.lines() { Console.print(printf.replace_control_chars(line)) }

@@ -1,5 +1,6 @@
 // What `--exact --scores` should print for a small exam, going by the model's chances alone. Each
 // choice is made again here, from the rules in NOTES.md. A table's cells are one space apart.
+import ./course_model
 import ./exam { Exam, Group, Plan, Question }
 import ./model
 
@@ -125,6 +126,29 @@ fn lesson_lines(exam: Exam, plan: Plan) -> List<Text> {
   lines + ["Best catch-up lesson: {best.name}"]
 }
 
+fn course_lines(exam: Exam, chosen_plan: Int?, hours: Int) -> List<Text> {
+  heading = "CATCH-UP COURSE (hours: {hours})"
+  var rows = List<course_model.Trial>()
+  for best in course_model.best_by_hours(exam, chosen_plan, hours) { rows.push_unique(best) }
+  if rows.size == 1 { return [heading, "No course would help in that time."] }
+
+  var lines: List<Text> = [heading, "Course Hours Plan Worst-placed Expected passes"]
+  for row in rows {
+    name = if row.hours == 0 { "(none)" } else { row.course.join(", ") }
+    numbers = "{ratio(row.worst, row.total)} {ratio(row.passes, row.total)}"
+    lines.push("{name} {row.hours} {exam.plans[row.plan].name} {numbers}")
+  }
+
+  (first, last) = (rows[0], rows[rows.size - 1])
+  lines.push("Group Now After the course")
+  for at, group in exam.groups {
+    now = ratio(first.chances[at], first.total)
+    lines.push("{group.name} {now} {ratio(last.chances[at], last.total)}")
+  }
+
+  lines + ["Best course: {last.course.join(", ")}", "Plan after it: {exam.plans[last.plan].name}"]
+}
+
 fn score_lines(bank: [Question], plan: Plan, group: Group) -> List<Text> {
   var lines: List<Text> = [
     "SCORES OF {group.name} ({plan.name})",
@@ -144,7 +168,7 @@ fn score_lines(bank: [Question], plan: Plan, group: Group) -> List<Text> {
 }
 
 // The lines that aren't blank. `chosen_plan` is the position of the plan that `--plan` names.
-pub fn lines(exam: Exam, chosen_plan: Int?) -> List<Text> {
+pub fn lines(exam: Exam, chosen_plan: Int?, hours: Int? = none) -> List<Text> {
   standings = exam.plans.map(plan => standing(plan.name, exam.bank, plan, exam.groups))
   recommended = standings.find_where(it => not standings.any(other => other.is_fairer_than(it)))
     else panic("some plan is the fairest")
@@ -152,5 +176,6 @@ pub fn lines(exam: Exam, chosen_plan: Int?) -> List<Text> {
   comparison_lines(exam, standings, standings[recommended])
     + luck_lines(exam, plan)
     + lesson_lines(exam, plan)
+    + (hours.map(most => course_lines(exam, chosen_plan, most)) else [])
     + exam.groups.flat_map(group => score_lines(exam.bank, plan, group))
 }

@@ -1,11 +1,13 @@
 // Puts the results into words and tables.
 import parallel
 import unicode
-import ./exam { Exam, Group, Plan, Question }
+import ./courses
+import ./exam { Exam, Group, Hours, Plan, Question }
 import ./fraction { Fraction }
 import ./lessons { CatchUp, Lesson }
 import ./limit
 import ./luck { Extremes, Moments }
+import ./pairings { Pairing }
 import ./papers { summarize_plan }
 import ./plans { Comparison }
 import ./scores { Scores }
@@ -178,6 +180,53 @@ fn lesson_advice(exam: Exam, plan: Plan, numbers: Numbers) -> Text {
   ].join("\n")
 }
 
+fn course_name(exam: Exam, course: [Int]) -> Text {
+  if course.is_empty() { "(none)" } else { courses.teaching_order(exam, course).join(", ") }
+}
+
+fn course_table(exam: Exam, by_hours: [Pairing], numbers: Numbers) -> Text {
+  var rows: List<List<Text>> = [["Course", "Hours", "Plan", "Worst-placed", "Expected passes"]]
+  for pairing in by_hours {
+    rows.push([
+      course_name(exam, pairing.course),
+      "{pairing.hours}",
+      exam.plans[pairing.plan].name,
+      numbers.chance(pairing.after.worst),
+      numbers.amount(pairing.after.passes),
+    ])
+  }
+
+  rows.dedup()
+  lay_out(rows)
+}
+
+fn course_gain_table(exam: Exam, now: Pairing, best: Pairing, numbers: Numbers) -> Text {
+  var rows: List<List<Text>> = [["Group", "Now", "After the course"]]
+  for at, group in exam.groups {
+    chances = [now.after.chances[at], best.after.chances[at]]
+    rows.push(labeled(group.name, chances.map(chance => numbers.chance(chance))))
+  }
+
+  lay_out(rows)
+}
+
+fn course_verdict(exam: Exam, best: Pairing) -> Text {
+  if best.course.is_empty() { return "No course would help in that time.\n" }
+  "Best course: {course_name(exam, best.course)}\nPlan after it: {exam.plans[best.plan].name}\n"
+}
+
+fn course_advice(exam: Exam, chosen_plan: Int?, hours: Hours, numbers: Numbers) -> Text {
+  by_hours = pairings.best_by_hours(exam, chosen_plan, hours)
+  best = by_hours[hours]
+  var text = "CATCH-UP COURSE (hours: {hours})\n\n"
+  if not best.course.is_empty() {
+    text += "{course_table(exam, by_hours, numbers)}\n"
+    text += "{course_gain_table(exam, by_hours[0], best, numbers)}\n"
+  }
+
+  text + course_verdict(exam, best)
+}
+
 fn score_table(exam: Exam, plan: Plan, group: Group, numbers: Numbers) -> Text {
   distribution = summarize_plan<Scores>(exam.bank, plan, group)
   extremes = summarize_plan<Extremes>(exam.bank, plan, group)
@@ -200,8 +249,15 @@ fn score_table(exam: Exam, plan: Plan, group: Group, numbers: Numbers) -> Text {
   "SCORES OF {group.name} ({plan.name})\n\n{lay_out(rows)}"
 }
 
-// All but the comparison is about one plan: the one at `chosen_plan`, or else the recommended one.
-pub fn write(exam: Exam, chosen_plan: Int?, shows_scores: Bool, numbers: Numbers) -> Text {
+// All but the comparison and the course is about one plan: the one at `chosen_plan`, or else the
+// recommended one.
+pub fn write(
+  exam: Exam,
+  chosen_plan: Int?,
+  hours: Hours?,
+  shows_scores: Bool,
+  numbers: Numbers,
+) -> Text {
   require (chosen_plan else 0) >= 0, (chosen_plan else 0) < exam.plans.size
   claim if succeeds {
     result.contains(recommendation(exam, plans.compare(exam), numbers))
@@ -212,6 +268,8 @@ pub fn write(exam: Exam, chosen_plan: Int?, shows_scores: Bool, numbers: Numbers
     result.contains(lesson_advice(exam, detailed, numbers))
   }
 
+  // This is worked out first, so that too many courses are refused at once.
+  course = hours.map(most => course_advice(exam, chosen_plan, most, numbers))
   comparison = plans.compare(exam)
   plan = exam.plans[chosen_plan else comparison.recommended]
   var parts: List<Text> = [plan_table(exam, comparison, numbers)]
@@ -222,6 +280,7 @@ pub fn write(exam: Exam, chosen_plan: Int?, shows_scores: Bool, numbers: Numbers
     luck_table(exam, plan, numbers),
     lesson_advice(exam, plan, numbers),
   ]
+  if course is some(advice) { parts.push(advice) }
   if shows_scores {
     parts += for_each_group(exam, group => score_table(exam, plan, group, numbers))
   }
