@@ -280,10 +280,12 @@ pub fn write(
     luck_table(exam, plan, numbers),
     lesson_advice(exam, plan, numbers),
   ]
+  spec last = parts.size - 1
   if course is some(advice) { parts.push(advice) }
   if shows_scores {
     parts += for_each_group(exam, group => score_table(exam, plan, group, numbers))
   }
 
+  prove parts[last] == lesson_advice(exam, plan, numbers)
   parts.join("\n")
 }
