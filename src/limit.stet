@@ -50,11 +50,22 @@ pub fn next_round<T: Any>(items: [T], done: Size) -> [T] {
 // round.
 pub fn map_in_shares<T: Any, U: Owned, E>(items: [T], work: pure fn(T) -> U fails E) -> List<U>
     fails E {
+  claim if succeeds { result.size == items.size }
+  claim if succeeds {
+    every at, item in items { identical(result[at], work(item)) }
+  }
+
   shares = parallel.filled_by(most_at_once, share => {
     items[share * items.size / most_at_once..(share + 1) * items.size / most_at_once].map(work)
   })
 
   var results = List<U>()
-  for share in take shares { results.append(share) }
+  for at, share in take shares {
+    invariant results.size == at * items.size / most_at_once
+    invariant every done in 0..results.size { identical(results[done], work(items[done])) }
+
+    results.append(share)
+  }
+
   results
 }

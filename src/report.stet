@@ -216,6 +216,10 @@ fn course_verdict(exam: Exam, best: Pairing) -> Text {
 }
 
 fn course_advice(exam: Exam, chosen_plan: Int?, hours: Hours, numbers: Numbers) -> Text {
+  claim if succeeds {
+    result.ends_with(course_verdict(exam, pairings.best_by_hours(exam, chosen_plan, hours)[hours]))
+  }
+
   by_hours = pairings.best_by_hours(exam, chosen_plan, hours)
   best = by_hours[hours]
   var text = "CATCH-UP COURSE (hours: {hours})\n\n"
@@ -268,6 +272,12 @@ pub fn write(
     result.contains(lesson_advice(exam, detailed, numbers))
   }
 
+  claim if succeeds {
+    if hours is some(most) {
+      result.contains(course_advice(exam, chosen_plan, most, numbers))
+    }
+  }
+
   // This is worked out first, so that too many courses are refused at once.
   course = hours.map(most => course_advice(exam, chosen_plan, most, numbers))
   comparison = plans.compare(exam)
@@ -287,5 +297,6 @@ pub fn write(
   }
 
   prove parts[last] == lesson_advice(exam, plan, numbers)
+  prove if course is some(advice) { parts[last + 1] == advice }
   parts.join("\n")
 }
