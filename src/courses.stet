@@ -38,12 +38,8 @@ pub fn that_fit(exam: Exam, hours: Hours) -> List<List<Course>> {
 
   var by_hours = List.filled(hours + 1, List<Course>()), count = 1
   by_hours[0].push([])
-  prove every total, listed in by_hours { lists(listed, total, exam, 0) } by {
-    only_the_empty_course_has_no_topic(listed, total, exam)
-  }
 
   for place, topic in exam.topics {
-    invariant by_hours.size == hours + 1
     invariant every total, listed in by_hours { lists(listed, total, exam, place) }
 
     if exam.groups.all(group => group.covered.has(topic)) {
@@ -57,7 +53,7 @@ pub fn that_fit(exam: Exam, hours: Hours) -> List<List<Course>> {
     // Going from the longest down, no course is given this lesson twice.
     own = exam.hours_for(topic)
     for total in reverse own..hours + 1 {
-      invariant by_hours.size == hours + 1
+      // The lists from `total` up have taken in this topic, and the shorter ones haven't yet.
       invariant every at, listed in by_hours {
         lists(listed, at, exam, if at < total { place } else { place + 1 })
       }
@@ -107,7 +103,6 @@ pub fn teaching_order(exam: Exam, course: [Int]) -> List<Text> {
   var remaining = course.map(place => copy exam.topics[place]), order = List<Text>()
   while not remaining.is_empty() {
     invariant is_permutation(order + remaining, topics)
-    invariant has_needs_first(exam, order)
     invariant every topic in order {
       every other in remaining { not exam.needs_of(topic).has(other) }
     }

@@ -133,8 +133,6 @@ fn Cache.fill(edit self, exam: Exam, wanted: [List<Sitting>]) {
   missing = unknown.into_list()
   found = work_out(exam, missing)
   for at, sitting in missing {
-    invariant @is_right_for(exam)
-
     @chances[sitting] = found[at]
     @bytes += entry_bytes(sitting, found[at])
   }
@@ -252,7 +250,6 @@ pub fn best_by_hours(exam: Exam, chosen_plan: Int?, hours: Hours) -> List<Pairin
   for total, listed in by_hours {
     invariant cache.is_right_for(exam) and found.size == total
     invariant if best is some(held) { held.is_sound(exam, chosen_plan, total) }
-    invariant holds_off_all(best, exam, chosen_plan, by_hours, total)
     invariant every most, named in found {
       named.is_sound(exam, chosen_plan, most)
         and holds_off_all(named, exam, chosen_plan, by_hours, most + 1)

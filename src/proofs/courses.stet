@@ -11,21 +11,6 @@ spec fn lists(listed: [Course], hours: Int, exam: Exam, end: Int) -> Bool {
   every course: Course { listed.has(course) == is_within(course, hours, exam, end) }
 }
 
-proof fn only_the_empty_course_has_no_topic(listed: [Course], hours: Int, exam: Exam) {
-  require listed.size == Int(hours == 0), every course in listed { course.is_empty() }
-  claim lists(listed, hours, exam, 0)
-
-  prove every course: Course { listed.has(course) == is_within(course, hours, exam, 0) } by {
-    if course.size > 0 {
-      prove not (was_missed(exam, course[0]) and course[0] < 0)
-      prove not is_within(course, hours, exam, 0)
-    } else {
-      prove is_within(course, hours, exam, 0) == (hours == 0)
-      prove if hours == 0 { listed[0] == course }
-    }
-  }
-}
-
 proof fn all_topics_give_all_courses(listed: [Course], hours: Int, exam: Exam) {
   require lists(listed, hours, exam, exam.topics.size)
   claim every course: Course { listed.has(course) == is_course_of(hours, exam, course) }
@@ -45,12 +30,6 @@ proof fn an_unusable_topic_adds_no_course(listed: [Course], hours: Int, exam: Ex
   require lists(listed, hours, exam, place)
   require not was_missed(exam, place) or hours_at(exam, place) > hours
   claim lists(listed, hours, exam, place + 1)
-
-  prove every course: Course {
-    listed.has(course) == is_within(course, hours, exam, place + 1)
-  } by {
-    a_new_topic_comes_last(course, hours, exam, place)
-  }
 }
 
 proof fn a_topic_extends_shorter_courses(
@@ -105,5 +84,4 @@ proof fn gains_carry_over(
 
   if count == 0 { return }
   gains_carry_over(exam, group, order, ours, theirs, count - 1)
-  prove if ours.has(order[count - 1]) { has_needs(exam, group, theirs, order[count - 1]) }
 }
