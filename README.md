@@ -2,7 +2,8 @@
 
 Works out exact pass chances on a randomly assembled exam, for pupils who were taught different
 parts of the syllabus. It compares exam plans, recommends the one that's best for the worst-placed
-group, shows how much depends on the draw, and names the catch-up lesson that would help most.
+group, shows how much depends on the draw, and names the catch-up lesson that would help most. Given
+some hours, it also finds the best catch-up course that fits into them.
 
 ## Running it
 
@@ -10,10 +11,12 @@ Build it with `stet release -o out/fair-exams`, and then try:
 
     out/fair-exams examples/form-9.exam
     out/fair-exams examples/form-9.exam --plan "No choice" --scores --exact
+    out/fair-exams examples/form-9.exam --hours 2
 
 `--scores` adds each group's whole score distribution, `--exact` prints fractions in place of
-rounded numbers, and `--plan` gives the details of another plan than the recommended one. The exit
-code is 1 for a mistake in the file or a plan that's too costly, and 2 for a wrong command or a file that can't be read.
+rounded numbers, and `--plan` gives the details of another plan than the recommended one.
+`--hours` adds a catch-up course. The exit code is 1 for a mistake in the file, a plan that's too
+costly or too many courses, and 2 for a wrong command or a file that can't be read.
 
 The first command's report includes:
 
@@ -49,6 +52,8 @@ question 4: marks 2
 group А: pupils 12; covered дроби, рівняння
 group Б: pupils 5; covered кути
 
+lesson рівняння: hours 2; needs дроби
+
 plan З вибором: pass 50%
   section: marks 2; from алгебра; draw 1
   section: marks 2; draw 2; answer 1
@@ -60,6 +65,7 @@ plan З вибором: pass 50%
 | `rates:` | the chance of a right answer when `taught` and when `untaught`, to two decimals | |
 | `question NAME:` | `marks` | the topics that it `needs`, a `pool`, and its own `taught` and `untaught` rates |
 | `group NAME:` | | how many `pupils` (else 1), and the topics `covered` (else none) |
+| `lesson TOPIC:`, anywhere, once at most for each topic | | its `hours`, from 1 to 100 (else 1), and the topics that it `needs` (else none), which can't go in a circle |
 | `plan NAME:` | `pass`, as a mark or as a percentage, which is rounded up to a mark | |
 | `section:`, below its plan | how many questions to `draw`, and the `marks` that each carries | pools to draw `from` (else the whole bank), and how many to `answer` (else all) |
 
@@ -76,6 +82,27 @@ listed below the first table, where a mistyped pool or mark will show:
 
 A mistyped question that still fits another section of the plan, such as one that draws from the
 whole bank, isn't listed.
+
+## Planning a catch-up course
+
+A course is a set of lessons for the whole class. `--hours N`, for N from 1 to 100, tries every
+course of at most N hours under every plan, or under the one that `--plan` names. It shows what
+each amount of time would buy:
+
+    Course              Hours         Plan  Worst-placed  Expected passes
+    (none)                  0  Free choice         66.7%             23.8
+    vectors                 1  Free choice         81.2%             25.6
+    equations, circles      2  Free choice         90.3%             26.2
+
+The best pairing gives the highest chance to whichever group is then worst placed. A tie goes to
+the most expected passes, then the fewest hours, then the course that has the first syllabus topic
+on which the two differ, and then the earlier plan. If the plan changes, some groups' chances may
+fall, as the second table will show.
+
+A course is taught in the order that it's listed: each time, the first remaining lesson in the
+syllabus that needs no other remaining one. A group gains a lesson's topic only if it has all that
+the lesson needs, from what it covered or from earlier in the course. The advice on single lessons
+follows needs too, but ignores hours.
 
 ## Time and memory
 
@@ -95,6 +122,14 @@ Each core works on one group at a time, and no more than eight do at once. So th
 takes up to about 1 GB on four cores, and about 2 GB on eight or more. Time has no limit, and a
 plan that fits in that memory can still take minutes.
 
+`--hours 4` takes from under a second to several seconds for 24 topics, 200 questions, three plans of
+eight sections that share no questions, and six groups that each missed eight topics. The search
+keeps up to about 240 MB of chances, on top of the memory above.
+
+**`--hours` is refused at once if more than 200,000 courses fit,** counting only topics that some
+group missed. The program then prints no report, and says that there are "too many courses". Ask for
+fewer hours. A plan that's too costly after some course also refuses the file.
+
 ## What's proved and what's tested
 
 Proved, for every exam that gets a report:
@@ -113,19 +148,27 @@ Proved, for every exam that gets a report:
   and a number is rounded to its nearest tenth. Reading the percentage, adding up the full marks and
   writing out the digits are only tested.
 - **Expected passes** are each group's pupils times its computed pass chance, added up, for every
-  plan and every lesson.
+  plan, every lesson and every course.
 - **The plan.** Going by the computed pass chances, no plan does better for its worst-placed group
   than the recommended one.
 - **Lessons.** There's one for every topic, and its chances are those computed for the groups with
-  just that topic added. It never lowers the rate of any question. No lesson gives more expected
-  passes than the class's best, or gives a group a better chance than its own best. None is picked
-  exactly when none would raise that number.
+  just that topic added, where they have its needs. It never lowers the rate of any question. No
+  lesson gives more expected passes than the class's best, or gives a group a better chance than its
+  own best. None is picked exactly when none would raise that number.
+- **Needs.** A course's lessons come after those that they need. A group gains a topic that it missed
+  exactly when the course has it, and the group covered or gained all its needs. Reading and looking
+  up a lesson's needs and hours is only tested, as is the order of lessons that could swap places.
+- **The course** that's picked for each number of hours fits into them. Its chances are those computed
+  with the topics gained written into each group's covered list. Going by the computed chances, no
+  course of missed topics that fits, under any plan compared, does better for its worst-placed
+  group. A lesson on a topic that a group covered changes nothing that it gains.
 - **Ties** for the best plan and the best lessons are broken as NOTES.md says.
 - **The advice.** The report has "Recommended plan:" with that plan's name. It has "Best catch-up
   lesson:" with the best lesson under that plan, or under the one that you asked for, or else says
   that none would help. A group's row in the lesson table is built from its own best lesson and its
-  chance after that one. Putting the rows into the table, finding the plan that `--plan` names and
-  sending the report to the terminal are only tested.
+  chance after that one. With `--hours`, the course's closing lines are built from the pairing that
+  was picked. Wording those lines, putting the rows into the tables, finding the plan that `--plan`
+  names and sending the report to the terminal are only tested.
 
 Only tested:
 - That the chances themselves are right, including which questions a pupil chooses to answer.
@@ -140,6 +183,9 @@ Only tested:
   table, and the rest of the report. On small exams, every line that `--exact --scores` prints is
   compared with the first model. It's proved that "luckiest" and "unluckiest" are the best and worst
   at each mark among the papers that were kept for that, but not that the right ones are kept.
+- Ties between courses, and the course's two tables. They're compared with a model that tries every
+  set of topics, on small exams, and with an answer that was worked out separately for 24 topics.
+- That just the searches with over 200,000 courses are refused.
 - Which plans are refused as too costly, and that the others are answered in time. The memory that
   they really take was measured by hand.
 - That a lesson never lowers a group's pass chance.
