@@ -1,7 +1,11 @@
 # Notes
 
 ## Open questions about the spec
-None.
+- **Should a setback take a taught question below its untaught rate?** The ticket stops it only at 0%.
+  But with taught 40%, untaught 25% and a setback of 30%, a group would have 10% if it covered the
+  topic and 25% if it didn't, so a lesson would harm it. That breaks rule 6, which the ticket doesn't
+  name. So for now the setback stops at the untaught rate, here 25%, since a pupil can still guess.
+  A question that needs no topic is never untaught, so it goes down to 0% as the ticket says.
 
 ## Rules that must always hold
 1. A question counts as taught only when the group covered all its prerequisites.
@@ -19,9 +23,13 @@ None.
     always counts, even without that topic's own needs, and so does what it gained earlier in a course.
 11. Each chance after a course is exactly what that plan would give if the topics gained were written
     into the group's covered list.
+12. A group's setback never raises its own pass chance under a plan, and changes no other group's.
+13. With no setback, or one of 0%, a group has the rates just as the file gives them.
+14. A setback changes neither the chance on an untaught question nor "Too little taught".
 
 ## Other rules
 - All of a section's questions carry the marks that it names, and there are no part marks.
+- Pupils choose among questions by their chances after the setback.
 - Every paper that fits a plan and repeats no question is equally likely.
 - A lesson is one topic, given to everyone who missed it and has its needs. The best single lesson
   adds the most expected passes, whatever its hours.
@@ -49,8 +57,8 @@ None.
   name, an untaught rate above the taught one, a pass mark above full marks, or a plan that the bank
   can't fill.
 - A name is refused if a field seems to have run into it: if the word for a field that its line
-  lacks is in the middle of a question's, group's, plan's or pool's name. A pool's name can't have
-  `#` or `:` in it either.
+  lacks is in the middle of a question's, group's, plan's or pool's name. That goes for `setback`
+  too. A pool's name can't have `#` or `:` in it either.
 - Any of Unicode's line breaks ends a line.
 - A control character in a name is shown as U+FFFD, in the report and in error messages.
 - Names match whatever their spacing, and whether an apostrophe is typed as ', ’ or ʼ.
