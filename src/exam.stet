@@ -18,7 +18,12 @@ pub data Question {
 }
 
 // Pupils who have covered the same topics.
-pub data Group { name: Text, pupils: Positive, covered: Set<Text> }
+pub data Group {
+  name: Text,
+  pupils: Positive,
+  covered: Set<Text>,
+  setback: Percent = 0,  // Percentage points that come off the rate of each taught question.
+}
 
 // A part of a paper, which offers `draw` questions and has a pupil answer `answer` of them. They
 // all carry the same marks, so a pupil does best by choosing the ones with the highest rates.
@@ -59,12 +64,25 @@ pub fn Group.was_taught(self, question: Question) -> Bool {
 }
 
 pub fn Group.success_rate(self, question: Question) -> Percent {
-  claim if @was_taught(question) { result == question.rates.taught }
+  // A taught question loses the whole setback, down to its untaught rate, or to 0% if it needs no
+  // topic.
+  spec lowered = question.rates.taught.units - @setback.units
+  claim if question.needs.is_empty() {
+    result.units == max(lowered, 0)
+  } else if @was_taught(question) {
+    result.units == max(lowered, question.rates.untaught.units)
+  }
+
+  claim if @setback == 0 and @was_taught(question) { result == question.rates.taught }
 
   // One missed prerequisite is enough, however many others were covered.
   claim every topic in question.needs { @covered.has(topic) or result == question.rates.untaught }
 
-  if @was_taught(question) { question.rates.taught } else { question.rates.untaught }
+  if not @was_taught(question) { return question.rates.untaught }
+
+  // Any lower than a guess, and the group would be better off for having missed a topic.
+  lowest: Percent = if question.needs.is_empty() { 0 } else { question.rates.untaught }
+  max(question.rates.taught - @setback, lowest)
 }
 
 pub fn Group.gains_from_lesson(self, topic: Str, needs: [Text]) -> Bool {
@@ -78,7 +96,7 @@ pub fn Group.after_lesson(self, topic: Str, needs: [Text]) -> Group {
     result.covered.has(other) == ((other == topic and has_needs) or @covered.has(other))
   }
 
-  claim result.name == @name and result.pupils == @pupils
+  claim result.name == @name and result.pupils == @pupils and result.setback == @setback
   claim if @covered.has(topic) or not has_needs { identical(result, self) }
 
   // A lesson never makes a question harder.
@@ -93,6 +111,8 @@ pub fn Group.with_covered(self, topics: [Text]) -> Group {
   claim every topic: Text {
     result.covered.has(topic) == (@covered.has(topic) or topics.has(topic))
   }
+
+  claim result.setback == @setback
 
   var after = self
   after.covered.extend(topics)

@@ -1,3 +1,4 @@
+import ./exam { Hundredths }
 import ./exam_file
 import ./fraction { Fraction }
 import ./model
@@ -9,6 +10,7 @@ test "each lesson's effect matches the model, and none lowers a group's chance" 
   seed = each(0..100)
   var small = model.valid_exam(seed) else return
   if each(false, true) { small = model.with_lesson_lines(small, seed) }
+  if each(false, true) { small = model.with_setbacks(small, seed) }
   plan = small.plans[0]
   total = model.total_weight(small.bank, plan)
   catch_up = CatchUp(small, plan)
@@ -23,9 +25,10 @@ test "each lesson's effect matches the model, and none lowers a group's chance" 
 }
 
 test "on larger exams, no lesson lowers the chance of reaching any mark" {
-  medium = walk_model.medium_exam(each(0..60))
+  seed = each(0..60)
+  medium = walk_model.medium_exam(seed)
   plan = medium.plans[0]
-  group = medium.groups[0]
+  group = Group { ..medium.groups[0], setback: Hundredths.units(each(0, 1 + 101 * seed)) }
   before = summarize<Scores>(medium.bank, plan.sections, group) else return
   for topic in medium.topics {
     after = papers.summarize_plan<Scores>(medium.bank, plan, group.after_lesson(topic, needs: []))

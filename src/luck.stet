@@ -167,5 +167,5 @@ pub fn Moments.share_of_draw(self) -> Fraction {
 pub fn chance_of_too_little_taught(bank: [Question], plan: Plan, group: Group) -> Fraction {
   flawless =
     bank.map(question => Question { ..question, rates: Rates { taught: 100, untaught: 0 } })
-  plans.pass_chance(flawless, plan, group).complement()
+  plans.pass_chance(flawless, plan, Group { ..group, setback: 0 }).complement()
 }

@@ -92,3 +92,12 @@ test "the luck of the draw is exact for rates in hundredths of a percent" {
   expect extremes.lowest_chance(3).compare(Fraction(1234, 10_000)) == 0
   expect extremes.highest_chance(3).compare(Fraction(5678, 10_000)) == 0
 }
+
+test "a setback leaves the chance of too little taught as it is" {
+  seed = each(0..60)
+  small = model.valid_exam(seed) else return
+  for at, group in model.with_setbacks(small, seed).groups {
+    expect chance_of_too_little_taught(small.bank, small.plans[0], group)
+      == chance_of_too_little_taught(small.bank, small.plans[0], small.groups[at])
+  }
+}

@@ -78,6 +78,16 @@ pub fn with_lesson_lines(exam: Exam, seed: Int) -> Exam {
   Exam { ..exam, lesson_lines }
 }
 
+// Gives most groups a setback, in whole quarters.
+pub fn with_setbacks(exam: Exam, seed: Int) -> Exam {
+  var rng = random.new(seed), after = exam
+  for edit group in after.groups {
+    group.setback = Hundredths.units(2500 * [0, 1, 1, 1, 2, 2, 3, 4][rng.below(8)])
+  }
+
+  after
+}
+
 pub fn line_for(exam: Exam, topic: Str) -> LessonLine {
   exam.lesson_lines.get(topic) else LessonLine { hours: 1, needs: [] }
 }
@@ -130,7 +140,13 @@ pub data Outcome { score: Int, weight: Int }
 // The chance of a right answer, out of 10,000.
 pub fn rate_units(group: Group, question: Question) -> Int {
   missed = question.needs.count(topic => not group.covered.has(topic))
-  (if missed == 0 { question.rates.taught } else { question.rates.untaught }).units
+  guess = question.rates.untaught.units
+  if missed > 0 { return guess }
+
+  // No chance is below 0%, or below what the group would have had by covering less.
+  var chances: List<Int> = [question.rates.taught.units - group.setback.units, 0]
+  if question.needs.size > 0 { chances.push(guess) }
+  chances.sorted()[chances.size - 1]
 }
 
 fn all_outcomes(bank: [Question], group: Group, answered: [Int]) -> List<Outcome> {

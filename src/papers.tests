@@ -279,3 +279,21 @@ test "the luck of the draw is the same by cutoff as when every section meets its
     expect found.highest_chance(mark) == expected.highest_chance(mark)
   }
 }
+
+test "a larger setback matches the second model, and never raises the chance of any mark" {
+  seed = each(0..60)
+  medium = walk_model.medium_exam(seed)
+  plan = medium.plans[0]
+  var group = copy medium.groups[0]
+  var before = summarize<Scores>(medium.bank, plan.sections, group) else return
+  for units in [1, 1500 + seed, 4000 + 71 * seed, 10_000] {
+    group.setback = Hundredths.units(units)
+    after = summarize_plan<Scores>(medium.bank, plan, group)
+    expect_weights(after, walk_model.score_weights(medium.bank, plan.sections, group))
+    for mark in 0..=plan.full_marks() {
+      expect after.chance_of_at_least(mark).compare(before.chance_of_at_least(mark)) <= 0
+    }
+
+    before = after
+  }
+}

@@ -39,3 +39,16 @@ test "the worst-placed pupil outweighs the rest of the class" {
 test "a tie goes to the plan with more passes, and then to the first" {
   expect recommended_among([1, 2, 2]) == 1
 }
+
+test "a setback never raises its group's chance under a plan, and changes no other group's" {
+  small = model.valid_exam(each(0..40)) else return
+  own = each(0..small.groups.size)
+  var changed = copy small
+  changed.groups[own].setback = each(0.01, 15, 60, 100)
+  for plan in small.plans {
+    before = pass_chances(small, plan)
+    for at, chance in pass_chances(changed, plan) {
+      expect if at == own { chance.compare(before[at]) <= 0 } else { chance == before[at] }
+    }
+  }
+}
