@@ -132,11 +132,12 @@ fn read_question(entry: Entry, syllabus: Syllabus, usual: Rates) -> Question {
 }
 
 fn read_group(entry: Entry, syllabus: Syllabus) -> Group {
-  fields = entry.fields(["pupils", "covered"])
+  fields = entry.fields(["pupils", "covered", "setback"])
   Group {
     name: entry.name,
     pupils: if fields.optional("pupils") is some(field) { field.positive() } else { 1 },
     covered: Set.of(read_topics(fields.optional("covered"), syllabus)),
+    setback: if fields.optional("setback") is some(field) { field.percent() } else { 0 },
   }
 }
 

@@ -148,7 +148,8 @@ fn slips(head: Str, fields: [Text]) -> List<Text> {
 }
 
 test "a slip in punctuation is refused, or else changes nothing" {
-  small = model.valid_exam(each(0..10)) else return
+  seed = each(0..10)
+  small = model.with_setbacks(model.valid_exam(seed) else return, seed)
   plans = small.plans.map(plan => Plan { ..plan, pass_mark: 1 })
   lines = model.file_text(Exam { ..small, plans }).lines().map(line => "{line}\n")
   intended = parse(lines.join(""))
@@ -219,4 +220,23 @@ test "needs that go in a circle are refused, at the circle's first line" {
   expect lesson_complaint(
     "lesson a: needs b, c, b\nlesson b: needs d\nlesson c: needs d\nlesson d:"
   ) == "none"
+}
+
+test "a setback is read like a rate, and a group without one has none" {
+  (typed, units) = each(("0%", 0), ("15%", 1500), ("12,5 %", 1250), ("0.01%", 1), ("100%", 10_000))
+  parsed = parse(sample.replace("pupils 3", each("pupils 3; setback {typed}", "Setback {typed}")))
+  expect parsed.groups.map(group => group.setback.units) == [units, 0]
+}
+
+test "any other setback is refused, with its line" {
+  typed = each("30", "0.15", "100.01%", "-1%", "12.345%", "ten%", "%", "", "15% pupils 3")
+  expect complaint("group B:", "group B: setback {typed}")
+    == "6: 'setback' takes 0% to 100%, with at most two decimals, not '{typed}'"
+}
+
+test "a setback that's repeated, on another kind of line or run into a name is refused" {
+  expect complaint("group B:", "group B: setback 5%; setback 5%") == "6: 'setback' is given twice"
+  expect complaint("untaught 25%", "setback 5%").starts_with("4: 'setback' isn't one of")
+  expect complaint("group B:", "group B setback 5%:")
+    == "6: the name 'B setback 5%' runs into 'setback'. Separate them, or change the name"
 }

@@ -198,9 +198,10 @@ fn printed_lines(command: Str) -> List<Text> {
 }
 
 test "every line of the report matches the model" with scenarios {
-  seed = each(0..300)
+  seed = each(0..400)
   var small = model.valid_exam(seed) else return
   if seed >= 200 { small = model.with_lesson_lines(small, seed) }
+  if seed >= 300 { small = model.with_setbacks(small, seed) }
   for edit plan in small.plans { plan.pass_mark = min(plan.pass_mark, model.full_marks(plan)) }
 
   chosen_plan: Int? = if seed % 5 == 0 { seed % small.plans.size } else { none }
@@ -737,8 +738,9 @@ test "courses that tie go by hours and then the syllabus, and plans by their ord
 }
 
 test "every line of a report with a course matches the model" with scenarios {
-  seed = each(200..300)
-  small = course_model.small_exam(seed) else return
+  seed = each(200..400)
+  var small = course_model.small_exam(seed) else return
+  if seed >= 300 { small = model.with_setbacks(small, seed) }
   hours = 1 + seed % 6
   chosen_plan: Int? = if seed % 5 == 0 { seed % small.plans.size } else { none }
   option = if chosen_plan is some(at) { " --plan {small.plans[at].name}" } else { "" }

@@ -236,7 +236,8 @@ pub fn file_text(exam: Exam) -> Text {
   }
 
   for group in exam.groups {
-    text += "group {group.name}: pupils {group.pupils}{field("covered", group.covered.keys())}\n"
+    text += "group {group.name}: pupils {group.pupils}{field("covered", group.covered.keys())}"
+    text += if group.setback == 0 { "\n" } else { "; setback {group.setback}%\n" }
   }
 
   for topic, line in exam.lesson_lines {
