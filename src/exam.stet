@@ -85,6 +85,16 @@ pub fn Group.success_rate(self, question: Question) -> Percent {
   max(question.rates.taught - @setback, lowest)
 }
 
+pub proof fn a_setback_never_raises_a_rate(group: Group, larger: Percent, question: Question) {
+  require larger >= group.setback
+  claim Group { ..group, setback: larger }.success_rate(question) <= group.success_rate(question)
+}
+
+pub proof fn covering_more_never_lowers_a_rate(group: Group, more: Set<Text>, question: Question) {
+  require every topic in group.covered { more.has(topic) }
+  claim Group { ..group, covered: more }.success_rate(question) >= group.success_rate(question)
+}
+
 pub fn Group.gains_from_lesson(self, topic: Str, needs: [Text]) -> Bool {
   not @covered.has(topic) and needs.all(need => @covered.has(need))
 }

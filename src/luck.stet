@@ -169,3 +169,15 @@ pub fn chance_of_too_little_taught(bank: [Question], plan: Plan, group: Group) -
     bank.map(question => Question { ..question, rates: Rates { taught: 100, untaught: 0 } })
   plans.pass_chance(flawless, plan, Group { ..group, setback: 0 }).complement()
 }
+
+pub proof fn too_little_taught_ignores_a_setback(
+  bank: [Question],
+  plan: Plan,
+  group: Group,
+  setback: Percent,
+) {
+  claim if chance_of_too_little_taught(bank, plan, group) returns ours
+      and chance_of_too_little_taught(bank, plan, Group { ..group, setback }) returns theirs {
+    ours == theirs
+  }
+}

@@ -86,6 +86,8 @@ pub fn compare(exam: Exam) -> Comparison {
 
 pub fn pass_chances(exam: Exam, plan: Plan) -> List<Fraction> {
   claim if succeeds { result.size == exam.groups.size }
+
+  // Nothing about one group, such as its setback, goes into another's chance.
   claim if succeeds {
     every at, group in exam.groups { result[at] == pass_chance(exam.bank, plan, group) }
   }
