@@ -63,5 +63,7 @@
 - A control character in a name is shown as U+FFFD, in the report and in error messages.
 - Names match whatever their spacing, and whether an apostrophe is typed as ', ’ or ʼ.
 - A percentage needs its % sign, and may have a decimal comma.
+- A setback is refused for an exponent or a third decimal, even a zero, as in 1e1% or 1,000%. A rate
+  or a pass percentage written that way is read by its value.
 - Rounding never shows a chance as 0.0% or 100.0% unless it's exactly that. It shows <0.1% or >99.9%.
 - A score that can't occur isn't listed.

@@ -138,8 +138,15 @@ fn read_percent(text: Str) -> Percent? {
   Percent.of(try Hundredths.read(digits.trim().replace(",", ".")))
 }
 
-pub fn Field.percent(self) -> Percent {
-  read_percent(@value) else fail @expected("0% to 100%, with at most two decimals")
+const percent_form = "0% to 100%, with at most two decimals"
+
+pub fn Field.percent(self) -> Percent { read_percent(@value) else fail @expected(percent_form) }
+
+// `percent` goes by the number's value, so it lets 1,000% and 1e0% through as 1%. This doesn't.
+pub fn Field.plain_percent(self) -> Percent {
+  decimals = @value.replace(",", ".").cut('.').1?.bytes.count(byte => byte.is_digit()) else 0
+  if decimals > 2 or @value.bytes.any(byte => byte.is_letter()) { fail @expected(percent_form) }
+  @percent()
 }
 
 pub fn Field.names(self) -> List<Text> {

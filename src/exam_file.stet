@@ -137,7 +137,7 @@ fn read_group(entry: Entry, syllabus: Syllabus) -> Group {
     name: entry.name,
     pupils: if fields.optional("pupils") is some(field) { field.positive() } else { 1 },
     covered: Set.of(read_topics(fields.optional("covered"), syllabus)),
-    setback: if fields.optional("setback") is some(field) { field.percent() } else { 0 },
+    setback: if fields.optional("setback") is some(field) { field.plain_percent() } else { 0 },
   }
 }
 

@@ -229,7 +229,10 @@ test "a setback is read like a rate, and a group without one has none" {
 }
 
 test "any other setback is refused, with its line" {
-  typed = each("30", "0.15", "100.01%", "-1%", "12.345%", "ten%", "%", "", "15% pupils 3")
+  typed = each([
+    "30", "0.15", "100.01%", "-1%", "12.345%", "15.000%", "1,000%", "1e1%", "ten%", "%", "",
+    "15% pupils 3",
+  ])
   expect complaint("group B:", "group B: setback {typed}")
     == "6: 'setback' takes 0% to 100%, with at most two decimals, not '{typed}'"
 }
