@@ -50,7 +50,7 @@ question 3: marks 2; needs кути
 question 4: marks 2
 
 group А: pupils 12; covered дроби, рівняння
-group Б: pupils 5; covered кути
+group Б: pupils 5; covered кути; setback 15%
 
 lesson рівняння: hours 2; needs дроби
 
@@ -64,7 +64,7 @@ plan З вибором: pass 50%
 | `topics:` | the syllabus, on one such line or several | |
 | `rates:` | the chance of a right answer when `taught` and when `untaught`, to two decimals | |
 | `question NAME:` | `marks` | the topics that it `needs`, a `pool`, and its own `taught` and `untaught` rates |
-| `group NAME:` | | how many `pupils` (else 1), and the topics `covered` (else none) |
+| `group NAME:` | | how many `pupils` (else 1), the topics `covered` (else none), and a `setback` from 0% to 100%, to two decimals (else none) |
 | `lesson TOPIC:`, anywhere, once at most for each topic | | its `hours`, from 1 to 100 (else 1), and the topics that it `needs` (else none), which can't go in a circle |
 | `plan NAME:` | `pass`, as a mark or as a percentage, which is rounded up to a mark | |
 | `section:`, below its plan | how many questions to `draw`, and the `marks` that each carries | pools to draw `from` (else the whole bank), and how many to `answer` (else all) |
@@ -74,6 +74,13 @@ questions that they're likeliest to get right. Each answer earns all its marks o
 independently of the others. The results are exact under those assumptions, and only as good as the
 rates that you give. If sections share questions, drawing them one after another can make some
 papers likelier than others, and so give other chances than the report's.
+
+A `setback` is for a group that does less well on what it was taught, as when it learned in another
+language. It comes off the group's chance on each taught question, in percentage points, so 15% turns
+80% into 65%. That includes questions that have their own rate, need no topic, or become taught
+through a lesson or a course. Untaught questions and "Too little taught" stay as they are. **A setback
+stops at the question's untaught rate,** so that covering a topic never does harm. On a question that
+needs no topic, it stops at 0%.
 
 A bank may serve other exams, so a question that fits none of a plan's sections isn't refused. It's
 listed below the first table, where a mistyped pool or mark will show:
@@ -136,6 +143,10 @@ Proved, for every exam that gets a report:
 - **Taught questions.** A question counts as taught exactly when all its prerequisites were covered,
   and gets the taught or untaught rate accordingly. Reading the prerequisites from the file is only
   tested.
+- **Setbacks.** A setback comes off just the taught rates, and stops where this page says. One of 0%
+  changes no rate, a larger one never raises a rate, and covering more topics never lowers one. A
+  group keeps its setback after a lesson or a course. It changes neither "Too little taught" nor
+  another group's computed chance under a plan. Reading it from the file is only tested.
 - **No repeats.** The program counts papers without listing them. It counts exactly as many as there
   are ways to fill the sections with questions of the right marks and pools, using none twice, and a
   pass chance is out of that many papers of equal weight. A plan with no such paper is never
@@ -188,7 +199,7 @@ Only tested:
 - That just the searches with over 200,000 courses are refused.
 - Which plans are refused as too costly, and that the others are answered in time. The memory that
   they really take was measured by hand.
-- That a lesson never lowers a group's pass chance.
+- That a lesson never lowers a group's pass chance, and that a setback never raises it.
 - Reading the file, its other refusals, writing out rounded numbers, and putting fractions in lowest
   terms.
 
