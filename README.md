@@ -141,8 +141,8 @@ fewer hours. A plan that's too costly after some course also refuses the file.
 
 Proved, for every exam that gets a report:
 - **Taught questions.** A question counts as taught exactly when all its prerequisites were covered,
-  and gets the taught or untaught rate accordingly. Reading the prerequisites from the file is only
-  tested.
+  and gets the taught or untaught rate accordingly, before any setback. Reading the prerequisites
+  from the file is only tested.
 - **Setbacks.** A setback comes off just the taught rates, and stops where this page says. One of 0%
   changes no rate, a larger one never raises a rate, and covering more topics never lowers one. A
   group keeps its setback after a lesson or a course. It changes neither "Too little taught" nor
