@@ -139,47 +139,44 @@ fewer hours. A plan that's too costly after some course also refuses the file.
 
 ## What's proved and what's tested
 
+**The pass chances themselves are only tested.** So are reading the file and the options, and writing
+out the report. The proofs below start from the exam as it was read, and go by the chances as they
+were computed.
+
 Proved, for every exam that gets a report:
-- **Taught questions.** A question counts as taught exactly when all its prerequisites were covered,
-  and gets the taught or untaught rate accordingly, before any setback. Reading the prerequisites
-  from the file is only tested.
-- **Setbacks.** A setback comes off just the taught rates, and stops where this page says. One of 0%
-  changes no rate, a larger one never raises a rate, and covering more topics never lowers one. A
-  group keeps its setback after a lesson or a course. It changes neither "Too little taught" nor
-  another group's computed chance under a plan. Reading it from the file is only tested.
-- **No repeats.** The program counts papers without listing them. It counts exactly as many as there
-  are ways to fill the sections with questions of the right marks and pools, using none twice, and a
-  pass chance is out of that many papers of equal weight. A plan with no such paper is never
-  accepted. `ways` in src/counting.stet defines the count. The proof stops at how many papers there
-  are: the scores that they're credited with are only tested.
-- **Questions left out.** The questions that are picked out for a plan's "Left out" lines are exactly
-  those that no paper of that plan can contain. Grouping them into lines is only tested.
+- **Taught questions.** A question counts as taught exactly when all its prerequisites were covered.
+  Before any setback, it has the taught rate if so, and the untaught rate if not.
+- **Setbacks.** A setback comes off just the taught rates. It stops at the question's untaught rate, or
+  at 0% if the question needs no topic. A setback of 0% changes no rate, and a larger setback never
+  raises a rate. A group keeps its setback after a lesson or a course. It changes neither "Too little
+  taught" nor another group's chance under a plan.
+- **Covering more topics,** in a lesson or otherwise, never lowers a group's rate on any question.
+- **No repeats.** A pass chance is out of exactly as many papers as there are ways to fill the sections
+  with questions of the right marks and pools, using none twice. Each paper has the same weight. A
+  plan with no such paper is never accepted. The scores that those papers are credited with are only
+  tested.
+- **Questions left out.** The questions that are picked for a plan's "Left out" lines are exactly those
+  that no paper of that plan can contain.
 - **Totals.** The chances in a score distribution total exactly one, before they're printed.
 - **Rounding.** A pass percentage becomes the lowest mark that's at least that share of full marks,
-  and a number is rounded to its nearest tenth. Reading the percentage, adding up the full marks and
-  writing out the digits are only tested.
-- **Expected passes** are each group's pupils times its computed pass chance, added up, for every
-  plan, every lesson and every course.
-- **The plan.** Going by the computed pass chances, no plan does better for its worst-placed group
-  than the recommended one.
-- **Lessons.** There's one for every topic, and its chances are those computed for the groups with
-  just that topic added, where they have its needs. It never lowers the rate of any question. No
-  lesson gives more expected passes than the class's best, or gives a group a better chance than its
-  own best. None is picked exactly when none would raise that number.
+  and a number is rounded to its nearest tenth. Adding up the full marks is only tested.
+- **Expected passes** are each group's pupils times its pass chance, added up, for every plan, every
+  lesson and every course.
+- **The plan.** No plan does better for its worst-placed group than the recommended one.
+- **Lessons.** A lesson on every topic is tried, by adding just that topic for the groups that have its
+  needs. No lesson gives more expected passes than the class's best, and none gives a group a better
+  chance than that group's own best. A best lesson is picked exactly when some lesson would help.
 - **Needs.** A course's lessons come after those that they need. A group gains a topic that it missed
-  exactly when the course has it, and the group covered or gained all its needs. Reading and looking
-  up a lesson's needs and hours is only tested, as is the order of lessons that could swap places.
-- **The course** that's picked for each number of hours fits into them. Its chances are those computed
-  with the topics gained written into each group's covered list. Going by the computed chances, no
-  course of missed topics that fits, under any plan compared, does better for its worst-placed
-  group. A lesson on a topic that a group covered changes nothing that it gains.
+  exactly when the course has it, and the group covered or gained all its needs. Looking up a
+  lesson's needs and hours is only tested, as is the order of lessons that could swap places.
+- **The course** that's picked for each number of hours fits into them. Its chances are those that the
+  groups would have if they had covered the topics that they gain. No course that fits, under any
+  plan compared, does better for its worst-placed group. Topics that every group covered aren't
+  tried, since a lesson on one changes nothing that a group gains.
 - **Ties** for the best plan and the best lessons are broken as NOTES.md says.
-- **The advice.** The report has "Recommended plan:" with that plan's name. It has "Best catch-up
-  lesson:" with the best lesson under that plan, or under the one that you asked for, or else says
-  that none would help. A group's row in the lesson table is built from its own best lesson and its
-  chance after that one. With `--hours`, the course's closing lines are built from the pairing that
-  was picked. Wording those lines, putting the rows into the tables, finding the plan that `--plan`
-  names and sending the report to the terminal are only tested.
+- **The advice.** "Recommended plan:" names the plan that was picked. "Best catch-up lesson:" names the
+  best lesson under the plan that's detailed, or else the report says that none would help. That
+  "Best course:" and "Plan after it:" name the course and the plan that were picked is only tested.
 
 Only tested:
 - That the chances themselves are right, including which questions a pupil chooses to answer.
@@ -192,13 +189,12 @@ Only tested:
     and for a bank of 600 questions.
 - The unluckiest and luckiest papers, "Too little taught", the draw's share, the order of the lesson
   table, and the rest of the report. On small exams, every line that `--exact --scores` prints is
-  compared with the first model. It's proved that "luckiest" and "unluckiest" are the best and worst
-  at each mark among the papers that were kept for that, but not that the right ones are kept.
+  compared with the first model.
 - Ties between courses, and the course's two tables. They're compared with a model that tries every
   set of topics, on small exams, and with an answer that was worked out separately for 24 topics.
 - That just the searches with over 200,000 courses are refused.
-- Which plans are refused as too costly, and that the others are answered in time. The memory that
-  they really take was measured by hand.
+- Which plans are refused as too costly, and how long the others take, on a few examples. The memory
+  that they really take was measured by hand.
 - That a lesson never lowers a group's pass chance, and that a setback never raises it.
 - Reading the file, its other refusals, writing out rounded numbers, and putting fractions in lowest
   terms.
