@@ -78,3 +78,90 @@ Each of these is deliberate or already known, but could mislead a teacher.
   on No choice, that plan is recommended, with a pass mark of 1 of 12.
 - **Commenting out just a `plan` line gives its sections to the plan above.** With `#` before
   `plan Choice by part`, No choice is out of 24 marks, and only the "Pass mark" row shows it.
+
+## 2027-01-08, at e7478cb
+
+**What I tried.** I looked where the review above didn't. The code hasn't changed, so its bugs stand.
+
+- I compared the luck table and every row of `--exact --scores` with a new model in Python, on 2,158
+  shuffled exams with up to 48 questions and nine sections, and none differed. Another 703 couldn't
+  be filled, and were refused. I skipped 1,139 that were too large for the model.
+- I timed about 900 exams that were built to have many luckiest papers, and none took 3 seconds. At the
+  ticket's size, `--hours 4` took under 5 seconds, even with 96 answers on a paper.
+- I changed things that shouldn't matter, such as unused rates and the order of sections. That found
+  the first two bugs.
+- I tried form-9.exam cut short at every byte, doubled and through a link, the report piped back in,
+  byte-order marks, colons in topics, and 200,000 topics. None of those panicked.
+
+I found no wrong chance. Times are for `stet build`, on four cores.
+
+### Bug 1: a cheap plan is refused as too costly, for rates that apply to no group
+
+```sh
+awk 'BEGIN {
+  split("0 10 20 25 33 50", guess)
+  print "topics: core, vectors\nrates: taught 80%; untaught 10%\nplan Mixed: pass 70%"
+  print "group Stayed: covered core, vectors\ngroup Abroad: covered core"
+  for (q = 0; q < 100; q++)
+    printf "question %d: marks 1; pool u%d; needs %s; untaught %d%%\n",
+      q, q / 10, q < 3 ? "vectors" : "core", guess[1 + q % 6]
+  for (p = 0; p < 10; p++) print "section: marks 1; from u" p "; draw 3"
+  print "section: marks 1; draw 4; answer 2\nsection: marks 1; draw 2; answer 1"
+}' > guess.exam
+sed 's/needs core; untaught.*/needs core/' guess.exam > same.exam
+```
+
+- **Right:** the same report for both files, with Stayed at 89.3% and Abroad at 83.6%. Both groups
+  covered `core`, so the untaught rates that `sed` removes are never anyone's. README.md says that a
+  plan is refused if one group's chances would hold more than 240 MB, and these need almost nothing.
+- **Seen:** same.exam gets that report in 0.01 seconds and under 15 MB. After 8 seconds, guess.exam
+  gets exit code 1 and "line 3: plan 'Mixed' is too costly to work out exactly".
+- It's refused even with Stayed as the only group. That group has 80% on every question, so its chance
+  is just that of 24 or more right out of 33.
+
+### Bug 2: the same plan is answered or refused, depending on the order of its sections
+
+```sh
+chain() {
+  awk -v step=$1 'BEGIN {
+    print "topics: t\nrates: taught 80%; untaught 10%\ngroup All:\nplan Chain: pass 70%"
+    for (q = 0; q < 105; q++)
+      printf "question %d: marks 1; pool u%d; taught %d%%\n", q, q / 5, 95 - q % 12 * 5
+    for (first = 0; first < step; first++)
+      for (p = first; p < 20; p += step) printf "section: marks 1; from u%d, u%d; draw 3\n", p, p + 1
+  }'
+}
+chain 1 > in-order.exam; chain 2 > alternate.exam
+```
+
+- **Right:** 41.7% for both, as a Python script confirms. The files have the same lines, and so the same
+  papers. Only the order of the sections differs.
+- **Seen:** in-order.exam gets 41.7% in 0.1 seconds and under 15 MB. alternate.exam gets exit code 1
+  and "plan 'Chain' is too costly to work out exactly". The message and README.md advise changing the
+  exam, and neither says that moving lines would do.
+- Six random orders were all answered, in 1 to 7 seconds. NOTES.md promises "any order of sections"
+  only for another kind of plan, so this is less clear than bug 1.
+
+### Bug 3: the program can take more memory than README.md says
+
+```sh
+awk 'BEGIN {
+  print "topics: t\nrates: taught 80%; untaught 10%\nplan Doubling: pass 70%"
+  for (g = 0; g < 4; g++) print "group " g ":"
+  for (q = 0; q < 20; q++) printf "question %d: marks %d\nsection: marks %d; draw 1\n", q, 2 ^ q, 2 ^ q
+}' > doubling.exam
+```
+
+- **Right:** "up to about 1 GB on four cores".
+- **Seen:** a report, with 1.7 GB resident at the peak. With 21 questions it's refused, after 1.6 GB.
+  No teacher would give such marks, and my other runs stayed under 350 MB, so this is minor.
+
+### For the owner to decide
+
+NOTES.md allows a field's word at either end of a name, so these slips in form-9.exam are accepted.
+
+- **`question C5: marks 2; pool needs vectors`,** with the pool's name left out, counts as taught to
+  everyone. Moved twice goes from 66.7% to 78.3% under Free choice. Only the other plans leave C5 out,
+  so a file with just that plan would give no sign.
+- **`group Abroad 7 pupils:`,** in place of the `pupils` field, is a group of one. Expected passes under
+  Free choice go from 23.8 to 18.9, and the only sign is the row's label, `Abroad 7 pupils (1)`.
