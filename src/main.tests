@@ -1203,3 +1203,22 @@ test "a setback never leaves a group worse off for having covered a topic" with 
     expect lines.has("No course would help in that time.")
   })
 }
+
+fn expect_form_9_refused(right: Str, wrong: Str, line: Int) {
+  with_tool(() => {
+    write_file("exam", form_9.replace(right, wrong))
+    result = run_command("exam")
+    expect result.exit_code == 1 and result.stdout == ""
+    expect result.stderr.starts_with("fair-exams: exam, line {line}: ")
+  })
+}
+
+test "a field that's lost in a name refuses the file" with scenarios {
+  (right, wrong, line) = each(
+    ("group Abroad:", "group Abroad (setback 15%):", 34),
+    ("A10: marks 1; needs vectors", "A10 (needs vectors): marks 1", 18),
+    ("pool geometry; needs vectors", "pool needs vectors", 31),
+    ("Abroad: pupils 7;", "Abroad 7 pupils:", 34),
+  )
+  expect_form_9_refused(right, wrong, line)
+}
