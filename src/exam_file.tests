@@ -1,3 +1,4 @@
+import random
 import ./model
 
 const sample = """
@@ -122,6 +123,68 @@ test "a name may have a field's word at either end, or anywhere if the line has 
   expect complaint("group A", "group New pupils from Kharkiv") == "none"
   expect complaint("untaught 25%", each("pool basic needs", "pool needs and wants")) == "none"
   expect complaint("angles", "Geometry: not taught yet") == "none"
+}
+
+// A line with a new name, which goes in place of NAME, and the fields that may be added to it.
+data NamedLine { start: Text, optional: List<Text> }
+
+const question_fields: List<Text> = ["needs angles", "taught 70%", "untaught 5%"]
+
+const named_lines: List<NamedLine> = [
+  NamedLine { start: "question NAME: marks 2", optional: question_fields + ["pool x"] },
+  NamedLine { start: "question 3: marks 2; pool NAME", optional: question_fields },
+  NamedLine { start: "group NAME:", optional: ["pupils 2", "covered angles", "setback 5%"] },
+  NamedLine { start: "plan NAME:", optional: ["pass 1"] },
+]
+
+// Fields of every kind of line, and words that only look like them.
+const name_words: List<Text> = [
+  "marks", "pool", "needs", "taught", "untaught", "pupils", "covered", "setback", "pass", "answer",
+  "hours", "whirlpool", "setbacks", "pupil", "needsя", "épass", "учні",
+]
+
+const non_letters: List<Text> = [
+  " ",
+  "(",
+  ")",
+  "/",
+  "=",
+  "-",
+  "_",
+  "7",
+  ".",
+  "’",
+  "«",
+  "—",
+  "\u{a0}",
+]
+
+// Writes the words in any case, with anything but letters between them, and perhaps around them.
+fn name_from(edit rng: random.Rng, words: [Text]) -> Text {
+  var name = ""
+  for at, word in words {
+    if at > 0 or rng.below(2) == 0 { name += non_letters[rng.below(non_letters.size)] }
+    capitals = rng.below(2) * rng.below(9)
+    name += word.first_bytes(capitals).upper_ascii() + word[word.first_bytes(capitals).size..]
+  }
+
+  if rng.below(2) == 0 { name += non_letters[rng.below(non_letters.size)] }
+  name
+}
+
+test "a name is refused exactly when one of its words is a field that its line lacks" {
+  line = each(named_lines)
+  var rng = random.new(each(0..300)), words = List<Text>()
+  for _ in 0..=rng.below(3) { words.push(name_words[rng.below(name_words.size)]) }
+  given = model.some_of(edit rng, line.optional)
+  typed = "{line.start.replace("NAME", name_from(edit rng, words))}; {given.join("; ")}"
+  below = if line.start.starts_with("plan") { "section: marks 2; draw 1" } else { "" }
+  said = complaint("group B:", "{typed}\n{below}")
+  if line.optional.any(field => not given.has(field) and words.has(field.cut(' ').0)) {
+    expect said.starts_with("6: the name '")
+  } else {
+    expect said == "none"
+  }
 }
 
 // Ways to get one of a line's separators wrong, with its fields in several orders.
