@@ -26,6 +26,8 @@
 12. A group's setback never raises its own pass chance under a plan, and changes no other group's.
 13. With no setback, or one of 0%, a group has the rates just as the file gives them.
 14. A setback changes neither the chance on an untaught question nor "Too little taught".
+15. No accepted name hides a field: no run of letters in a question's, group's, plan's or pool's name
+    is, in any case, a field that its line may have but lacks.
 
 ## Other rules
 - All of a section's questions carry the marks that it names, and there are no part marks.
@@ -56,9 +58,7 @@
 - A file is refused for an unknown topic or field, a section's pool that has no question, a repeated
   name, an untaught rate above the taught one, a pass mark above full marks, or a plan that the bank
   can't fill.
-- A name is refused if a field seems to have run into it: if the word for a field that its line
-  lacks is in the middle of a question's, group's, plan's or pool's name. That goes for `setback`
-  too. A pool's name can't have `#` or `:` in it either.
+- A pool's name can't have `#` or `:` in it.
 - Any of Unicode's line breaks ends a line.
 - A control character in a name is shown as U+FFFD, in the report and in error messages.
 - Names match whatever their spacing, and whether an apostrophe is typed as ', ’ or ʼ.

@@ -69,6 +69,11 @@ plan З вибором: pass 50%
 | `plan NAME:` | `pass`, as a mark or as a percentage, which is rounded up to a mark | |
 | `section:`, below its plan | how many questions to `draw`, and the `marks` that each carries | pools to draw `from` (else the whole bank), and how many to `answer` (else all) |
 
+**A question's, group's, plan's or pool's name is refused if any word of it names a field that its
+line may have but lacks.** A word is a run of letters, in any case. That catches slips such as
+`group Abroad (setback 15%):` and `pool needs vectors`, but it also means that `group New pupils:`
+needs its `pupils` field. A pool's line is that of each question in it. Topics' names are free.
+
 Every paper that fits a plan without repeating a question is equally likely. Pupils choose the
 questions that they're likeliest to get right. Each answer earns all its marks or none,
 independently of the others. The results are exact under those assumptions, and only as good as the

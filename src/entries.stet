@@ -23,8 +23,6 @@ pub data Field { line: Int, name: Text, value: Text }
 // `absent` names the fields that the line may have, but doesn't.
 pub type Fields { line: Int, by_name: Map<Text, Field>, absent: List<Text> }
 
-const word_breaks = ascii_set(" ,.:;")
-
 fn words(text: Str) -> List<Text> {
   var spaced = ""
   for char in text.chars {
@@ -32,6 +30,11 @@ fn words(text: Str) -> List<Text> {
   }
 
   spaced.words().map(word => "{word}")
+}
+
+// The words of a text, whatever digits or punctuation they touch.
+fn letter_runs(text: Str) -> List<Str> {
+  unicode.split_where(text, char => not unicode.is_letter(char)).filter(run => run != "")
 }
 
 // Names match whatever their case and spacing, and whichever apostrophe a Ukrainian keyboard typed.
@@ -101,12 +104,11 @@ pub fn Entry.fields(self, allowed: [Str]) -> Fields {
 }
 
 // A new name is looked up nowhere, so it could hide a field whose separator was left out, as in
-// `pool algebra needs angles`. The field's word would be inside it, and not at either end.
+// `pool algebra needs angles` or `group Abroad (7 pupils)`.
 pub fn Fields.check_new_name(self, name: Str) {
-  parts = name.split_in(word_breaks).filter(part => part != "")
-  for at in 1..parts.size - 1 {
-    if @absent.has(parts[at].lower_ascii()) {
-      message = "the name '{name}' runs into '{parts[at]}'. Separate them, or change the name"
+  for word in letter_runs(name) {
+    if @absent.has(word.lower_ascii()) {
+      message = "the name '{name}' runs into '{word}'. Separate them, or change the name"
       fail Mistake { line: @line, message }
     }
   }

@@ -118,10 +118,17 @@ test "a field that has run into a name is refused" {
     .starts_with("3: 'pool' takes a name with no '#' or ':' in it")
 }
 
-test "a name may have a field's word at either end, or anywhere if the line has that field" {
-  expect complaint("group B", each("group New pupils", "group Pupils from Kharkiv")) == "none"
+test "a field's word is refused at either end of a name too" {
+  expect complaint("group B", each("group New pupils", "group Pupils from Kharkiv"))
+    .starts_with("6: the name '")
+  expect complaint("untaught 25%", each("pool basic needs", "pool needs and wants"))
+    .starts_with("4: the name '")
+}
+
+test "a name may have a field's word if its own line has that field, or if it's a topic's" {
   expect complaint("group A", "group New pupils from Kharkiv") == "none"
-  expect complaint("untaught 25%", each("pool basic needs", "pool needs and wants")) == "none"
+  expect complaint("lgebra", "lgebra needs") == "none"
+  expect parse(sample.replace("lgebra", "nswer").replace("; answer 1", "")).plans.size == 2
   expect complaint("angles", "Geometry: not taught yet") == "none"
 }
 
@@ -178,12 +185,13 @@ test "a name is refused exactly when one of its words is a field that its line l
   for _ in 0..=rng.below(3) { words.push(name_words[rng.below(name_words.size)]) }
   given = model.some_of(edit rng, line.optional)
   typed = "{line.start.replace("NAME", name_from(edit rng, words))}; {given.join("; ")}"
-  below = if line.start.starts_with("plan") { "section: marks 2; draw 1" } else { "" }
+  is_plan = line.start.starts_with("plan")
+  below = if is_plan { "section: marks 2; draw 1" } else { "" }
   said = complaint("group B:", "{typed}\n{below}")
   if line.optional.any(field => not given.has(field) and words.has(field.cut(' ').0)) {
     expect said.starts_with("6: the name '")
   } else {
-    expect said == "none"
+    expect said == if is_plan and given.is_empty() { "6: 'pass' is missing" } else { "none" }
   }
 }
 
