@@ -1222,3 +1222,7 @@ test "a field that's lost in a name refuses the file" with scenarios {
   )
   expect_form_9_refused(right, wrong, line)
 }
+
+test "a plan's line can't be commented out without its sections" with scenarios {
+  expect_form_9_refused("plan Choice by part", "# plan Choice by part", line: 44)
+}
