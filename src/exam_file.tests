@@ -314,3 +314,64 @@ test "a setback that's repeated, on another kind of line or run into a name is r
   expect complaint("group B:", "group B setback 5%:")
     == "6: the name 'B setback 5%' runs into 'setback'. Separate them, or change the name"
 }
+
+const comment_signs: List<Text> = ["#", "# ", "##", "  ### \t", "# # ", "#\u{a0}"]
+
+const plan_forms: List<Text> = [
+  "plan NAME: pass 1",
+  "PLAN NAME :Pass 50%",
+  "Plan\u{a0}NAME (old):  PASS 1;",
+]
+
+const other_comments: List<Text> = [
+  "#",
+  "# plan",
+  "# plan for next year: offer seven",
+  "# plans: pass 1",
+  "# planы: pass 1",
+  "# the plan A: pass 1",
+  "# (plan A: pass 1)",
+  "# plan A pass 1",
+  "# plan A: passes were few",
+  "# plan A: note: pass 1",
+  "# plan A: бал pass 1",
+]
+
+// Each section's marks are the number of the plan that it was written under.
+test "with any lines commented out, a file is refused or no plan has two plans' sections" {
+  var rng = random.new(each(0..1000))
+  var lines: List<Text> = ["topics: t", "rates: taught 80%; untaught 10%", "group A:"]
+  for at in 0..8 { lines.push("question {at}: marks {1 + at / 2}") }
+
+  var marks_by_plan = List<List<Int>>(), strays = List<Int>()
+  for plan in 1..=4 {
+    sign = comment_signs[rng.below(comment_signs.size)]
+    heading = plan_forms[rng.below(plan_forms.size)].replace("NAME", "{plan}")
+    is_kept = plan == 1 or rng.below(2) == 0
+    lines.push(if is_kept { heading } else { sign + heading })
+    if is_kept { marks_by_plan.push([]) }
+
+    for _ in 0..2 {
+      if rng.below(2) == 0 { lines.push(other_comments[rng.below(other_comments.size)]) }
+      is_live = rng.below(4) < if is_kept { 3 } else { 1 }
+      lines.push("{if is_live { "" } else { sign }}section: marks {plan}; draw 1")
+      if not is_live { continue }
+      edit marks = marks_by_plan[marks_by_plan.size - 1]
+      if marks.any(other => other != plan) { strays.push(lines.size) }
+      marks.push(plan)
+    }
+  }
+
+  parsed = parse(lines.join("\n")) catch mistake {
+    if strays.first() is some(line) {
+      expect mistake.line == line and mistake.message.contains("commented out")
+    } else {
+      expect marks_by_plan.has([]) and mistake.message.contains("no 'section:' line")
+    }
+
+    return
+  }
+
+  expect strays == []
+  expect parsed.plans.map(plan => plan.sections.map(section => Int(section.marks))) == marks_by_plan
+}
