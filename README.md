@@ -74,6 +74,11 @@ line may have but lacks.** A word is a run of letters, in any case. That catches
 `group Abroad (setback 15%):` and `pool needs vectors`, but it also means that `group New pupils:`
 needs its `pupils` field. A pool's line is that of each question in it. Topics' names are free.
 
+To set a plan aside, comment out its sections as well as its line. **A file is refused if a
+commented-out plan line stands between two sections that would go to the same plan.** That's a comment
+that, after its # signs and any spaces, starts with the word `plan`, and has `pass` as the first word
+after its first colon, in any case. Other comments are ignored.
+
 Every paper that fits a plan without repeating a question is equally likely. Pupils choose the
 questions that they're likeliest to get right. Each answer earns all its marks or none,
 independently of the others. The results are exact under those assumptions, and only as good as the

@@ -81,6 +81,25 @@ pub fn read_all(text: Str) -> List<Entry> {
   found
 }
 
+// True for `# plan B: pass 50%`, but not for a remark such as `# plan for May: ask the head`.
+fn is_commented_out_plan(line: Str) -> Bool {
+  (signs, comment) = unicode.split_prefix_where(line, char => char == '#' or char.is_space())
+  (head, some(body)) = comment.cut(':') else return false
+  signs.has('#')
+    and unicode.split_prefix_where(head, unicode.is_letter).0.lower_ascii() == "plan"
+    and letter_runs(body).first()?.lower_ascii() == "pass"
+}
+
+// Their line numbers.
+pub fn commented_out_plans(text: Str) -> List<Int> {
+  var found = List<Int>()
+  for index, line in split_lines(text) {
+    if is_commented_out_plan(unicode.trim(line)) { found.push(index + 1) }
+  }
+
+  found
+}
+
 pub fn Entry.mistake(self, message: Str) -> Mistake { Mistake { line: @line, message } }
 
 pub fn Entry.fields(self, allowed: [Str]) -> Fields {

@@ -238,12 +238,20 @@ fn lines_of(keyword: Keyword, lines: [Entry]) -> List<Entry> {
   found
 }
 
-fn read_plans(lines: [Entry], bank: [Question]) -> List<Plan> {
+fn read_plans(lines: [Entry], commented_out: [Int], bank: [Question]) -> List<Plan> {
   plans = lines_of(:plan, lines)
   var sections_by_plan = List.filled(plans.size, List<Entry>())
   for entry in lines.filter(line => line.keyword == :section) {
     owner = plans.find_last_where(plan => plan.line < entry.line)
       else fail entry.mistake("this section has no 'plan' line above it")
+    if sections_by_plan[owner].last() is some(previous)
+        and commented_out.last_where(line => previous.line < line < entry.line) is some(comment) {
+      fail entry.mistake(
+        "the plan on line {comment} is commented out, so this section would join plan "
+          + "'{plans[owner].name}'. Comment out its sections too, or delete that line"
+      )
+    }
+
     sections_by_plan[owner].push(entry)
   }
 
@@ -262,5 +270,6 @@ pub fn parse(text: Str) -> Exam {
   bank = lines_of(:question, lines).map(entry => read_question(entry, syllabus, rates))
   groups = lines_of(:group, lines).map(entry => read_group(entry, syllabus))
   lesson_lines = read_lessons(lines, syllabus)
-  Exam { topics: syllabus.values(), bank, groups, plans: read_plans(lines, bank), lesson_lines }
+  plans = read_plans(lines, entries.commented_out_plans(text), bank)
+  Exam { topics: syllabus.values(), bank, groups, plans, lesson_lines }
 }

@@ -83,6 +83,9 @@ test "a missing, misplaced or contradictory line is refused" {
   expect complaint("group", "# group") == "there's no 'group' line"
   expect complaint("group B:", "rates:") == "6: there's already a 'rates:' line"
   expect complaint("plan Both", "# plan") == "8: this section has no 'plan' line above it"
+  expect complaint("plan Algebra", "# plan")
+    == "10: the plan on line 9 is commented out, so this section would join plan 'Both'. "
+      + "Comment out its sections too, or delete that line"
   expect complaint("section", "# section") == "7: this plan has no 'section:' line below it"
   expect complaint("Дроби,", "Дроби;") == "1: topics are separated by commas"
   expect complaint("pool Algebra", "pool a, b") == "3: 'pool' takes one name, not 'a, b'"
@@ -92,7 +95,7 @@ test "a missing, misplaced or contradictory line is refused" {
 test "a plan that can't be drawn or passed is refused" {
   expect complaint("answer 1", "answer 2") == "10: a pupil can't answer 2 out of 1"
   expect complaint("draw 2", "draw 3") == "8: this section draws 3, but the bank has 2 for it"
-  expect complaint("plan Algebra", "# plan")
+  expect complaint("plan Algebra: pass 2", "")
     == "7: this plan's sections can't all be filled without repeating a question"
   expect complaint("pass 2", "pass 3")
     == "9: 'pass' takes a percentage or a mark from 0 to 2, not '3'"
