@@ -1297,3 +1297,58 @@ test "names and comments that only look like those slips are accepted" with scen
     expect run_command("exam") == CommandResult { stdout: "{expected}\n" }
   })
 }
+
+test "untaught rates that apply to nobody don't get a plan refused" with scenarios {
+  has_unused_rates = each(false, true)
+  var text = "topics: core, vectors\nrates: taught 80%; untaught 10%\nplan Mixed: pass 70%\n"
+  text += "group Stayed: covered core, vectors\ngroup Abroad: covered core\n"
+  for at in 0..100 {
+    topic = if at < 3 { "vectors" } else { "core" }
+    text += "question {at}: marks 1; pool u{at / 10}; needs {topic}"
+    if at < 3 or has_unused_rates { text += "; untaught {[0, 10, 20, 25, 33, 50][at % 6]}%" }
+    text += "\n"
+  }
+
+  for pool in 0..10 { text += "section: marks 1; from u{pool}; draw 3\n" }
+  text += "section: marks 1; draw 4; answer 2\nsection: marks 1; draw 2; answer 1\n"
+  expected = """
+    PASS CHANCES
+
+    Group (pupils)      Mixed
+    Stayed (1)          89.3%
+    Abroad (1)          83.6%
+
+    Worst-placed        83.6%
+    Expected passes       1.7
+    Pass mark        24 of 33
+
+    Recommended plan: Mixed
+    Worst placed under it: Abroad, at 83.6%
+
+    LUCK OF THE DRAW (Mixed)
+
+    Group   Unluckiest  Overall  Luckiest  Too little taught  Draw's share
+    Stayed       89.3%    89.3%     89.3%               0.0%          0.0%
+    Abroad       65.2%    83.6%     89.3%               0.0%          4.5%
+
+    Unluckiest, luckiest: the pass chance on the group's worst and best paper.
+    Too little taught: papers on which taught questions alone can't earn a pass.
+    Draw's share: how much of the score's variance comes from which paper is drawn.
+
+    CATCH-UP LESSONS (Mixed)
+
+    Lesson       Expected passes  Worst-placed
+    vectors                  1.8         89.3%
+    (no lesson)              1.7         83.6%
+
+    Group     Now  After vectors  Its own best lesson  After that
+    Stayed  89.3%          89.3%
+    Abroad  83.6%          89.3%              vectors       89.3%
+
+    Best catch-up lesson: vectors
+    """
+  with_tool(() => {
+    write_file("exam", text)
+    expect run_command("exam") == CommandResult { stdout: "{expected}\n" }
+  })
+}
