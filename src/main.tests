@@ -1352,3 +1352,38 @@ test "untaught rates that apply to nobody don't get a plan refused" with scenari
     expect run_command("exam") == CommandResult { stdout: "{expected}\n" }
   })
 }
+
+// Every group covered `core`, and none can follow a lesson on `hard`. With a few rates the plan is
+// cheap, and with many it's too costly.
+fn exam_with_unused_rates(seed: Int, unused_rates: Int) -> Text {
+  var rng = random.new(seed), unused = random.new(seed + 1000)
+  var text = "topics: core, extra, first, second, hard\nrates: taught 80%; untaught 10%\n"
+  text += "lesson hard: needs first, second\nplan Mixed: pass 60%\n"
+  for group in 0..=rng.below(3) {
+    text += "group {group}: covered core, {["", "extra"][rng.below(2)]}; setback {rng.below(20)}%\n"
+  }
+
+  pools = 10 + rng.below(3)
+  for at in 0..8 * pools {
+    rate = 10 + unused.below(unused_rates)
+    needs = if seed % 2 == 0 { "core; untaught {rate}%" } else { "hard; taught {rate}%" }
+    text += "question {at}: marks 1; pool u{at / 8}; needs {if at < 2 { "extra" } else { needs }}\n"
+  }
+
+  var sections = List.filled_by(pools, pool => "from u{pool}; draw {3 + rng.below(2)}")
+  sections += ["draw 4; answer {1 + rng.below(3)}", "draw 2; answer 1"]
+  rng.shuffle(edit sections)
+  text + sections.map(fields => "section: marks 1; {fields}\n").join("")
+}
+
+test "rates that no group can have change neither the report nor whether there is one"
+    with scenarios {
+  seed = each(0..12)
+  with_tool(() => {
+    write_file("plain", exam_with_unused_rates(seed, unused_rates: 1))
+    write_file("varied", exam_with_unused_rates(seed, unused_rates: 6 + 4 * seed))
+    plain = run_command("plain --exact --scores --hours 2")
+    expect plain.exit_code == 0
+    expect run_command("varied --exact --scores --hours 2") == plain
+  })
+}
