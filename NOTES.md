@@ -1,11 +1,10 @@
 # Notes
 
 ## Open questions about the spec
-- **Should a setback take a taught question below its untaught rate?** The ticket stops it only at 0%.
-  But with taught 40%, untaught 25% and a setback of 30%, a group would have 10% if it covered the
-  topic and 25% if it didn't, so a lesson would harm it. That breaks rule 6, which the ticket doesn't
-  name. So for now the setback stops at the untaught rate, here 25%, since a pupil can still guess.
-  A question that needs no topic is never untaught, so it goes down to 0% as the ticket says.
+- **May an untaught rate matter through a setback, on a question that every group was taught?** The
+  owner asks that such a rate never changes the report, and has also settled that a setback stops at
+  it. With taught 40%, untaught 25% and a setback of 30%, both can't hold. The group has 25%, as in the
+  owner's own example, so rule 16 has that one exception.
 
 ## Rules that must always hold
 1. A question counts as taught only when the group covered all its prerequisites.
@@ -28,6 +27,8 @@
 14. A setback changes neither the chance on an untaught question nor "Too little taught".
 15. No accepted name hides a field: no run of letters in a question's, group's, plan's or pool's name
     is, in any case, a field that its line may have but lacks.
+16. An untaught rate on a question that every group was taught changes neither the report nor whether
+    a plan is too costly, unless some group's setback stops at that rate.
 
 ## Other rules
 - All of a section's questions carry the marks that it names, and there are no part marks.

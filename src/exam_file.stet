@@ -3,9 +3,9 @@ import graph
 import ./entries { Entry, Field, Fields, Keyword, Mistake, name_key }
 import ./exam { Exam, Group, LessonLine, Percent, Plan, Question, Rates, Section, usual_hours }
 import ./limit { OverLimit, TooCostly }
-import ./luck { Moments }
 import ./papers { papers_without_repeats }
 import ./scores { certainty }
+import ./tally { Tally }
 
 // Each topic as it was first spelled, by its `name_key`.
 type Syllabus = Map<Text, Text>
@@ -188,14 +188,15 @@ fn read_pass_mark(field: Field, full_marks: Int) -> Int {
   fail field.expected("a percentage or a mark from 0 to {full_marks}")
 }
 
-fn can_be_filled(bank: [Question], sections: [Section]) -> Bool {
+// Any group gives the same answer, but its rates decide the cost. With one of the exam's own, this
+// is only too costly if that group's chances are. Giving all questions one rate can cost far more.
+fn can_be_filled(bank: [Question], sections: [Section], group: Group) -> Bool {
   claim if succeeds { result == (papers_without_repeats(bank, sections) > 0) }
 
-  nobody = Group { name: "", pupils: 1, covered: Set() }
-  papers.summarize<Moments>(bank, sections, nobody) is not none
+  papers.summarize<Tally>(bank, sections, group) is not none
 }
 
-fn read_plan(entry: Entry, section_lines: [Entry], bank: [Question]) -> Plan {
+fn read_plan(entry: Entry, section_lines: [Entry], bank: [Question], group: Group) -> Plan {
   claim if succeeds { papers_without_repeats(bank, result.sections) > 0 }
 
   pass = entry.fields(["pass"]).required("pass")
@@ -210,7 +211,7 @@ fn read_plan(entry: Entry, section_lines: [Entry], bank: [Question]) -> Plan {
       else fail entry.mistake("this plan has too many marks to count")
   }
 
-  has_papers = can_be_filled(bank, sections) catch OverLimit(_) {
+  has_papers = can_be_filled(bank, sections, group) catch OverLimit(_) {
     fail entry.mistake(TooCostly { plan: entry.name }.message())
   }
 
@@ -238,7 +239,7 @@ fn lines_of(keyword: Keyword, lines: [Entry]) -> List<Entry> {
   found
 }
 
-fn read_plans(lines: [Entry], commented_out: [Int], bank: [Question]) -> List<Plan> {
+fn read_plans(lines: [Entry], commented_out: [Int], bank: [Question], group: Group) -> List<Plan> {
   plans = lines_of(:plan, lines)
   var sections_by_plan = List.filled(plans.size, List<Entry>())
   for entry in lines.filter(line => line.keyword == :section) {
@@ -255,7 +256,7 @@ fn read_plans(lines: [Entry], commented_out: [Int], bank: [Question]) -> List<Pl
     sections_by_plan[owner].push(entry)
   }
 
-  List.filled_by(plans.size, at => read_plan(plans[at], sections_by_plan[at], bank))
+  List.filled_by(plans.size, at => read_plan(plans[at], sections_by_plan[at], bank, group))
 }
 
 pub fn parse(text: Str) -> Exam {
@@ -270,6 +271,6 @@ pub fn parse(text: Str) -> Exam {
   bank = lines_of(:question, lines).map(entry => read_question(entry, syllabus, rates))
   groups = lines_of(:group, lines).map(entry => read_group(entry, syllabus))
   lesson_lines = read_lessons(lines, syllabus)
-  plans = read_plans(lines, entries.commented_out_plans(text), bank)
+  plans = read_plans(lines, entries.commented_out_plans(text), bank, groups[0])
   Exam { topics: syllabus.values(), bank, groups, plans, lesson_lines }
 }

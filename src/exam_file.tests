@@ -378,3 +378,19 @@ test "with any lines commented out, a file is refused or no plan has two plans' 
   expect strays == []
   expect parsed.plans.map(plan => plan.sections.map(section => Int(section.marks))) == marks_by_plan
 }
+
+// With one rate for all questions, these sections would be drawn in an order that's too costly.
+test "a plan is read if it's cheap at its groups' own rates" {
+  var text =
+    "topics: t\nrates: taught 80%; untaught 0%\ngroup All: covered t\nplan Halves: pass 1\n"
+  for at in 0..64 {
+    text += "question {at}: marks 1; pool {at}; needs t; taught {at + 1}%\n"
+  }
+
+  for bit in 0..6 {
+    pools = List.filled_by(64, at => at).filter(at => (at >> bit) % 2 == 1).map(at => "{at}")
+    text += "section: marks 1; from {pools.join(", ")}; draw 4; answer 1\n"
+  }
+
+  expect parse(text).plans[0].sections.size == 6
+}

@@ -498,11 +498,16 @@ test "a plan with 31 overlapping sections is refused" with scenarios {
   })
 }
 
-// The first plan is always cheap. The group was taught the questions only if it has `covered`.
-fn expect_second_plan_refused(questions: [Text], covered: Bool, sections: [Text]) {
+// The first plan is always cheap. The last group was taught the questions only if it has `covered`.
+fn expect_second_plan_refused(
+  questions: [Text],
+  covered: Bool,
+  sections: [Text],
+  other_groups: Str = "",
+) {
   var text = "topics: t\nrates: taught 100%; untaught 0%\nquestion Easy: marks 7\n"
   for at, fields in questions { text += "question {at}: needs t; {fields}\n" }
-  text += "group All: {if covered { "covered t" } else { "" }}\n"
+  text += "{other_groups}group All: {if covered { "covered t" } else { "" }}\n"
   text += "plan Cheap: pass 1\nsection: marks 7; draw 1\nplan Costly: pass 1\n"
   for fields in sections { text += "section: {fields}\n" }
   with_tool(() => {
@@ -523,7 +528,7 @@ test "a plan is refused if it's too costly for one group, or after one lesson" w
   own = List.filled_by(14, pool => "marks 1; from u{pool}; draw 3; answer 2")
   var sections = own + ["marks 1; draw 4; answer 2", "marks 1; draw 5; answer 2"]
   rng.shuffle(edit sections)
-  expect_second_plan_refused(questions, covered: seed == 0, sections)
+  expect_second_plan_refused(questions, covered: seed == 0, sections, "group First:\n")
 }
 
 // No two sections share a question, but the paper has 2^40 possible scores.
