@@ -1,23 +1,32 @@
 #!/bin/sh
-# Runs the built program, $PROGRAM, on a long paper: 60 of 600 questions with a dozen rates, for 40
-# topics and 30 groups. The owner asks for half a minute on four cores. Scripts run side by side, so
-# this limits the time on all cores together.
+# Runs the built program, $PROGRAM, on long papers from 600 questions on 40 topics. The owner asks for
+# half a minute on four cores, for 30 groups. Scripts run side by side, so this limits the time on all
+# cores together, to four seconds a group.
 set -eu
 
-awk 'BEGIN {
-  for (topic = 0; topic < 40; topic++) print "topics: t" topic
-  print "rates: taught 80%; untaught 10%\nplan Long: pass 50%\nsection: marks 1; draw 60"
-  for (q = 0; q < 600; q++)
-    printf "question %d: marks 1; needs t%d; taught %d%%\n", q, q / 15, 95 - q % 12 * 5
-  for (group = 0; group < 30; group++) {
-    printf "group g%d: covered ", group
-    for (topic = 0; topic < 40; topic++) if ((topic + group) % (3 + group % 7)) printf "t%d, ", topic
-    print ""
-  }
-}' > long.exam
+# Takes the number of groups, the marks, the number of rates, the step between them, and the sections.
+report() {
+  awk -v groups=$1 -v marks=$2 -v rates=$3 -v step=$4 -v sections="$5" 'BEGIN {
+    for (topic = 0; topic < 40; topic++) print "topics: t" topic
+    print "rates: taught 80%; untaught 10%\nplan Long: pass 50%"
+    for (at = split(sections, fields, "+"); at > 0; at--) print "section: marks " marks "; " fields[at]
+    for (q = 0; q < 600; q++)
+      printf "question %d: marks %d; pool u%d; needs t%d; taught %.2f%%\n",
+        q, marks, q / 300, q / 15, 95 - q % rates * step
+    for (group = 0; group < groups; group++) {
+      printf "group g%d: covered ", group
+      for (topic = 0; topic < 40; topic++) if ((topic + group) % (3 + group % 7)) printf "t%d, ", topic
+      print ""
+    }
+  }' > long.exam
 
-(ulimit -t 120 && "$PROGRAM" long.exam --exact > out)
-grep -qxF "Best catch-up lesson: t24" out
+  (ulimit -t $((4 * $1)) && "$PROGRAM" long.exam --exact) | cksum
+}
 
-# This is the whole report as a slower version printed it, with 38.8% for the worst placed.
-test "$(cksum < out)" = "3992618569 91729"
+# These checksums are of the whole reports, as a slower version of the program printed them. The first
+# has the owner's 38.8% for the worst placed, and t24 as the best lesson.
+test "$(report 30 1 12 5 'draw 60')" = "3992618569 91729"
+test "$(report 6 3 5 7.31 'draw 70')" = "4167555860 73131"
+test "$(report 6 1 40 1.01 'draw 60')" = "1189555036 66467"
+test "$(report 6 2 12 5 'draw 66; answer 60')" = "710561372 38368"
+test "$(report 6 1 12 5 'from u0; draw 50+from u1; draw 50')" = "10531829 51603"
