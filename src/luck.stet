@@ -57,9 +57,9 @@ pub Extremes is Summary {
     joined
   }
 
-  fn merge(edit self, other: Extremes) {
+  fn merge(edit self, other: Extremes, times: PaperCount) {
     @consider(other.worst, other.best)
-    @stands_for = proof_only(@stands_for.merged(other.stands_for))
+    @stands_for = proof_only(@stands_for.merged(other.stands_for, times))
   }
 
   fn bytes(self) -> Int {
@@ -139,12 +139,12 @@ pub Moments is Summary {
     }
   }
 
-  fn merge(edit self, other: Moments) {
-    @count = @count.add(other.count)
-    @means = @means.add(other.means)
-    @squared_means = @squared_means.add(other.squared_means)
-    @variances = @variances.add(other.variances)
-    @stands_for = proof_only(@stands_for.merged(other.stands_for))
+  fn merge(edit self, other: Moments, times: PaperCount) {
+    @count = @count.add(other.count.mul(times))
+    @means = @means.add(other.means.mul(times))
+    @squared_means = @squared_means.add(other.squared_means.mul(times))
+    @variances = @variances.add(other.variances.mul(times))
+    @stands_for = proof_only(@stands_for.merged(other.stands_for, times))
   }
 
   fn bytes(self) -> Int {

@@ -57,10 +57,10 @@ test "joining or merging papers keeps each one that's the luckiest at some mark"
   steady = Extremes.of_answer(1, 100).followed_by(Extremes.of_answer(1, 0))
   risky = Extremes.of_answer(1, 50).followed_by(Extremes.of_answer(1, 50))
   var both = steady
-  both.merge(risky)
+  both.merge(risky, nat(1))
   blank = Extremes.blank(nat(1))
   var merged = each(steady, risky)
-  merged.merge(both)
+  merged.merge(both, nat(1))
 
   found = each(both, merged, both.followed_by(blank), blank.followed_by(both))
   expect [1, 2].map(mark => "{found.highest_chance(mark)}") == ["1", "1/4"]

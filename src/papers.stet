@@ -13,7 +13,7 @@ import ./exam { Group, Percent, Plan, Question, Section }
 import ./fraction { nat, quotient }
 import ./limit { OverLimit, TooCostly, list_bytes }
 
-part choices, proofs/batches, proofs/drafts, proofs/steps, proofs/choices
+part choices, piles, proofs/batches, proofs/drafts, proofs/steps, proofs/choices
 
 pub type PaperCount = Nat where not it.is_zero()
 
@@ -24,8 +24,8 @@ pub spec fn Extent.followed_by(self, other: Extent) -> Extent {
   Extent { papers: @papers * other.papers, answers: @answers + other.answers }
 }
 
-pub spec fn Extent.merged(self, other: Extent) -> Extent {
-  Extent { ..self, papers: @papers + other.papers }
+pub spec fn Extent.merged(self, other: Extent, times: Nat) -> Extent {
+  Extent { ..self, papers: @papers + other.papers * times.value() }
 }
 
 // Something that's known about a set of equally likely papers, such as the score distribution.
@@ -44,10 +44,10 @@ pub trait Summary {
   followed_by(self, other: Self) -> Self
     claim result.extent() == @extent().followed_by(other.extent())
 
-  // Takes in other papers.
-  merge(edit self, other: Self)
+  // Takes in other papers, each of them `times` over.
+  merge(edit self, other: Self, times: PaperCount)
     proved require @extent().answers == other.extent().answers
-    claim @extent() == (old self).extent().merged(other.extent())
+    claim @extent() == (old self).extent().merged(other.extent(), times)
 
   // About how much memory it takes, and the most that `followed_by` would.
   bytes(self) -> Int
@@ -451,9 +451,9 @@ fn draw_batch<S: Summary + Copy + Owned>(
   require 0 <= position < schedule.batches.size
   spec now = schedule.turn(position)
   proved require schedule.agenda.sections.get(now.batch().section) == section
-  proved require every progress, summary in partial { now.admits(progress, summary) }
+  proved require every progress, summary in partial { now.admits(progress, summary.extent()) }
   claim if succeeds {
-    every progress, summary in result { now.next().admits(progress, summary) }
+    every progress, summary in result { now.next().admits(progress, summary.extent()) }
   }
 
   claim if succeeds {
@@ -470,13 +470,13 @@ fn draw_batch<S: Summary + Copy + Owned>(
   }
 
   spec turn = schedule.turn(position)
-  var extended = Map<Progress, S>()
+  var extended = Map<Progress, Pile<S>>()
   spec entries = partial.entry_list()
   waiting = partial.into_list()
 
   // Each is dropped once it's been extended, which leaves more of the limit for the rest.
   for done, (progress, summary) in take waiting {
-    invariant turn.next().papers_ahead(extended.entry_list()) == turn.papers_ahead(entries[..done])
+    invariant turn.next().piled_ahead(extended.entry_list()) == turn.papers_ahead(entries[..done])
 
     extend(
       edit extended,
@@ -492,13 +492,48 @@ fn draw_batch<S: Summary + Copy + Owned>(
     bytes -= progress.bytes() + summary.bytes()
   }
 
-  extended
+  settle(extended, bytes, answers, proof_only(turn.next()))
+}
+
+// Follows each pile by the answers that it still owes.
+fn settle<S: Summary + Copy + Owned>(
+  take piles: Map<Progress, Pile<S>>,
+  held: Int,
+  answers: [S],
+  turn: ProofOnly<Turn>,
+) -> Map<Progress, S> {
+  proved require are_runs(answers)
+  proved require every progress, pile in piles { turn.admits(progress, pile.extent()) }
+  claim if succeeds {
+    every progress, summary in result { turn.admits(progress, summary.extent()) }
+  }
+
+  claim if succeeds {
+    turn.papers_ahead(result.entry_list()) == turn.piled_ahead((old piles).entry_list())
+  }
+
+  var settled = Map<Progress, S>(), bytes = held
+  settled.reserve(piles.size)
+  spec entries = piles.entry_list()
+  waiting = piles.into_list()
+  for done, (progress, pile) in take waiting {
+    invariant turn.papers_ahead(settled.entry_list()) == turn.piled_ahead(entries[..done])
+    invariant every later in done..entries.size { not settled.has(entries[later].key) }
+
+    bytes -= pile.papers.bytes()
+    summary = pile.settled(answers)
+    bytes += summary.bytes()
+    limit.check(bytes)
+    settled[progress] = summary
+  }
+
+  settled
 }
 
 // Does that for the papers that have made one `progress`. `answers[n]` is for answering n
 // questions.
 fn extend<S: Summary + Copy + Owned>(
-  edit extended: Map<Progress, S>,
+  edit extended: Map<Progress, Pile<S>>,
   edit bytes: Int,
   progress: Progress,
   summary: S,
@@ -510,16 +545,15 @@ fn extend<S: Summary + Copy + Owned>(
 ) {
   proved require turn.left() > 0, turn.position == position, identical(turn.schedule, schedule)
   proved require turn.agenda().sections.get(turn.batch().section) == section
-  proved require turn.admits(progress, summary),
-    every at, run in answers { run.extent() == Extent { papers: 1, answers: at } }
-  proved require every later, papers in extended { turn.next().admits(later, papers) }
+  proved require turn.admits(progress, summary.extent()), are_runs(answers)
+  proved require every later, pile in extended { turn.next().admits(later, pile.extent()) }
   claim if succeeds {
-    every later, papers in extended { turn.next().admits(later, papers) }
+    every later, pile in extended { turn.next().admits(later, pile.extent()) }
   }
 
   claim if succeeds {
-    turn.next().papers_ahead(extended.entry_list())
-      == turn.next().papers_ahead((old extended).entry_list())
+    turn.next().piled_ahead(extended.entry_list())
+      == turn.next().piled_ahead((old extended).entry_list())
         + summary.extent().papers * turn.kept(progress)
   }
 
@@ -531,9 +565,9 @@ fn extend<S: Summary + Copy + Owned>(
   most = min(to_draw, available)
   proof skipped_counts_keep_nothing(turn, progress, fewest, max(fewest, most + 1))
   for count in fewest..most + 1 {
-    invariant every later, papers in extended { turn.next().admits(later, papers) }
-    invariant turn.next().papers_ahead(extended.entry_list())
-      == turn.next().papers_ahead((old extended).entry_list())
+    invariant every later, pile in extended { turn.next().admits(later, pile.extent()) }
+    invariant turn.next().piled_ahead(extended.entry_list())
+      == turn.next().piled_ahead((old extended).entry_list())
         + summary.extent().papers * turn.kept_below(progress, count)
 
     ways = choose(available, count)
@@ -543,11 +577,11 @@ fn extend<S: Summary + Copy + Owned>(
     if progress.choice is some(choice) and choice.section == batch.section {
       choices = choice.after_drawing(count, batch.rate)
       proof choices_share_out_the_papers(turn, after, count, choice, choices, choices.size)
-      spec earlier = turn.next().papers_ahead(extended.entry_list())
+      spec earlier = turn.next().piled_ahead(extended.entry_list())
       spec each = summary.extent().papers * ways.value()
       for at, next in choices {
-        invariant every later, papers in extended { turn.next().admits(later, papers) }
-        invariant turn.next().papers_ahead(extended.entry_list())
+        invariant every later, pile in extended { turn.next().admits(later, pile.extent()) }
+        invariant turn.next().piled_ahead(extended.entry_list())
           == earlier + each * turn.next().kept_by_all(after, choices[..at])
 
         prove turn.next().kept_by_all(after, choices[..at + 1])
@@ -564,61 +598,52 @@ fn extend<S: Summary + Copy + Owned>(
 
         chosen = Progress { ..after, choice: next }
         proof a_choice_changes_no_draft(turn.next(), after, chosen, next)
-        papers = with_picks(summary, ways, answers, next.answered - choice.answered)
-        gather(edit extended, edit bytes, chosen, papers, proof_only(turn.next()))
+        picks = Picks { ways, answered: next.answered - choice.answered }
+        gather(edit extended, edit bytes, chosen, summary, picks, answers, proof_only(turn.next()))
       }
 
       continue
     }
 
-    papers = with_picks(summary, ways, answers, min(count, to_answer))
-    gather(edit extended, edit bytes, after, papers, proof_only(turn.next()))
+    picks = Picks { ways, answered: min(count, to_answer) }
+    gather(edit extended, edit bytes, after, summary, picks, answers, proof_only(turn.next()))
   }
 }
 
-// Follows some papers by each of the ways to pick from a batch, with `answered` of the picks
-// answered.
-fn with_picks<S: Summary + Copy + Owned>(papers: S, ways: Nat, answers: [S], answered: Int) -> S {
-  proved require ways.value() > 0,
-    every at, run in answers { run.extent() == Extent { papers: 1, answers: at } }
-  claim result.extent()
-    == papers.extent().followed_by(Extent { papers: ways.value(), answers: answered })
-
-  // Most steps add nothing, and a copy is much quicker than a product.
-  if answered == 0 and ways == nat(1) { return papers }
-  papers.followed_by(S.blank(ways).followed_by(answers[answered]))
-}
-
-// Puts some papers with any others that have made the same progress, and counts the bytes held.
+// Puts some papers, with each of the `ways` to pick from a batch and `answered` of the picks
+// answered, with any others that have made the same progress. It counts the bytes held.
 fn gather<S: Summary + Copy + Owned>(
-  edit partial: Map<Progress, S>,
+  edit partial: Map<Progress, Pile<S>>,
   edit bytes: Int,
   take progress: Progress,
-  take papers: S,
+  papers: S,
+  picks: Picks,
+  answers: [S],
   turn: ProofOnly<Turn>,
 ) {
-  proved require turn.admits(progress, papers)
-  proved require every other, summary in partial { turn.admits(other, summary) }
+  spec added = papers.extent().followed_by(picks.extent())
+  proved require turn.admits(progress, added), are_runs(answers)
+  proved require every other, pile in partial { turn.admits(other, pile.extent()) }
   claim if succeeds {
-    every other, summary in partial { turn.admits(other, summary) }
+    every other, pile in partial { turn.admits(other, pile.extent()) }
   }
 
   claim if succeeds {
-    turn.papers_ahead(partial.entry_list())
-      == turn.papers_ahead((old partial).entry_list())
-        + papers.extent().papers * turn.kept(progress)
+    turn.piled_ahead(partial.entry_list())
+      == turn.piled_ahead((old partial).entry_list()) + added.papers * turn.kept(progress)
   }
 
-  if edit partial.get(progress) is some(others) {
-    spec had = others.extent().papers
-    bytes -= others.bytes()
-    others.merge(papers)
-    bytes += others.bytes()
-    prove others.extent().papers * turn.kept(progress)
-      == had * turn.kept(progress) + papers.extent().papers * turn.kept(progress)
+  if edit partial.get(progress) is some(pile) {
+    spec had = pile.extent().papers
+    bytes -= pile.papers.bytes()
+    pile.add(papers, picks, answers)
+    bytes += pile.papers.bytes()
+    prove pile.extent().papers * turn.kept(progress)
+      == had * turn.kept(progress) + added.papers * turn.kept(progress)
   } else {
-    bytes += progress.bytes() + papers.bytes()
-    partial[progress] = papers
+    pile = pile_of(papers, picks)
+    bytes += progress.bytes() + pile.papers.bytes()
+    partial[progress] = pile
   }
 
   limit.check(bytes)
@@ -685,7 +710,7 @@ fn draw_papers<S: Summary + Copy + Owned>(
   partial[empty] = S.blank(nat(1))
   for position, batch in schedule.batches {
     invariant every progress, summary in partial {
-      schedule.turn(position).admits(progress, summary)
+      schedule.turn(position).admits(progress, summary.extent())
     }
 
     invariant schedule.turn(position).papers_ahead(partial.entry_list()) == wanted
@@ -702,7 +727,7 @@ fn draw_papers<S: Summary + Copy + Owned>(
     proof only_full_papers_count(end, progress)
     if not progress.is_finished(sections) { continue }
     if edit found is some(others) {
-      others.merge(summary)
+      others.merge(summary, nat(1))
       limit.check(others.bytes())
     } else {
       found = copy summary

@@ -17,8 +17,10 @@ test "a score that can't occur isn't listed" {
 
 test "merged papers count by how many there are" {
   var scores = Scores.blank(nat(3)).followed_by(Scores.of_answer(1, 100))
-  scores.merge(Scores.of_answer(1, 0))
+  scores.merge(Scores.of_answer(1, 0), nat(1))
   expect scores.listed() == "0: 1/4, 1: 3/4"
+  scores.merge(Scores.of_answer(1, 50), nat(6))
+  expect scores.listed() == "0: 2/5, 1: 3/5"
 }
 
 test "neither of two papers need be better at every mark" {

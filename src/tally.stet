@@ -26,9 +26,9 @@ pub Tally is Summary {
     }
   }
 
-  fn merge(edit self, other: Tally) {
-    @count = @count.add(other.count)
-    @stands_for = proof_only(@stands_for.merged(other.stands_for))
+  fn merge(edit self, other: Tally, times: PaperCount) {
+    @count = @count.add(other.count.mul(times))
+    @stands_for = proof_only(@stands_for.merged(other.stands_for, times))
   }
 
   fn bytes(self) -> Int { nat_bytes(@count) }

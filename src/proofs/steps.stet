@@ -37,11 +37,11 @@ spec fn Schedule.can_make(self, choice: Choice?) -> Bool {
   if choice is some(it) { @order == :by_cutoff(it.section) }
 }
 
-// True if a summary could be that of the papers that have made some progress by this turn.
-spec fn Turn.admits<S: Summary>(self, progress: Progress, summary: S) -> Bool {
+// True if an extent could be that of the papers that have made some progress by this turn.
+spec fn Turn.admits(self, progress: Progress, extent: Extent) -> Bool {
   @allows(progress)
     and @schedule.can_make(progress.choice)
-    and summary.extent().answers == @agenda().answers_so_far(progress)
+    and extent.answers == @agenda().answers_so_far(progress)
 }
 
 spec fn Turn.ahead(self, progress: Progress) -> Int {
@@ -52,6 +52,10 @@ spec fn Turn.ahead(self, progress: Progress) -> Int {
 // How many complete papers can grow out of some partly drawn ones.
 spec fn Turn.papers_ahead<S: Summary>(self, partial: [MapEntry<Progress, S>]) -> Int {
   partial.sum(entry => entry.value.extent().papers * @kept(entry.key))
+}
+
+spec fn Turn.piled_ahead<S: Summary>(self, piles: [MapEntry<Progress, Pile<S>>]) -> Int {
+  piles.sum(entry => entry.value.extent().papers * @kept(entry.key))
 }
 
 spec fn Progress.leads_to(self, after: Progress, count: Int, batch: Batch, position: Int) -> Bool {
