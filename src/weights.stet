@@ -2,6 +2,7 @@
 // they lie side by side in one list, and are added to in place. A Map of Nats takes several times
 // as long.
 import big { Nat, limbs_value, place_value }
+import ./fraction { nat }
 
 // `scores` is in rising order. Each has a row of `width` limbs, with the lowest first.
 pub type Weights { pub readonly scores: List<Int>, width: Size, limbs: List<u64> }
@@ -55,10 +56,10 @@ pub fn Weights.add(edit self, other: Weights, times: Nat, most: Nat) {
   scores = union(@scores, other.scores, extra: 0)
   if scores.size > @scores.size or most.limbs.size > @width {
     cramped = replace(edit self, zeros(scores, most.limbs.size))
-    @add_rows(cramped, extra: 0, times: [1])
+    @add_rows(cramped, extra: 0, times: nat(1))
   }
 
-  @add_rows(other, extra: 0, times: times.limbs)
+  @add_rows(other, extra: 0, times: times)
 }
 
 // Pairs each of these with each of the others, adding their scores and multiplying their weights.
@@ -75,7 +76,7 @@ pub fn Weights.product(self, other: Weights, most: Nat) -> Weights {
   for at, extra in other.scores {
     invariant found.sum() == @sum() * other.sum_below(at)
 
-    found.add_rows(self, extra, other.row(at))
+    found.add_rows(self, extra, Nat.from_limbs(other.row(at)))
   }
 
   found
@@ -127,21 +128,21 @@ fn union(firsts: [Int], seconds: [Int], extra: Int) -> List<Int> {
 }
 
 // Adds other weights `times` over, at scores that are `extra` marks higher and already have rows.
-fn Weights.add_rows(edit self, other: Weights, extra: Int, times: [u64]) {
-  claim @sum() == (old self).sum() + other.sum() * limbs_value(times)
+fn Weights.add_rows(edit self, other: Weights, extra: Int, times: Nat) {
+  claim @sum() == (old self).sum() + other.sum() * times.value()
 
   var to = 0
   for from, score in other.scores {
-    invariant @sum() == (old self).sum() + other.sum_below(from) * limbs_value(times)
+    invariant @sum() == (old self).sum() + other.sum_below(from) * times.value()
 
     while @scores[to] != score + extra { to += 1 }
     @add_to_row(to, other.row(from), times)
   }
 }
 
-fn Weights.add_to_row(edit self, at: Int, number: [u64], times: [u64]) {
+fn Weights.add_to_row(edit self, at: Int, number: [u64], times: Nat) {
   require 0 <= at < @scores.size
-  claim @sum() == (old self).sum() + limbs_value(number) * limbs_value(times)
+  claim @sum() == (old self).sum() + limbs_value(number) * times.value()
 
   add_product(edit @limbs[at * @width..(at + 1) * @width], number, times)
   proof only_one_row_changes(old self, self, at, @scores.size)
@@ -166,18 +167,14 @@ proof fn only_one_row_changes(before: Weights, after: Weights, at: Int, end: Int
     or after.limbs[last * width..end * width] == before.limbs[last * width..end * width]
 }
 
-fn add_product(edit sum: [u64], number: [u64], times: [u64]) {
-  require times.size <= sum.size
-  claim limbs_value(sum) == limbs_value(old sum) + limbs_value(number) * limbs_value(times)
+fn add_product(edit sum: [u64], number: [u64], times: Nat) {
+  claim limbs_value(sum) == limbs_value(old sum) + limbs_value(number) * times.value()
 
-  for at, factor in times {
-    invariant limbs_value(sum)
-      == limbs_value(old sum) + limbs_value(number) * limbs_value(times[..at])
-
-    proof big.prefix_value_step(times, at)
-    proof big.value_of_concat(sum[..at], sum[at..])
-    add_multiple(edit sum[at..], number, factor)
-    proof big.value_of_concat(sum[..at], sum[at..])
+  if times.limbs is [factor] {
+    add_multiple(edit sum, number, factor)
+  } else {
+    // This allocates, but it's much quicker than going limb by limb if both numbers are long.
+    add_multiple(edit sum, Nat.from_limbs(number).mul(times).limbs, 1)
   }
 }
 

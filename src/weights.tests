@@ -1,5 +1,4 @@
 import random
-import ./fraction { nat }
 
 // Limbs at the ends of their range make carries run a long way.
 fn drawn_number(edit rng: random.Rng) -> Nat {
