@@ -37,8 +37,8 @@
 - A lesson is one topic, given to everyone who missed it and has its needs. The best single lesson
   adds the most expected passes, whatever its hours.
 - A plan is never refused just for being slow.
-- A plan with a section for each pool, and one that spans them with a choice, is answered in seconds,
-  in any order of sections.
+- A plan with a section for each pool, and one that spans them with a choice, takes at most half a
+  minute at the sizes in README.md, in any order of sections. So does its paper of 60 from 600.
 - Questions that are left out are listed for every plan, whatever `--plan` says, with a line for each
   pairing of marks and pool. Plans, lines and questions go in file order, and a line spells its pool
   as its first question does.

@@ -123,10 +123,14 @@ follows needs too, but ignores hours.
 
 ## Time and memory
 
-A bank of 600 questions with 40 topics and 30 groups usually takes a few seconds. A section for each
-of ten pools of ten questions, with a dozen rates, and another section over them all, takes about a
-second for one group if that section offers four questions. It takes about four seconds if the
-section offers eight, and twenty if it offers twenty.
+These times are for four cores, and a dozen rates. A bank of 600 questions with 40 topics and 30
+groups usually takes a few seconds. It takes five to ten if one section draws 60 of them, and about
+forty if it draws 100.
+
+A section for each of ten pools of ten questions, and another section over them all, takes about a
+second for one group if that section offers four questions. It takes about three seconds if the
+section offers eight, and under twenty if it offers twenty. Drawing 8 to 10 from each of three pools
+of 30, with a choice of 5 from 10 over them all, takes about ten seconds.
 
 **A plan is refused if working out one group's chances under it would hold more than 240 MB.** The
 program reckons that from the sizes of its numbers, so every machine refuses the same plans. It then

@@ -6,7 +6,7 @@
 // pupil answers. choices.stet has the one exception.
 //
 // `summarize` claims to count just the papers that repeat no question. Its proof is in the parts
-// below, which are best read in the order that they're listed.
+// below in proofs/, which are best read in the order that they're listed.
 import big { Nat }
 import ./counting { Demand, binomial, ways }
 import ./exam { Group, Percent, Plan, Question, Section }
@@ -214,7 +214,9 @@ spec fn Order.suits(self, kinds: [Kind], sections: [Section]) -> Bool {
   }
 }
 
-fn cost_by_pool(kinds: [Kind], sections: [Section], rates: Int) -> Cost? {
+fn count_rates(kinds: [Kind]) -> Size { Set.of(kinds.map(kind => kind.rate)).size }
+
+fn cost_by_pool(kinds: [Kind], sections: [Section]) -> Cost? {
   claim if result is some(cost) { cost.order.suits(kinds, sections) }
 
   spanning = List
@@ -226,7 +228,7 @@ fn cost_by_pool(kinds: [Kind], sections: [Section], rates: Int) -> Cost? {
 
   [at] = spanning else return none
   Section { draw, answer, .. } = sections[at]
-  choices = nat(rates).mul(nat(2 * min(answer, draw - answer + 1)))
+  choices = nat(count_rates(kinds)).mul(nat(2 * min(answer, draw - answer + 1)))
   states = most_at_a_pool(kinds, sections, fillings_without_twins).mul(choices)
   Cost { order: :by_cutoff(at), states }
 }
@@ -235,7 +237,7 @@ fn cost_by_pool(kinds: [Kind], sections: [Section], rates: Int) -> Cost? {
 fn cheapest_order(kinds: [Kind], sections: [Section]) -> Cost {
   claim result.order.suits(kinds, sections)
 
-  rates = Set.of(kinds.map(kind => kind.rate)).size
+  rates = count_rates(kinds)
   if rates == 0 { return Cost { order: :by_section, states: nat(1) } }
 
   drawn_early = sections[..sections.size - 1].sum(section => section.draw)
@@ -243,7 +245,7 @@ fn cheapest_order(kinds: [Kind], sections: [Section]) -> Cost {
   by_rate = Cost { order: :by_rate, states: fillings(sections) }
   if by_rate.is_below(best) { best = by_rate }
 
-  by_pool = cost_by_pool(kinds, sections, rates) else return best
+  by_pool = cost_by_pool(kinds, sections) else return best
   if by_pool.is_below(best) { by_pool } else { best }
 }
 
@@ -347,7 +349,12 @@ fn count_kinds(bank: [Question], sections: [Section], group: Group) -> Map<Kind,
   sizes
 }
 
-fn make_schedule(bank: [Question], sections: [Section], group: Group) -> Schedule {
+fn make_schedule(
+  bank: [Question],
+  sections: [Section],
+  group: Group,
+  prefers_pools: Bool = false,
+) -> Schedule {
   claim if succeeds { result.agenda.sections == sections }
   claim if succeeds { result.turn(0).can_have(result.empty_draft()) }
   claim if succeeds {
@@ -355,7 +362,8 @@ fn make_schedule(bank: [Question], sections: [Section], group: Group) -> Schedul
   }
 
   sizes = count_kinds(bank, sections, group)
-  order = cheapest_order(sizes.keys(), sections).order
+  by_pool = if prefers_pools { cost_by_pool(sizes.keys(), sections) } else { none }
+  order = (by_pool else cheapest_order(sizes.keys(), sections)).order
   kinds = in_order(sizes.keys(), sections, order)
   spec sorting = Sorting { bank, sections, group, kinds }
   spec agenda = sorting.agenda()
@@ -650,23 +658,35 @@ fn gather<S: Summary + Copy + Owned>(
 }
 
 // A cluster has its widest sections last, but they have to come first for it to be drawn by pool.
-fn arranged(bank: [Question], cluster: [Section], group: Group) -> List<Section> {
-  claim if succeeds {
-    papers_without_repeats(bank, result) == papers_without_repeats(bank, cluster)
-  }
+type Route = widest_last | widest_first_by_pool
 
-  claim if succeeds { answers_in(result) == answers_in(cluster) }
+// A section that meets few of the rates may be full before another has begun. Going by rate then
+// has far fewer states than its estimate.
+fn all_meet_most_rates(kinds: [Kind]) -> Bool {
+  rates = count_rates(kinds)
+  kinds.group_by(kind => kind.sections[0]).all((_, own) => 3 * count_rates(own) > 2 * rates)
+}
 
-  if cluster.size < 3 { return cluster }
+// The route that's likely to be quicker, and any other to try if that takes too much memory.
+fn routes(bank: [Question], cluster: [Section], group: Group) -> (Route, Route?) {
+  if cluster.size < 3 { return (:widest_last, none) }
 
-  widest_first = cluster.reversed()
-  proof order_changes_no_count(bank, widest_first, cluster)
   usual = cheapest_order(count_kinds(bank, cluster, group).keys(), cluster)
-  other = cheapest_order(count_kinds(bank, widest_first, group).keys(), widest_first)
-  if other.order is :by_pool | :by_cutoff(_) and other.is_below(usual) {
-    widest_first
+  widest_first = cluster.reversed()
+  kinds = count_kinds(bank, widest_first, group).keys()
+  by_pool = cost_by_pool(kinds, widest_first) else return (:widest_last, none)
+  has_fewest_states = by_pool == cheapest_order(kinds, widest_first) and by_pool.is_below(usual)
+
+  // A cutoff reaches only some of its states, and holds none of another's. In timings, that made up
+  // for about four times as many.
+  is_quicker = by_pool.order is :by_cutoff(_)
+    and usual.order is :by_section | :by_rate
+    and all_meet_most_rates(kinds)
+    and by_pool.states.compare(usual.states.mul(nat(4))) < 0
+  if has_fewest_states or is_quicker {
+    (:widest_first_by_pool, :widest_last)
   } else {
-    cluster
+    (:widest_last, :widest_first_by_pool)
   }
 }
 
@@ -737,18 +757,22 @@ fn draw_papers<S: Summary + Copy + Owned>(
 
 fn summarize_cluster<S: Summary + Copy + Owned>(
   bank: [Question],
-  sections: [Section],
+  cluster: [Section],
   group: Group,
+  route: Route,
 ) -> S? {
   claim if succeeds {
-    (result?.extent().papers else 0) == papers_without_repeats(bank, sections)
+    (result?.extent().papers else 0) == papers_without_repeats(bank, cluster)
   }
 
   claim if succeeds {
-    if result is some(papers) { papers.extent().answers == answers_in(sections) }
+    if result is some(papers) { papers.extent().answers == answers_in(cluster) }
   }
 
-  schedule = make_schedule(bank, sections, group)
+  is_by_pool = route is :widest_first_by_pool
+  sections: List<Section> = if is_by_pool { cluster.reversed() } else { copy cluster }
+  proof order_changes_no_count(bank, sections, cluster)
+  schedule = make_schedule(bank, sections, group, prefers_pools: is_by_pool)
   if schedule.order is :by_cutoff(section) { return draw_by_cutoff<S>(schedule, sections, section) }
   var found: S? = none
   draw_papers(edit found, schedule, sections, none)
@@ -847,7 +871,12 @@ pub fn summarize<S: Summary + Copy + Owned>(
     invariant whole.extent().answers == answers_in(found[..at].flat_map(each => each))
 
     proof one_more_cluster(bank, found, sections, at)
-    summary = summarize_cluster<S>(bank, arranged(bank, cluster, group), group) else {
+    (route, spare) = routes(bank, cluster, group)
+    drawn = summarize_cluster<S>(bank, cluster, group, route) catch OverLimit(over) {
+      summarize_cluster<S>(bank, cluster, group, spare else fail over)
+    }
+
+    summary = drawn else {
       proof an_unfilled_cluster_leaves_no_paper(bank, found, sections, at + 1)
       return none
     }

@@ -106,6 +106,15 @@ test "exams with up to six sections and any rates match the second model" {
   expect_walk_agrees(medium.bank, medium.plans[0].sections, medium.groups[0])
 }
 
+test "either route matches the second model, even where it isn't the quicker" {
+  medium = walk_model.medium_exam(each(0..60))
+  (sections, group) = (medium.plans[0].sections, medium.groups[0])
+  expected = walk_model.score_weights(medium.bank, sections, group)
+  for route in Route.all {
+    expect_weights(summarize_cluster<Scores>(medium.bank, sections, group, route), expected)
+  }
+}
+
 test "many of the second model's exams have four sections that compete for a question" {
   competing = List.filled_by(200, seed => walk_model.medium_exam(seed)).count(medium => {
     sections = medium.plans[0].sections
@@ -231,7 +240,7 @@ test "many pools with a section each, and a choice that spans them, match the th
 
 fn by_cutoff<S: Summary + Copy + Owned>(bank: [Question], sections: [Section]) -> S? {
   expect make_schedule(bank, sections, anyone).order is :by_cutoff(_)
-  summarize_cluster<S>(bank, sections, anyone)
+  summarize_cluster<S>(bank, sections.reversed(), anyone, :widest_first_by_pool)
 }
 
 // Six pools of two to four questions at a dozen rates, and perhaps some questions in no pool. The
@@ -268,11 +277,11 @@ test "the luck of the draw is the same by cutoff as when every section meets its
   widest_last = sections.reversed()
   expect make_schedule(bank, widest_last, anyone).order is not :by_cutoff(_)
 
-  moments = summarize_cluster<Moments>(bank, widest_last, anyone)
+  moments = summarize_cluster<Moments>(bank, widest_last, anyone, :widest_last)
   expect by_cutoff<Moments>(bank, sections).map(it => it.share_of_draw())
     == moments.map(it => it.share_of_draw())
 
-  expected = summarize_cluster<Extremes>(bank, widest_last, anyone) else return
+  expected = summarize_cluster<Extremes>(bank, widest_last, anyone, :widest_last) else return
   found = by_cutoff<Extremes>(bank, sections) else panic("there are papers")
   for mark in 0..=sections.sum(section => section.answer) {
     expect found.lowest_chance(mark) == expected.lowest_chance(mark)
