@@ -209,9 +209,11 @@ Only tested:
 - That just the searches with over 200,000 courses are refused.
 - Which plans are refused as too costly, and how long the others take, on a few examples. The memory
   that they really take was measured by hand.
+- That rates which apply to no group change neither the report nor whether a plan is too costly. An
+  untaught rate does apply to a group whose setback stops at it.
 - That a lesson never lowers a group's pass chance, and that a setback never raises it.
-- Reading the file, its other refusals, writing out rounded numbers, and putting fractions in lowest
-  terms.
+- Reading the file and its other refusals, such as of a field in a name or a commented-out plan line.
+- Writing out rounded numbers, and putting fractions in lowest terms.
 
 Nothing proves that the program finishes, or that it never stops with a panic. Its arithmetic and
 indexes are checked as it runs, where the compiler couldn't prove them safe.

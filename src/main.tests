@@ -1209,6 +1209,49 @@ test "a setback never leaves a group worse off for having covered a topic" with 
   })
 }
 
+test "a setback stops at the untaught rate, unless the question needs no topic" with scenarios {
+  text = """
+    topics: a, b
+    rates: taught 40%; untaught 25%
+    question 1: marks 1; needs a
+    question 2: marks 1; needs b
+    question 3: marks 1
+    group G: covered a; setback 30%
+    plan P: pass 1
+      section: marks 1; draw 1
+    """
+  expected = """
+    PASS CHANCES
+
+    Group (pupils)        P
+    G (1)               1/5
+
+    Worst-placed        1/5
+    Expected passes     1/5
+    Pass mark        1 of 1
+
+    Recommended plan: P
+    Worst placed under it: G, at 1/5
+
+    LUCK OF THE DRAW (P)
+
+    Group  Unluckiest  Overall  Luckiest  Too little taught  Draw's share
+    G            1/10      1/5       1/4                1/3          1/32
+
+    Unluckiest, luckiest: the pass chance on the group's worst and best paper.
+    Too little taught: papers on which taught questions alone can't earn a pass.
+    Draw's share: how much of the score's variance comes from which paper is drawn.
+
+    CATCH-UP LESSONS (P)
+
+    No single lesson would raise a pass chance.
+    """
+  with_tool(() => {
+    write_file("exam", text)
+    expect run_command("exam --exact") == CommandResult { stdout: "{expected}\n" }
+  })
+}
+
 fn expect_form_9_refused(right: Str, wrong: Str, line: Int) {
   with_tool(() => {
     write_file("exam", form_9.replace(right, wrong))
