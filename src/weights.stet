@@ -208,7 +208,6 @@ inline fn add_to_limb(edit sum: [u64], at: Int, a: u64, b: u64, carry: u64) -> u
   claim limbs_value(sum) + place_value(2 * at + 2) * result
     == limbs_value(old sum) + place_value(2 * at) * (a * b + carry)
 
-  proof big.word_product_splits(a, b)
   partial = a *% b +% sum[at]
   low = partial +% carry
   high = a.mul_high(b) + u64(partial < sum[at]) + u64(low < partial)
