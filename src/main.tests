@@ -21,6 +21,12 @@ const sample = """
 
 const form_9: Str = embed "../examples/form-9.exam"
 
+const luck_legend = """
+  Unluckiest, luckiest: the pass chance on the group's worst and best paper.
+  Too little taught: papers on which taught questions alone can't earn a pass.
+  Draw's share: how much of the score's variance comes from which paper is drawn.
+  """
+
 fn with_tool(scene: fn()) {
   scenarios.run(main, autostart: false, files: [("exam", sample)], scene)
 }
@@ -255,9 +261,7 @@ test "the luckiest paper is found for each mark separately" with scenarios {
     Group  Unluckiest  Overall  Luckiest  Too little taught  Draw's share
     All         23.4%    42.2%     58.2%               0.0%          7.6%
 
-    Unluckiest, luckiest: the pass chance on the group's worst and best paper.
-    Too little taught: papers on which taught questions alone can't earn a pass.
-    Draw's share: how much of the score's variance comes from which paper is drawn.
+    {luck_legend}
 
     CATCH-UP LESSONS (Shared)
 
@@ -408,9 +412,7 @@ test "a section for each pool may be followed by a free choice from the whole ba
     Abroad        2.5%    99.3%    >99.9%              <0.1%         23.5%
     Online       <0.1%    60.5%    >99.9%              31.6%         33.9%
 
-    Unluckiest, luckiest: the pass chance on the group's worst and best paper.
-    Too little taught: papers on which taught questions alone can't earn a pass.
-    Draw's share: how much of the score's variance comes from which paper is drawn.
+    {luck_legend}
 
     CATCH-UP LESSONS (Units and a free part)
 
@@ -846,9 +848,7 @@ test "a setback lowers its own group's chances, and one of 0% is as none" with s
     Abroad         1/5     7/20       1/2                1/2          9/91
     Back           1/5      1/2       4/5                1/2          9/25
 
-    Unluckiest, luckiest: the pass chance on the group's worst and best paper.
-    Too little taught: papers on which taught questions alone can't earn a pass.
-    Draw's share: how much of the score's variance comes from which paper is drawn.
+    {luck_legend}
 
     CATCH-UP LESSONS (One)
 
@@ -927,9 +927,7 @@ test "with a setback, form 9 has another worst-placed group and another course" 
     Online             0.5%    73.1%     97.9%              10.1%         39.8%
     Moved twice        0.5%    66.7%     97.9%              15.1%         37.3%
 
-    Unluckiest, luckiest: the pass chance on the group's worst and best paper.
-    Too little taught: papers on which taught questions alone can't earn a pass.
-    Draw's share: how much of the score's variance comes from which paper is drawn.
+    {luck_legend}
 
     CATCH-UP LESSONS (Free choice)
 
@@ -1004,9 +1002,7 @@ test "a setback applies to a question's own rate, and to one that needs no topic
     Польща         1/2    37/60     27/40                  0       49/1702
     Вдома          5/8   89/120       4/5                  0       98/2759
 
-    Unluckiest, luckiest: the pass chance on the group's worst and best paper.
-    Too little taught: papers on which taught questions alone can't earn a pass.
-    Draw's share: how much of the score's variance comes from which paper is drawn.
+    {luck_legend}
 
     CATCH-UP LESSONS (З вибором)
 
@@ -1071,9 +1067,7 @@ test "a setback takes no chance below 0%" with scenarios {
     Away          1/2      1/2       1/2                  0             0
     Lost            0        0         0                  0             0
 
-    Unluckiest, luckiest: the pass chance on the group's worst and best paper.
-    Too little taught: papers on which taught questions alone can't earn a pass.
-    Draw's share: how much of the score's variance comes from which paper is drawn.
+    {luck_legend}
 
     CATCH-UP LESSONS (Both)
 
@@ -1144,9 +1138,7 @@ test "a setback applies to what a course teaches" with scenarios {
     Moved        10.0%    10.0%     10.0%             100.0%          0.0%
     Online       10.0%    56.7%     80.0%              33.3%         44.3%
 
-    Unluckiest, luckiest: the pass chance on the group's worst and best paper.
-    Too little taught: papers on which taught questions alone can't earn a pass.
-    Draw's share: how much of the score's variance comes from which paper is drawn.
+    {luck_legend}
 
     CATCH-UP LESSONS (Short)
 
@@ -1238,9 +1230,7 @@ test "a setback stops at the untaught rate, unless the question needs no topic" 
     Group  Unluckiest  Overall  Luckiest  Too little taught  Draw's share
     G            1/10      1/5       1/4                1/3          1/32
 
-    Unluckiest, luckiest: the pass chance on the group's worst and best paper.
-    Too little taught: papers on which taught questions alone can't earn a pass.
-    Draw's share: how much of the score's variance comes from which paper is drawn.
+    {luck_legend}
 
     CATCH-UP LESSONS (P)
 
@@ -1317,9 +1307,7 @@ test "names and comments that only look like those slips are accepted" with scen
     Online, no setbacks here        0.5%    47.9%     97.9%              39.1%         45.8%
     Moved twice                     3.1%    45.4%     92.8%              40.0%         33.2%
 
-    Unluckiest, luckiest: the pass chance on the group's worst and best paper.
-    Too little taught: papers on which taught questions alone can't earn a pass.
-    Draw's share: how much of the score's variance comes from which paper is drawn.
+    {luck_legend}
 
     CATCH-UP LESSONS (No choice)
 
@@ -1379,9 +1367,7 @@ test "untaught rates that apply to nobody don't get a plan refused" with scenari
     Stayed       89.3%    89.3%     89.3%               0.0%          0.0%
     Abroad       65.2%    83.6%     89.3%               0.0%          4.5%
 
-    Unluckiest, luckiest: the pass chance on the group's worst and best paper.
-    Too little taught: papers on which taught questions alone can't earn a pass.
-    Draw's share: how much of the score's variance comes from which paper is drawn.
+    {luck_legend}
 
     CATCH-UP LESSONS (Mixed)
 
