@@ -1,4 +1,3 @@
-import random
 import server/scenarios { CommandResult, run_command, write_file }
 import ./course_model
 import ./model
@@ -371,186 +370,6 @@ test "a mistyped question that still fits another section isn't listed" with sce
   })
 }
 
-// An exam with eight pools of eight questions, up to its plan's first section.
-fn eight_units() -> Text {
-  var text = "topics: fractions, equations, angles\nrates: taught 80%; untaught 10%\n"
-  for unit in 1..=8 {
-    for at in 0..8 {
-      topic = ["fractions", "equations", "angles"][(unit + at / 3) % 3]
-      rates = ["80%; untaught 10%", "90%; untaught 25%", "60%; untaught 5%"][at % 3]
-      text += "question {unit}.{at + 1}: marks 2; pool unit {unit}; needs {topic}; taught {rates}\n"
-    }
-  }
-
-  text += "group Abroad: pupils 7; covered fractions, equations\n"
-  text + "group Online: pupils 6; covered angles\nplan Units and a free part: pass 50%\n"
-}
-
-fn unit_section(unit: Int, draw: Int) -> Text {
-  "section: marks 2; from unit {unit}; draw {draw}; answer 2\n"
-}
-
-test "a section for each pool may be followed by a free choice from the whole bank" with scenarios {
-  units = List.filled_by(8, at => unit_section(at + 1, draw: 3)).join("")
-  expected = """
-    PASS CHANCES
-
-    Group (pupils)   Units and a free part
-    Abroad (7)                       99.3%
-    Online (6)                       60.5%
-
-    Worst-placed                     60.5%
-    Expected passes                   10.6
-    Pass mark                     18 of 36
-
-    Recommended plan: Units and a free part
-    Worst placed under it: Online, at 60.5%
-
-    LUCK OF THE DRAW (Units and a free part)
-
-    Group   Unluckiest  Overall  Luckiest  Too little taught  Draw's share
-    Abroad        2.5%    99.3%    >99.9%              <0.1%         23.5%
-    Online       <0.1%    60.5%    >99.9%              31.6%         33.9%
-
-    {luck_legend}
-
-    CATCH-UP LESSONS (Units and a free part)
-
-    Lesson       Expected passes  Worst-placed
-    fractions               12.9         99.3%
-    equations               12.9         99.3%
-    angles                  10.6         60.5%
-    (no lesson)             10.6         60.5%
-
-    Group     Now  After fractions  Its own best lesson  After that
-    Abroad  99.3%            99.3%               angles      >99.9%
-    Online  60.5%            99.4%            fractions       99.4%
-
-    Best catch-up lesson: fractions
-    """
-  with_tool(() => {
-    write_file("exam", "{eight_units()}{units}section: marks 2; draw 4; answer 2\n")
-    expect run_command("exam").stdout == "{expected}\n"
-  })
-}
-
-test "the free choice may come first" with scenarios {
-  units = List.filled_by(8, at => unit_section(at + 1, draw: 2 + at % 2)).join("")
-  luck = """
-    Group   Unluckiest  Overall  Luckiest  Too little taught  Draw's share
-    Abroad       <0.1%    92.2%    >99.9%               0.2%         31.7%
-    Online       <0.1%    30.3%    >99.9%              70.3%         36.5%
-    """
-  scores = """
-    SCORES OF Online (Units and a free part)
-
-    Score      Chance  This or more  if unluckiest  if luckiest
-    0           <0.1%        100.0%         100.0%       100.0%
-    2           <0.1%        >99.9%          76.9%       >99.9%
-    4            0.3%        >99.9%          41.5%       >99.9%
-    6            1.4%         99.7%          15.9%       >99.9%
-    8            4.2%         98.3%           4.5%       >99.9%
-    10           9.3%         94.1%           1.0%       >99.9%
-    12          15.4%         84.9%           0.2%       >99.9%
-    14          19.7%         69.4%          <0.1%       >99.9%
-    16          19.5%         49.7%          <0.1%       >99.9%
-    18 (pass)   15.0%         30.3%          <0.1%       >99.9%
-    20 (pass)    9.0%         15.2%          <0.1%        99.7%
-    22 (pass)    4.2%          6.2%          <0.1%        98.8%
-    24 (pass)    1.5%          2.0%          <0.1%        95.6%
-    26 (pass)    0.4%          0.5%          <0.1%        87.0%
-    28 (pass)    0.1%          0.1%          <0.1%        69.9%
-    30 (pass)   <0.1%         <0.1%          <0.1%        44.9%
-    32 (pass)   <0.1%         <0.1%          <0.1%        19.7%
-    34 (pass)   <0.1%         <0.1%          <0.1%         4.3%
-    Total      100.0%
-    """
-  with_tool(() => {
-    write_file("exam", "{eight_units()}section: marks 2; draw 3; answer 1\n{units}")
-    output = run_command("exam --scores").stdout
-    expect output.contains(luck) and output.ends_with("{scores}\n")
-  })
-}
-
-// Sections that each draw from six pools, so that any two of the 31 share one.
-fn tangled_sections() -> Text {
-  List
-    .filled_by(31, at => {
-      pools = [0, 1, 3, 8, 12, 18].map(step => "u{(at + step) % 31}")
-      "section: marks 1; from {pools.join(", ")}; draw 4; answer 2\n"
-    })
-    .join("")
-}
-
-fn expect_too_costly(result: CommandResult, plan: Str) {
-  expect result.exit_code == 1 and result.stdout == ""
-  expect result.stderr.contains("plan '{plan}' is too costly to work out exactly. It would help to")
-}
-
-test "a plan with 31 overlapping sections is refused" with scenarios {
-  var text = "topics: t\nrates: taught 80%; untaught 0%\n"
-  for at in 0..186 {
-    text += "question {at / 6}-{at % 6}: marks 1; pool u{at / 6}; taught {35 + at % 12 * 5}%\n"
-  }
-
-  text += "group All: pupils 20\nplan Tangle: pass 50%\n{tangled_sections()}"
-  with_tool(() => {
-    write_file("exam", text)
-    expect_too_costly(run_command("exam"), "Tangle")
-  })
-}
-
-// The first plan is always cheap. The last group was taught the questions only if it has `covered`.
-fn expect_second_plan_refused(
-  questions: [Text],
-  covered: Bool,
-  sections: [Text],
-  other_groups: Str = "",
-) {
-  var text = "topics: t\nrates: taught 100%; untaught 0%\nquestion Easy: marks 7\n"
-  for at, fields in questions { text += "question {at}: needs t; {fields}\n" }
-  text += "{other_groups}group All: {if covered { "covered t" } else { "" }}\n"
-  text += "plan Cheap: pass 1\nsection: marks 7; draw 1\nplan Costly: pass 1\n"
-  for fields in sections { text += "section: {fields}\n" }
-  with_tool(() => {
-    write_file("exam", text)
-    expect_too_costly(run_command("exam --plan Costly"), "Costly")
-  })
-}
-
-// With one rate this plan is cheap, so it's only found to be costly when a group's chances are
-// worked out, or those after a lesson. By then, some of the report is ready.
-test "a plan is refused if it's too costly for one group, or after one lesson" with scenarios {
-  seed = each(0..2)
-  var rng = random.new(seed), questions = List<Text>()
-  for at in 0..140 {
-    questions.push("marks 1; pool u{at % 14}; taught {5 + 5 * rng.below(18)}%")
-  }
-
-  own = List.filled_by(14, pool => "marks 1; from u{pool}; draw 3; answer 2")
-  var sections = own + ["marks 1; draw 4; answer 2", "marks 1; draw 5; answer 2"]
-  rng.shuffle(edit sections)
-  expect_second_plan_refused(questions, covered: seed == 0, sections, "group First:\n")
-}
-
-// No two sections share a question, but the paper has 2^40 possible scores.
-test "a plan is refused if it has too many different scores" with scenarios {
-  marks = List.filled_by(40, at => "marks {1 << at}")
-  questions = marks.map(each => "{each}; taught 50%")
-  expect_second_plan_refused(questions, covered: true, marks.map(each => "{each}; draw 1"))
-}
-
-test "a plan is refused if its paper is so long that the exact chances won't fit" with scenarios {
-  questions: List<Text> = List.filled(5000, "marks 1; taught 33.33%")
-  expect_second_plan_refused(questions, covered: true, ["marks 1; draw 5000"])
-}
-
-test "a plan is refused if a great many sections each meet a great many rates" with scenarios {
-  set_time_limit(120s)
-  questions = List.filled_by(1500, at => "marks 1; taught {at / 100}.{(at % 100).zero_pad(2)}%")
-  expect_second_plan_refused(questions, covered: true, List.filled(1000, "marks 1; draw 1"))
-}
-
 test "the best course needn't have the best single lesson" with scenarios {
   expected = """
     CATCH-UP COURSE (hours: 2)
@@ -766,7 +585,8 @@ test "--hours takes only a whole number from 1 to 100" with scenarios {
   })
 }
 
-const after_topics = """
+// A small exam, all but its `topics:` line, which has to list t1.
+pub const after_topics = """
   rates: taught 80%; untaught 10%
   question 1: marks 1; needs t1
   group A: pupils 2
@@ -794,22 +614,6 @@ test "too many courses are refused, even if no question needs their topics" with
       stderr: "fair-exams: exam: there are too many courses to compare, as more than 200,000 fit "
         + "into 20 hours. Try fewer hours\n",
     }
-  })
-}
-
-// Only a group with both topics can reach the second plan's 2^40 scores.
-test "a plan that's too costly only after a course refuses the file, if it's tried" with scenarios {
-  var text = "topics: t1, t2\n{after_topics}\nplan Costly: pass 1\n"
-  for at in 1..=40 {
-    text += "question big {at}: marks {1 << at}; needs t1, t2; untaught 0%\n"
-    text += "section: marks {1 << at}; draw 1\n"
-  }
-
-  with_tool(() => {
-    write_file("exam", text)
-    expect_too_costly(run_command("exam --hours 2"), "Costly")
-    expect run_command("exam --hours 1").exit_code == 0
-    expect run_command("exam --hours 2 --plan P").exit_code == 0
   })
 }
 
@@ -902,93 +706,5 @@ test "names and comments that only look like those slips are accepted" with scen
   with_tool(() => {
     write_file("exam", top + plans)
     expect run_command("exam") == CommandResult { stdout: "{expected}\n" }
-  })
-}
-
-test "untaught rates that apply to nobody don't get a plan refused" with scenarios {
-  has_unused_rates = each(false, true)
-  var text = "topics: core, vectors\nrates: taught 80%; untaught 10%\nplan Mixed: pass 70%\n"
-  text += "group Stayed: covered core, vectors\ngroup Abroad: covered core\n"
-  for at in 0..100 {
-    topic = if at < 3 { "vectors" } else { "core" }
-    text += "question {at}: marks 1; pool u{at / 10}; needs {topic}"
-    if at < 3 or has_unused_rates { text += "; untaught {[0, 10, 20, 25, 33, 50][at % 6]}%" }
-    text += "\n"
-  }
-
-  for pool in 0..10 { text += "section: marks 1; from u{pool}; draw 3\n" }
-  text += "section: marks 1; draw 4; answer 2\nsection: marks 1; draw 2; answer 1\n"
-  expected = """
-    PASS CHANCES
-
-    Group (pupils)      Mixed
-    Stayed (1)          89.3%
-    Abroad (1)          83.6%
-
-    Worst-placed        83.6%
-    Expected passes       1.7
-    Pass mark        24 of 33
-
-    Recommended plan: Mixed
-    Worst placed under it: Abroad, at 83.6%
-
-    LUCK OF THE DRAW (Mixed)
-
-    Group   Unluckiest  Overall  Luckiest  Too little taught  Draw's share
-    Stayed       89.3%    89.3%     89.3%               0.0%          0.0%
-    Abroad       65.2%    83.6%     89.3%               0.0%          4.5%
-
-    {luck_legend}
-
-    CATCH-UP LESSONS (Mixed)
-
-    Lesson       Expected passes  Worst-placed
-    vectors                  1.8         89.3%
-    (no lesson)              1.7         83.6%
-
-    Group     Now  After vectors  Its own best lesson  After that
-    Stayed  89.3%          89.3%
-    Abroad  83.6%          89.3%              vectors       89.3%
-
-    Best catch-up lesson: vectors
-    """
-  with_tool(() => {
-    write_file("exam", text)
-    expect run_command("exam") == CommandResult { stdout: "{expected}\n" }
-  })
-}
-
-// Every group covered `core`, and none can follow a lesson on `hard`. With a few rates the plan is
-// cheap, and with many it's too costly.
-fn exam_with_unused_rates(seed: Int, unused_rates: Int) -> Text {
-  var rng = random.new(seed), unused = random.new(seed + 1000)
-  var text = "topics: core, extra, first, second, hard\nrates: taught 80%; untaught 10%\n"
-  text += "lesson hard: needs first, second\nplan Mixed: pass 60%\n"
-  for group in 0..=rng.below(3) {
-    text += "group {group}: covered core, {["", "extra"][rng.below(2)]}; setback {rng.below(20)}%\n"
-  }
-
-  pools = 10 + rng.below(3)
-  for at in 0..8 * pools {
-    rate = 10 + unused.below(unused_rates)
-    needs = if seed % 2 == 0 { "core; untaught {rate}%" } else { "hard; taught {rate}%" }
-    text += "question {at}: marks 1; pool u{at / 8}; needs {if at < 2 { "extra" } else { needs }}\n"
-  }
-
-  var sections = List.filled_by(pools, pool => "from u{pool}; draw {3 + rng.below(2)}")
-  sections += ["draw 4; answer {1 + rng.below(3)}", "draw 2; answer 1"]
-  rng.shuffle(edit sections)
-  text + sections.map(fields => "section: marks 1; {fields}\n").join("")
-}
-
-test "rates that no group can have change neither the report nor whether there is one"
-    with scenarios {
-  seed = each(0..12)
-  with_tool(() => {
-    write_file("plain", exam_with_unused_rates(seed, unused_rates: 1))
-    write_file("varied", exam_with_unused_rates(seed, unused_rates: 6 + 4 * seed))
-    plain = run_command("plain --exact --scores --hours 2")
-    expect plain.exit_code == 0
-    expect run_command("varied --exact --scores --hours 2") == plain
   })
 }
