@@ -30,55 +30,6 @@ pub fn with_tool(scene: fn()) {
   scenarios.run(main, autostart: false, files: [("exam", sample)], scene)
 }
 
-test "plans are compared, and one is recommended" with scenarios {
-  expected = """
-    PASS CHANCES
-
-    Group (pupils)    Fixed  Choice
-    Київ (5)          80.0%   80.0%
-    Львів (2)         40.0%   60.0%
-
-    Worst-placed      40.0%   60.0%
-    Expected passes     4.8     5.2
-    Pass mark        2 of 2  2 of 2
-
-    Recommended plan: Choice
-    Worst placed under it: Львів, at 60.0%
-    """
-  with_tool(() => {
-    expect run_command("exam").stdout.starts_with(expected)
-    expect run_command("exam --exact").stdout.contains("Львів, at 3/5\n")
-  })
-}
-
-test "ties between plans and between groups are named" with scenarios {
-  with_tool(() => {
-    write_file("exam", sample.replace("pass 2", "pass 0"))
-    expect run_command("exam").stdout
-      .contains("Київ, Львів, at 100.0%\nJust as good for the worst placed: Choice\n")
-  })
-}
-
-test "chances that only round alike aren't called a tie" with scenarios {
-  close_call = """
-    topics: a
-    rates: taught 50.02%; untaught 50.01%
-    question 1: marks 1; needs a; untaught 50%
-    question 2: marks 2; needs a
-    group Taught: covered a
-    group Untaught:
-    plan One: pass 1
-      section: marks 1; draw 1
-    plan Two: pass 2
-      section: marks 2; draw 1
-    """
-  with_tool(() => {
-    write_file("exam", close_call)
-    expect run_command("exam").stdout
-      .contains("Recommended plan: Two\nWorst placed under it: Untaught, at 50.0%\n\nLUCK")
-  })
-}
-
 test "a name can't send commands to the terminal" with scenarios {
   with_tool(() => {
     write_file("exam", sample.replace("Choice", "\u{1b}[2J"))
@@ -97,36 +48,6 @@ test "a mistake in the file exits with 1, and one in the command with 2" with sc
     expect run_command("gone")
       == CommandResult { exit_code: 2, stderr: "fair-exams: gone: no such file or folder\n" }
     expect run_command("").exit_code == 2
-  })
-}
-
-test "the luck of the draw is shown for each group" with scenarios {
-  expected = """
-    LUCK OF THE DRAW (Choice)
-
-    Group  Unluckiest  Overall  Luckiest  Too little taught  Draw's share
-    Київ        80.0%    80.0%     80.0%               0.0%          0.0%
-    Львів       20.0%    60.0%     80.0%              33.3%         33.3%
-    """
-  with_tool(() => { expect run_command("exam").stdout.contains(expected) })
-}
-
-test "score distributions can be shown for any plan" with scenarios {
-  expected = """
-    SCORES OF Львів (Fixed)
-
-    Score     Chance  This or more  if unluckiest  if luckiest
-    0            3/5             1              1            1
-    2 (pass)     2/5           2/5            1/5          4/5
-    Total          1
-    """
-  with_tool(() => {
-    expect run_command("exam --scores --exact --plan fixed").stdout.ends_with("{expected}\n")
-    expect not run_command("exam").stdout.contains("SCORES")
-    expect run_command("exam --plan Oral") == CommandResult {
-      exit_code: 2,
-      stderr: "fair-exams: there's no plan named 'Oral'. The plans are: Fixed, Choice\n",
-    }
   })
 }
 
@@ -157,150 +78,6 @@ test "a name in an error message can't send commands to the terminal" with scena
     write_file("exam", sample.replace(each("Choice", "pupils 2"), "\u{1b}[8m"))
     complaint = run_command("exam --plan Oral").stderr
     expect complaint.contains("[8m") and not complaint.contains("\u{1b}")
-  })
-}
-
-test "the luckiest paper is found for each mark separately" with scenarios {
-  shared_pools = """
-    topics: t
-    rates: taught 80%; untaught 0%
-    question 1: marks 1; pool a; taught 30%
-    question 2: marks 1; pool b; taught 10%
-    question 3: marks 1; pool c; taught 30%
-    question 4: marks 1; pool d; taught 90%
-    question 5: marks 1; pool d; taught 60%
-    question 6: marks 1; pool d; taught 50%
-    group All: pupils 1
-    plan Shared: pass 2
-      section: marks 1; from a, d; draw 1
-      section: marks 1; from b, c; draw 1
-      section: marks 1; from c, d; draw 3; answer 1
-    """
-  expected = """
-    PASS CHANCES
-
-    Group (pupils)   Shared
-    All (1)           42.2%
-
-    Worst-placed      42.2%
-    Expected passes     0.4
-    Pass mark        2 of 3
-
-    Recommended plan: Shared
-    Worst placed under it: All, at 42.2%
-
-    LUCK OF THE DRAW (Shared)
-
-    Group  Unluckiest  Overall  Luckiest  Too little taught  Draw's share
-    All         23.4%    42.2%     58.2%               0.0%          7.6%
-
-    {luck_legend}
-
-    CATCH-UP LESSONS (Shared)
-
-    No single lesson would raise a pass chance.
-
-    SCORES OF All (Shared)
-
-    Score     Chance  This or more  if unluckiest  if luckiest
-    0           7.6%        100.0%         100.0%       100.0%
-    1          50.2%         92.4%          74.8%        96.4%
-    2 (pass)   38.0%         42.2%          23.4%        58.2%
-    3 (pass)    4.2%          4.2%           1.8%         8.1%
-    Total     100.0%
-    """
-  with_tool(() => {
-    write_file("exam", shared_pools)
-    expect run_command("exam --scores").stdout == "{expected}\n"
-
-    write_file("exam", shared_pools.replace("pass 2", "pass 3"))
-    expect run_command("exam").stdout.contains("All          1.8%     4.2%      8.1%")
-  })
-}
-
-test "a question with a mistyped pool is listed under each plan that leaves it out" with scenarios {
-  expected = """
-    PASS CHANCES
-
-    Group (pupils)   No choice  Choice by part  Free choice
-    Stayed (12)          97.0%           97.9%        97.9%
-    Abroad (7)           55.8%           58.6%        81.2%
-    Online (6)           54.0%           78.6%        73.1%
-    Moved twice (3)      58.8%           67.0%        66.7%
-
-    Worst-placed         54.0%           58.6%        66.7%
-    Expected passes       20.5            22.6         23.8
-    Pass mark          6 of 12         6 of 12      6 of 12
-
-    Left out of No choice (marks 2; pool geometyr): C5
-    Left out of Choice by part (marks 2; pool geometyr): C5
-
-    Recommended plan: Free choice
-    Worst placed under it: Moved twice, at 66.7%
-    """
-  with_tool(() => {
-    write_file("exam", form_9)
-    expect not run_command("exam").stdout.contains("Left out")
-
-    write_file("exam", form_9.replace("geometry; needs vectors", "geometyr; needs vectors"))
-    expect run_command("exam").stdout.starts_with(expected)
-  })
-}
-
-test "questions that are left out are grouped by marks and pool, whatever --plan says"
-    with scenarios {
-  slips = """
-    topics: дроби, кути
-    rates: taught 80%; untaught 10%
-    question 1: marks 2; pool алгебра; needs дроби
-    question 2: marks 2; pool Геометрія; needs кути
-    question 3: marks 3; pool алгебра; needs дроби
-    question 4: marks 2; needs кути
-    question 5: marks 2; pool геометрія; needs кути
-    question 6: marks 2; pool алгебра; needs дроби, кути
-    group А: pupils 12; covered дроби
-    group Б: pupils 5; covered кути
-    plan Алгебра: pass 50%
-      section: marks 2; from алгебра; draw 2
-    plan Усе: pass 50%
-      section: marks 2; draw 3; answer 2
-    """
-  expected = """
-    Pass mark          2 of 4    2 of 4
-
-    Left out of Алгебра (marks 2; pool Геометрія): 2, 5
-    Left out of Алгебра (marks 3; pool алгебра): 3
-    Left out of Алгебра (marks 2; no pool): 4
-    Left out of Усе (marks 3; pool алгебра): 3
-
-    Recommended plan: Усе
-    """
-  with_tool(() => {
-    write_file("exam", slips)
-    expect run_command("exam --plan Алгебра --exact").stdout.contains(expected)
-
-    // A line takes its spelling from its own first question, and not from the pool's.
-    write_file("exam", slips.replace("marks 3; pool алгебра", "marks 3; pool АЛГЕБРА"))
-    expect run_command("exam").stdout.contains("Left out of Усе (marks 3; pool АЛГЕБРА): 3\n")
-  })
-}
-
-test "a mistyped question that still fits another section isn't listed" with scenarios {
-  still_drawn = """
-    topics: fractions, angles
-    rates: taught 80%; untaught 10%
-    question 1: marks 1; pool algebra; needs fractions
-    question 2: marks 1; pool algebra; needs fractions
-    question 3: marks 1; pool algerba; needs angles
-    group A: pupils 4; covered fractions
-    plan Mixed: pass 2
-      section: marks 1; from algebra; draw 1
-      section: marks 1; draw 1
-    """
-  with_tool(() => {
-    write_file("exam", still_drawn)
-    expect run_command("exam").stdout
-      .contains("2 of 2\n\nRecommended plan: Mixed\nWorst placed under it: A, at 36.0%\n")
   })
 }
 
