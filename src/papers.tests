@@ -19,6 +19,27 @@ fn listed(bank: [Question], sections: [Section]) -> Text? {
   found.chances().map(row => "{row.score}: {row.chance}").join(", ")
 }
 
+// `expected` has each score that can occur, and a weight that's in proportion to its chance.
+fn expect_weights(found: Scores?, expected: [(Int, Nat)]) {
+  rows = found?.chances() else []
+  expect rows.map(row => row.score) == expected.map(row => row.0)
+
+  var total = Nat.zero()
+  for (_, weight) in expected { total = total.add(weight) }
+  for at, row in rows {
+    expect row.chance.compare(Fraction { numerator: expected[at].1, denominator: total }) == 0
+  }
+}
+
+fn expect_walk_agrees(bank: [Question], sections: [Section], group: Group) {
+  expect_weights(
+    summarize<Scores>(bank, sections, group),
+    walk_model.score_weights(bank, sections, group),
+  )
+}
+
+// Answers that can be worked out by hand
+
 test "two sections never draw the same question" {
   bank = [question(100), question(0)]
   expect listed(bank, [one_question, one_question]) == "1: 1"
@@ -33,6 +54,28 @@ test "a pupil answers the likeliest questions on offer" {
 test "counts of papers can outgrow an Int" {
   expect "{choose(100, 50)}" == "100891344545564193334812497256"
 }
+
+// Either of these would have millions of states if it were drawn in the other's order.
+test "a shared pool may have many rates, or many sections" {
+  many_rates = List.filled_by(101, at => question(Hundredths.units(100 * at)))
+  five = Section { ..one_question, draw: 5, answer: 5 }
+  expect summarize<Scores>(many_rates, [five, five], anyone)?.chances().size == 11
+
+  two_rates = List.filled_by(30, at => question(if at < 10 { 100 } else { 0 }))
+  expect listed(two_rates, List.filled(30, one_question)) == "10: 1"
+}
+
+// The well-known odds of matching a 6-from-49 lottery, which has 13,983,816 tickets.
+test "six questions out of 49 have a lottery's odds, however they're split into sections" {
+  bank = List.filled_by(49, at => question(if at < 6 { 100 } else { 0 }))
+  splits: List<List<Int>> = [[6], [3, 3], [1, 2, 3], [1, 1, 1, 1, 1, 1]]
+  sections = each(splits).map(draw => Section { ..one_question, draw, answer: draw })
+  tickets = [6_096_454, 5_775_588, 1_851_150, 246_820, 13_545, 258, 1]
+  expect listed(bank, sections)
+    == List.filled_by(7, hits => "{hits}: {Fraction(tickets[hits], 13_983_816)}").join(", ")
+}
+
+// The first model, which lists every paper
 
 fn expect_model_agrees(bank: [Question], plan: Plan, group: Group) {
   result = summarize<Scores>(bank, plan.sections, group)
@@ -72,47 +115,11 @@ test "many of the model's exams have sections that compete for questions" {
   expect competing >= 40
 }
 
-// Either of these would have millions of states if it were drawn in the other's order.
-test "a shared pool may have many rates, or many sections" {
-  many_rates = List.filled_by(101, at => question(Hundredths.units(100 * at)))
-  five = Section { ..one_question, draw: 5, answer: 5 }
-  expect summarize<Scores>(many_rates, [five, five], anyone)?.chances().size == 11
-
-  two_rates = List.filled_by(30, at => question(if at < 10 { 100 } else { 0 }))
-  expect listed(two_rates, List.filled(30, one_question)) == "10: 1"
-}
-
-// `expected` has each score that can occur, and a weight that's in proportion to its chance.
-fn expect_weights(found: Scores?, expected: [(Int, Nat)]) {
-  rows = found?.chances() else []
-  expect rows.map(row => row.score) == expected.map(row => row.0)
-
-  var total = Nat.zero()
-  for (_, weight) in expected { total = total.add(weight) }
-  for at, row in rows {
-    expect row.chance.compare(Fraction { numerator: expected[at].1, denominator: total }) == 0
-  }
-}
-
-fn expect_walk_agrees(bank: [Question], sections: [Section], group: Group) {
-  expect_weights(
-    summarize<Scores>(bank, sections, group),
-    walk_model.score_weights(bank, sections, group),
-  )
-}
+// The second model, for larger exams
 
 test "exams with up to six sections and any rates match the second model" {
   medium = walk_model.medium_exam(each(0..200))
   expect_walk_agrees(medium.bank, medium.plans[0].sections, medium.groups[0])
-}
-
-test "either route matches the second model, even where it isn't the quicker" {
-  medium = walk_model.medium_exam(each(0..60))
-  (sections, group) = (medium.plans[0].sections, medium.groups[0])
-  expected = walk_model.score_weights(medium.bank, sections, group)
-  for route in Route.all {
-    expect_weights(summarize_cluster<Scores>(medium.bank, sections, group, route), expected)
-  }
 }
 
 test "many of the second model's exams have four sections that compete for a question" {
@@ -140,15 +147,25 @@ test "a bank of 300 questions in overlapping pools matches the second model" {
   expect_walk_agrees(bank, sections, anyone)
 }
 
-// The well-known odds of matching a 6-from-49 lottery, which has 13,983,816 tickets.
-test "six questions out of 49 have a lottery's odds, however they're split into sections" {
-  bank = List.filled_by(49, at => question(if at < 6 { 100 } else { 0 }))
-  splits: List<List<Int>> = [[6], [3, 3], [1, 2, 3], [1, 1, 1, 1, 1, 1]]
-  sections = each(splits).map(draw => Section { ..one_question, draw, answer: draw })
-  tickets = [6_096_454, 5_775_588, 1_851_150, 246_820, 13_545, 258, 1]
-  expect listed(bank, sections)
-    == List.filled_by(7, hits => "{hits}: {Fraction(tickets[hits], 13_983_816)}").join(", ")
+test "a larger setback matches the second model, and never raises the chance of any mark" {
+  seed = each(0..60)
+  medium = walk_model.medium_exam(seed)
+  plan = medium.plans[0]
+  var group = copy medium.groups[0]
+  var before = summarize<Scores>(medium.bank, plan.sections, group) else return
+  for units in [1, 1500 + seed, 4000 + 71 * seed, 10_000] {
+    group.setback = Hundredths.units(units)
+    after = summarize_plan<Scores>(medium.bank, plan, group)
+    expect_weights(after, walk_model.score_weights(medium.bank, plan.sections, group))
+    for mark in 0..=plan.full_marks() {
+      expect after.chance_of_at_least(mark).compare(before.chance_of_at_least(mark)) <= 0
+    }
+
+    before = after
+  }
 }
+
+// Sections that span many pools
 
 // Each pool is named by its number, and has one question at each rate from 5% up, in steps of 5%.
 fn pools_of(count: Int, rates: Int) -> List<Question> {
@@ -238,6 +255,17 @@ test "many pools with a section each, and a choice that spans them, match the th
   )
 }
 
+// Routes and cutoffs
+
+test "either route matches the second model, even where it isn't the quicker" {
+  medium = walk_model.medium_exam(each(0..60))
+  (sections, group) = (medium.plans[0].sections, medium.groups[0])
+  expected = walk_model.score_weights(medium.bank, sections, group)
+  for route in Route.all {
+    expect_weights(summarize_cluster<Scores>(medium.bank, sections, group, route), expected)
+  }
+}
+
 fn by_cutoff<S: Summary + Copy + Owned>(bank: [Question], sections: [Section]) -> S? {
   expect make_schedule(bank, sections, anyone).order is :by_cutoff(_)
   summarize_cluster<S>(bank, sections.reversed(), anyone, :widest_first_by_pool)
@@ -286,23 +314,5 @@ test "the luck of the draw is the same by cutoff as when every section meets its
   for mark in 0..=sections.sum(section => section.answer) {
     expect found.lowest_chance(mark) == expected.lowest_chance(mark)
     expect found.highest_chance(mark) == expected.highest_chance(mark)
-  }
-}
-
-test "a larger setback matches the second model, and never raises the chance of any mark" {
-  seed = each(0..60)
-  medium = walk_model.medium_exam(seed)
-  plan = medium.plans[0]
-  var group = copy medium.groups[0]
-  var before = summarize<Scores>(medium.bank, plan.sections, group) else return
-  for units in [1, 1500 + seed, 4000 + 71 * seed, 10_000] {
-    group.setback = Hundredths.units(units)
-    after = summarize_plan<Scores>(medium.bank, plan, group)
-    expect_weights(after, walk_model.score_weights(medium.bank, plan.sections, group))
-    for mark in 0..=plan.full_marks() {
-      expect after.chance_of_at_least(mark).compare(before.chance_of_at_least(mark)) <= 0
-    }
-
-    before = after
   }
 }
