@@ -59,6 +59,26 @@ test "a mistake in the file exits with 1, and one in the command with 2" with sc
   })
 }
 
+test "a plan that the file doesn't have exits with 2" with scenarios {
+  text = """
+    topics: a
+    rates: taught 80%; untaught 10%
+    question 1: marks 1; pool x
+    question 2: marks 1; pool x
+    question 3: marks 1; needs a
+    group G:
+    plan P: pass 1
+      section: marks 1; from x; draw 2
+    """
+  with_tool(() => {
+    write_file("exam", text)
+    expect run_command("exam --plan Oral") == CommandResult {
+      exit_code: 2,
+      stderr: "fair-exams: there's no plan named 'Oral'. The plans are: P\n",
+    }
+  })
+}
+
 test "a name can't send commands to the terminal" with scenarios {
   with_tool(() => {
     write_file("exam", sample.replace("Choice", "\u{1b}[2J"))

@@ -1,5 +1,5 @@
-// Plans with a section for each pool, and a free choice that spans them.
-import server/scenarios { run_command, write_file }
+// Plans whose sections span several pools.
+import server/scenarios { CommandResult, run_command, write_file }
 import ../main { luck_legend, with_tool }
 
 // An exam with eight pools of eight questions, up to its plan's first section.
@@ -100,5 +100,87 @@ test "the free choice may come first" with scenarios {
     write_file("exam", "{eight_units()}section: marks 2; draw 3; answer 1\n{units}")
     output = run_command("exam --scores").stdout
     expect output.contains(luck) and output.ends_with("{scores}\n")
+  })
+}
+
+test "sections may overlap in a ring, and two of them may be equal" with scenarios {
+  text = """
+    topics: a, b
+    rates: taught 80%; untaught 10%
+    question 1: marks 2; pool x; needs a; taught 90%
+    question 2: marks 2; pool x; needs b; taught 80%
+    question 3: marks 2; pool x; needs a; taught 70%
+    question 4: marks 2; pool y; needs b; taught 60%
+    question 5: marks 2; pool y; needs a; taught 90%
+    question 6: marks 2; pool y; needs b; taught 80%
+    question 7: marks 2; pool z; needs a; taught 70%
+    question 8: marks 2; pool z; needs b; taught 60%
+    question 9: marks 2; pool z; needs a; taught 90%
+    group A: pupils 3; covered a
+    group B: pupils 2; covered b
+    plan Ring: pass 50%
+      section: marks 2; from x, y; draw 2; answer 1
+      section: marks 2; from y, z; draw 1
+      section: marks 2; from x, y; draw 2; answer 1
+      section: marks 2; from z, x; draw 2; answer 1
+    """
+  expected = """
+    PASS CHANCES
+
+    Group (pupils)             Ring
+    A (3)             751297/810000
+    B (2)              74527/101250
+
+    Worst-placed       74527/101250
+    Expected passes  3446323/810000
+    Pass mark                4 of 8
+
+    Recommended plan: Ring
+    Worst placed under it: B, at 74527/101250
+
+    LUCK OF THE DRAW (Ring)
+
+    Group  Unluckiest        Overall    Luckiest  Too little taught    Draw's share
+    A      6949/10000  751297/810000  9909/10000                  0       2189/7289
+    B         139/625   74527/101250     577/625              5/216  657551/3639863
+
+    {luck_legend}
+
+    CATCH-UP LESSONS (Ring)
+
+    Lesson        Expected passes   Worst-placed
+    a              2564309/540000  751297/810000
+    b            14325163/3240000   74527/101250
+    (no lesson)    3446323/810000   74527/101250
+
+    Group            Now        After a  Its own best lesson   After that
+    A      751297/810000  751297/810000                    b  70781/72000
+    B       74527/101250    70781/72000                    a  70781/72000
+
+    Best catch-up lesson: a
+
+    SCORES OF A (Ring)
+
+    Score            Chance   This or more  if unluckiest  if luckiest
+    0              47/11250              1              1            1
+    2          55319/810000    11203/11250     9757/10000   9997/10000
+    4 (pass)  263339/810000  751297/810000     6949/10000   9909/10000
+    6 (pass)  369329/810000  243979/405000     1231/10000   8991/10000
+    8 (pass)    13181/90000    13181/90000       63/10000   5103/10000
+    Total                 1
+
+    SCORES OF B (Ring)
+
+    Score              Chance     This or more  if unluckiest  if luckiest
+    0           37451/1080000                1              1            1
+    2          742783/3240000  1042549/1080000      4271/5000      621/625
+    4 (pass)  1412633/3240000     74527/101250        139/625      577/625
+    6 (pass)   849473/3240000   324077/1080000       113/5000      408/625
+    8 (pass)    61379/1620000    61379/1620000         1/1250      144/625
+    Total                   1
+    """
+  with_tool(() => {
+    write_file("exam", text)
+    expect run_command("exam --scores --exact") == CommandResult { stdout: "{expected}\n" }
   })
 }

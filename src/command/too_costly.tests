@@ -82,6 +82,21 @@ test "a plan is refused if a great many sections each meet a great many rates" w
   expect_second_plan_refused(questions, covered: true, List.filled(1000, "marks 1; draw 1"))
 }
 
+// The group is sure to score 0 now, but a lesson would give it 2^30 possible scores.
+test "a plan that's too costly only after a lesson is refused with no line number" with scenarios {
+  var text = "topics: t\nrates: taught 50%; untaught 0%\ngroup All:\nplan Doubling: pass 1\n"
+  for at in 0..30 {
+    text += "question {at}: marks {1 << at}; needs t\nsection: marks {1 << at}; draw 1\n"
+  }
+
+  with_tool(() => {
+    write_file("exam", text)
+    result = run_command("exam")
+    expect_too_costly(result, "Doubling")
+    expect result.stderr.starts_with("fair-exams: exam: plan 'Doubling'")
+  })
+}
+
 // Only a group with both topics can reach the second plan's 2^40 scores.
 test "a plan that's too costly only after a course refuses the file, if it's tried" with scenarios {
   var text = "topics: t1, t2\n{after_topics}\nplan Costly: pass 1\n"
