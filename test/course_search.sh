@@ -3,13 +3,7 @@
 # three plans of eight sections and six groups that each missed eight topics, and then on as many
 # courses as are allowed.
 set -eu
-
-expect_rows() {
-  tr -s ' ' < out > rows
-  while read -r row; do
-    grep -qxF "$row" rows || { echo "the report lacks: $row" >&2; exit 1; }
-  done
-}
+. "$(dirname "$0")/helpers.sh"
 
 awk 'BEGIN {
   for (topic = 0; topic < 24; topic++) print "topics: t" topic

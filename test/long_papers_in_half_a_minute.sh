@@ -1,7 +1,7 @@
 #!/bin/sh
-# Runs the built program, $PROGRAM, on long papers from 600 questions on 40 topics. The owner asks for
-# half a minute on four cores, for 30 groups. Scripts run side by side, so this limits the time on all
-# cores together, to four seconds a group.
+# Runs the built program, $PROGRAM, on long papers from 600 questions on 40 topics. A paper of 60 may
+# take half a minute on four cores, for 30 groups. Scripts run side by side, so this limits the time on
+# all cores together, to four seconds a group.
 set -eu
 
 # Takes the number of groups, the marks, the number of rates, the step between them, and the sections.
@@ -24,7 +24,7 @@ report() {
 }
 
 # These checksums are of the whole reports, as a slower version of the program printed them. The first
-# has the owner's 38.8% for the worst placed, and t24 as the best lesson.
+# has 38.8% for the worst placed, and t24 as the best lesson.
 test "$(report 30 1 12 5 'draw 60')" = "3992618569 91729"
 test "$(report 6 3 5 7.31 'draw 70')" = "4167555860 73131"
 test "$(report 6 1 40 1.01 'draw 60')" = "1189555036 66467"

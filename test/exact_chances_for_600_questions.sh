@@ -2,6 +2,7 @@
 # Runs the built program, $PROGRAM, on a large exam: 600 questions with a dozen different rates,
 # 40 topics, 30 groups, and plans whose sections do and don't share questions.
 set -eu
+. "$(dirname "$0")/helpers.sh"
 
 awk 'BEGIN {
   for (topic = 0; topic < 40; topic++) print "topics: t" topic
@@ -31,10 +32,7 @@ test "$(grep -c '^Total  *1$' out)" = 30
 
 # These rows were worked out apart from the program, in Python's exact fractions, by the method of
 # src/walk_model.tests. The expected passes add up all 30 groups' chances under each plan.
-tr -s ' ' < out > rows
-while read -r row; do
-  grep -qxF "$row" rows || { echo "the report lacks: $row" >&2; exit 1; }
-done <<END
+expect_rows <<END
 g29 (1) 19469551404002072866180843843525566340401643085407621831428351763710786127258692809453851277365863108541/36901592761247343853506312099317731848154116903272296142125773776486400000000000000000000000000000000000 47850808180068973115225571294346751723067817669/158863581513231616268768054476800000000000000000
 Worst-placed 25017868758180703680522294177278012968802462559367553071407252339210013099316320027683202191578910208943/257452972752888445489578921623146966382470583046085787038086793789440000000000000000000000000000000000000 160762440942629486292825061956145104388265573639/2224090141185242627762752762675200000000000000000
 Expected passes 4285109877790890368383142754789790235448232538931679320674520507377278728621484730668398908553042057456089/225928118946412309307181502648884072539719083081258955972198614958080000000000000000000000000000000000000 165179519534354202461309438463672191504766006881/13331209637473981784791724851200000000000000000
