@@ -17,6 +17,9 @@ pub table Keyword | has_name: Bool {
 
 pub data Entry { line: Int, keyword: Keyword, name: Text, body: Text }
 
+// A line that matters. Of the comments, only a plan's line does, since its sections may be left.
+pub type Line = entry(Entry) | commented_out_plan(number: Int)
+
 // One of the parts between an entry's semicolons, such as `marks 2`.
 pub data Field { line: Int, name: Text, value: Text }
 
@@ -70,34 +73,33 @@ fn split_lines(text: Str) -> List<Text> {
   plain.lines().map(line => "{line}")
 }
 
-// Skips blank lines, and comments, which start with #.
-pub fn read_all(text: Str) -> List<Entry> {
-  var found = List<Entry>()
-  for index, line in split_lines(text) {
-    trimmed = unicode.trim(line)
-    if trimmed != "" and not trimmed.starts_with("#") { found.push(read_entry(index + 1, trimmed)) }
-  }
-
-  found
-}
-
 // True for `# plan B: pass 50%`, but not for a remark such as `# plan for May: ask the head`.
-fn is_commented_out_plan(line: Str) -> Bool {
-  (signs, comment) = unicode.split_prefix_where(line, char => char == '#' or char.is_space())
-  (head, some(body)) = comment.cut(':') else return false
-  signs.has('#')
-    and unicode.split_prefix_where(head, unicode.is_letter).0.lower_ascii() == "plan"
+fn is_commented_out_plan(comment: Str) -> Bool {
+  (_, text) = unicode.split_prefix_where(comment, char => char == '#' or char.is_space())
+  (head, some(body)) = text.cut(':') else return false
+  unicode.split_prefix_where(head, unicode.is_letter).0.lower_ascii() == "plan"
     and letter_runs(body).first()?.lower_ascii() == "pass"
 }
 
-// Their line numbers.
-pub fn commented_out_plans(text: Str) -> List<Int> {
-  var found = List<Int>()
+// Skips blank lines, and other comments, which start with #.
+pub fn read_all(text: Str) -> List<Line> {
+  var found = List<Line>()
   for index, line in split_lines(text) {
-    if is_commented_out_plan(unicode.trim(line)) { found.push(index + 1) }
+    trimmed = unicode.trim(line)
+    if trimmed.starts_with("#") {
+      if is_commented_out_plan(trimmed) { found.push(:commented_out_plan(index + 1)) }
+    } else if trimmed != "" {
+      found.push(:entry(read_entry(index + 1, trimmed)))
+    }
   }
 
   found
+}
+
+pub fn entries_of(keyword: Keyword, lines: [Line]) -> List<Entry> {
+  lines.filter_map(line => {
+    if line is :entry(entry) and entry.keyword == keyword { copy entry } else { none }
+  })
 }
 
 pub fn Entry.mistake(self, message: Str) -> Mistake { Mistake { line: @line, message } }

@@ -1,7 +1,10 @@
 fn field(value: Str) -> Field { Field { line: 1, name: "field", value } }
 
 fn complaint(text: Str) -> Text {
-  _ = read_all(text)[0].fields(["marks", "pool"]).required("marks").positive() catch e {
+  {
+    question = entries_of(:question, read_all(text))[0]
+    _ = question.fields(["marks", "pool"]).required("marks").positive()
+  } catch e {
     return e.message
   }
 
@@ -10,7 +13,7 @@ fn complaint(text: Str) -> Text {
 
 test "a file from Notepad is read, with its comments and blank lines" {
   expect read_all("\u{feff}# Form 9\r\n\r\n  Group  З\u{a0}Польщі : pupils 3\r\n")
-    == [Entry { line: 3, keyword: :group, name: "З Польщі", body: " pupils 3" }]
+    == [:entry(Entry { line: 3, keyword: :group, name: "З Польщі", body: " pupils 3" })]
 }
 
 test "names match whatever their case, spacing and apostrophes" {
@@ -46,7 +49,7 @@ test "lines are read and numbered alike, with any mix of Unicode's line breaks" 
   breaks = ["\n", "\r\n", "\r", "\u{b}", "\u{c}", "\u{85}", "\u{2028}", "\u{2029}"]
   text = "# Form 9{each(breaks)}group A: pupils 3{each(breaks)} {each(breaks)}group B:"
   expect read_all(text) == [
-    Entry { line: 2, keyword: :group, name: "A", body: " pupils 3" },
-    Entry { line: 4, keyword: :group, name: "B", body: "" },
+    :entry(Entry { line: 2, keyword: :group, name: "A", body: " pupils 3" }),
+    :entry(Entry { line: 4, keyword: :group, name: "B", body: "" }),
   ]
 }

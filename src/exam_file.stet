@@ -1,6 +1,6 @@
 // Reads an exam from the file that a teacher writes, and refuses anything that looks like a slip.
 import graph
-import ./entries { Entry, Field, Fields, Keyword, Mistake, name_key }
+import ./entries { Entry, Field, Fields, Keyword, Line, Mistake, entries_of, name_key }
 import ./exam { Exam, Group, LessonLine, Percent, Plan, Question, Rates, Section, usual_hours }
 import ./limit { OverLimit, TooCostly }
 import ./papers { papers_without_repeats }
@@ -69,7 +69,7 @@ fn circle_mistake(circle: [Text], line_of: Map<Text, Int>) -> Mistake {
 
 fn read_lessons(lines: [Entry], syllabus: Syllabus) -> Map<Text, LessonLine> {
   var lessons = Map<Text, LessonLine>(), line_of = Map<Text, Int>()
-  for line in lines.filter(each => each.keyword == :lesson) {
+  for line in lines {
     entry = with_whole_topic(line, syllabus)
     topic = read_topic(entry.name, entry.line, syllabus)
     if lessons.has(topic) {
@@ -222,9 +222,8 @@ fn read_plan(entry: Entry, section_lines: [Entry], bank: [Question], group: Grou
   Plan { name: entry.name, pass_mark: read_pass_mark(pass, full_marks), sections }
 }
 
-// Returns the lines of one kind. There has to be one, and no two may share a name.
-fn lines_of(keyword: Keyword, lines: [Entry]) -> List<Entry> {
-  found = lines.filter(entry => entry.keyword == keyword)
+// There has to be a line of this kind, and no two may share a name.
+fn check_entries(keyword: Keyword, found: [Entry]) {
   if found.is_empty() {
     fail Mistake { line: none, message: "there's no '{keyword.name}' line" }
   }
@@ -235,28 +234,45 @@ fn lines_of(keyword: Keyword, lines: [Entry]) -> List<Entry> {
       fail entry.mistake("there's already a {keyword.name} named '{entry.name}'")
     }
   }
+}
 
+fn required_entries(keyword: Keyword, lines: [Line]) -> List<Entry> {
+  found = entries_of(keyword, lines)
+  check_entries(keyword, found)
   found
 }
 
-fn read_plans(lines: [Entry], commented_out: [Int], bank: [Question], group: Group) -> List<Plan> {
-  plans = lines_of(:plan, lines)
-  var sections_by_plan = List.filled(plans.size, List<Entry>())
-  for entry in lines.filter(line => line.keyword == :section) {
-    owner = plans.find_last_where(plan => plan.line < entry.line)
-      else fail entry.mistake("this section has no 'plan' line above it")
-    if sections_by_plan[owner].last() is some(previous)
-        and commented_out.last_where(line => previous.line < line < entry.line) is some(comment) {
-      fail entry.mistake(
-        "the plan on line {comment} is commented out, so this section would join plan "
-          + "'{plans[owner].name}'. Comment out its sections too, or delete that line"
-      )
-    }
+data PlanLines { heading: Entry, sections: List<Entry> }
 
-    sections_by_plan[owner].push(entry)
+// Gives each plan the section lines between its own line and the next plan's.
+fn sections_by_plan(lines: [Line]) -> List<PlanLines> {
+  var plans = List<PlanLines>()
+  var commented_out: Int? = none  // The latest such plan line since the last section.
+  for line in lines {
+    match line {
+      :commented_out_plan(number) => commented_out = number
+      :entry(entry) => if entry.keyword == :plan {
+        plans.push(PlanLines { heading: entry, sections: [] })
+      } else if entry.keyword == :section {
+        edit plan = plans.last() else fail entry.mistake("this section has no 'plan' line above it")
+        if commented_out.take() is some(number) and not plan.sections.is_empty() {
+          fail entry.mistake(
+            "the plan on line {number} is commented out, so this section would join plan "
+              + "'{plan.heading.name}'. Comment out its sections too, or delete that line"
+          )
+        }
+
+        plan.sections.push(entry)
+      }
+    }
   }
 
-  List.filled_by(plans.size, at => read_plan(plans[at], sections_by_plan[at], bank, group))
+  plans
+}
+
+fn read_plans(lines: [Line], bank: [Question], group: Group) -> List<Plan> {
+  check_entries(:plan, entries_of(:plan, lines))
+  sections_by_plan(lines).map(plan => read_plan(plan.heading, plan.sections, bank, group))
 }
 
 pub fn parse(text: Str) -> Exam {
@@ -266,11 +282,11 @@ pub fn parse(text: Str) -> Exam {
   }
 
   lines = entries.read_all(text)
-  syllabus = read_syllabus(lines_of(:topics, lines))
-  rates = read_rates(lines_of(:rates, lines))
-  bank = lines_of(:question, lines).map(entry => read_question(entry, syllabus, rates))
-  groups = lines_of(:group, lines).map(entry => read_group(entry, syllabus))
-  lesson_lines = read_lessons(lines, syllabus)
-  plans = read_plans(lines, entries.commented_out_plans(text), bank, groups[0])
+  syllabus = read_syllabus(required_entries(:topics, lines))
+  rates = read_rates(required_entries(:rates, lines))
+  bank = required_entries(:question, lines).map(entry => read_question(entry, syllabus, rates))
+  groups = required_entries(:group, lines).map(entry => read_group(entry, syllabus))
+  lesson_lines = read_lessons(entries_of(:lesson, lines), syllabus)
+  plans = read_plans(lines, bank, groups[0])
   Exam { topics: syllabus.values(), bank, groups, plans, lesson_lines }
 }
