@@ -119,9 +119,7 @@ pub fn Entry.fields(self, allowed: [Str]) -> Fields {
   }
 
   absent = allowed.filter(name => not by_name.has(name)).map(name => "{name}")
-  fields = Fields { line: @line, by_name, absent }
-  if @keyword != :lesson { fields.check_new_name(@name) }  // A lesson's name is a topic's.
-  fields
+  Fields { line: @line, by_name, absent }
 }
 
 // A new name is looked up nowhere, so it could hide a field whose separator was left out, as in
@@ -163,10 +161,11 @@ fn read_percent(text: Str) -> Percent? {
 
 const percent_form = "0% to 100%, with at most two decimals"
 
+// Reads a rate or a pass percentage by its value, so 1,000% and 1e0% are both 1%.
 pub fn Field.percent(self) -> Percent { read_percent(@value) else fail @expected(percent_form) }
 
-// `percent` goes by the number's value, so it lets 1,000% and 1e0% through as 1%. This doesn't.
-pub fn Field.plain_percent(self) -> Percent {
+// The stricter reading, for a setback. It also refuses an exponent or a third decimal, even a zero.
+pub fn Field.strict_percent(self) -> Percent {
   decimals = @value.replace(",", ".").cut('.').1?.bytes.count(byte => byte.is_digit()) else 0
   if decimals > 2 or @value.bytes.any(byte => byte.is_letter()) { fail @expected(percent_form) }
   @percent()

@@ -117,6 +117,7 @@ fn read_own_pool(field: Field, fields: Fields) -> Text {
 
 fn read_question(entry: Entry, syllabus: Syllabus, usual: Rates) -> Question {
   fields = entry.fields(["marks", "pool", "needs", "taught", "untaught"])
+  fields.check_new_name(entry.name)
   taught = if fields.optional("taught") is some(own) { own.percent() } else { usual.taught }
   untaught = if fields.optional("untaught") is some(own) { own.percent() } else { usual.untaught }
   marks = fields.required("marks").positive()
@@ -133,11 +134,12 @@ fn read_question(entry: Entry, syllabus: Syllabus, usual: Rates) -> Question {
 
 fn read_group(entry: Entry, syllabus: Syllabus) -> Group {
   fields = entry.fields(["pupils", "covered", "setback"])
+  fields.check_new_name(entry.name)
   Group {
     name: entry.name,
     pupils: if fields.optional("pupils") is some(field) { field.positive() } else { 1 },
     covered: Set.of(read_topics(fields.optional("covered"), syllabus)),
-    setback: if fields.optional("setback") is some(field) { field.plain_percent() } else { 0 },
+    setback: if fields.optional("setback") is some(field) { field.strict_percent() } else { 0 },
   }
 }
 
@@ -199,7 +201,9 @@ fn can_be_filled(bank: [Question], sections: [Section], group: Group) -> Bool {
 fn read_plan(entry: Entry, section_lines: [Entry], bank: [Question], group: Group) -> Plan {
   claim if succeeds { papers_without_repeats(bank, result.sections) > 0 }
 
-  pass = entry.fields(["pass"]).required("pass")
+  fields = entry.fields(["pass"])
+  fields.check_new_name(entry.name)
+  pass = fields.required("pass")
   sections = section_lines.map(line => read_section(line, bank))
   if sections.is_empty() {
     fail entry.mistake("this plan has no 'section:' line below it")
