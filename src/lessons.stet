@@ -1,6 +1,5 @@
 // Finds the catch-up lesson that helps most. A lesson is one topic, taught to all who missed it and
 // have its needs.
-import parallel
 import ./exam { Exam, Group, Plan }
 import ./fraction { Fraction }
 import ./limit { TooCostly }
@@ -18,11 +17,7 @@ pub fn chance_for(exam: Exam, plan: Plan, group: Group) -> Fraction? {
 }
 
 fn try_lesson(exam: Exam, plan: Plan, before: Outlook, topic: Str) -> Lesson {
-  proved require before.chances.size == exam.groups.size
-  proved require every at, group in exam.groups {
-    before.chances[at] == chance_for(exam, plan, group)
-  }
-
+  require before.chances.size == exam.groups.size
   claim if succeeds { result.topic == topic }
   claim if succeeds {
     result.after.chances.size == exam.groups.size and result.after.counts_pupils_of(exam.groups)
@@ -30,8 +25,10 @@ fn try_lesson(exam: Exam, plan: Plan, before: Outlook, topic: Str) -> Lesson {
 
   claim if succeeds {
     every at, group in exam.groups {
-      result.after.chances[at]
-        == chance_for(exam, plan, group.after_lesson(topic, exam.needs_of(topic)))
+      if before.chances[at] == chance_for(exam, plan, group) {
+        result.after.chances[at]
+          == chance_for(exam, plan, group.after_lesson(topic, exam.needs_of(topic)))
+      }
     }
   }
 
@@ -43,37 +40,6 @@ fn try_lesson(exam: Exam, plan: Plan, before: Outlook, topic: Str) -> Lesson {
   })
 
   Lesson { topic, after: Outlook(exam.groups, chances) }
-}
-
-fn try_lessons(exam: Exam, plan: Plan, before: Outlook, topics: [Text]) -> List<Lesson> {
-  proved require before.chances.size == exam.groups.size
-  proved require every at, group in exam.groups {
-    before.chances[at] == chance_for(exam, plan, group)
-  }
-
-  claim if succeeds {
-    result.size == topics.size and every at, lesson in result { lesson.topic == topics[at] }
-  }
-
-  claim if succeeds {
-    every lesson in result {
-      lesson.after.chances.size == exam.groups.size and lesson.after.counts_pupils_of(exam.groups)
-    }
-  }
-
-  claim if succeeds {
-    every lesson in result {
-      every at, group in exam.groups {
-        lesson.after.chances.get(at)
-          == chance_for(exam, plan, group.after_lesson(lesson.topic, exam.needs_of(lesson.topic)))
-      }
-    }
-  }
-
-  if topics.is_empty() { return [] }
-  round = limit.next_round(topics, done: 0)
-  lessons = parallel.map(round, topic => try_lesson(exam, plan, before, topic))
-  lessons + try_lessons(exam, plan, before, topics[round.size..])
 }
 
 pub fn CatchUp.new(exam: Exam, plan: Plan) -> CatchUp {
@@ -101,7 +67,7 @@ pub fn CatchUp.new(exam: Exam, plan: Plan) -> CatchUp {
   }
 
   before = Outlook(exam.groups, plans.pass_chances(exam, plan))
-  lessons = try_lessons(exam, plan, before, exam.topics)
+  lessons = limit.map_in_rounds(exam.topics, topic => try_lesson(exam, plan, before, topic))
   CatchUp { before, lessons }
 }
 

@@ -39,20 +39,40 @@ pub fn list_bytes(numbers: Size) -> Int { 64 + 8 * numbers }
 
 pub fn nat_bytes(number: Nat) -> Int { list_bytes(number.limbs.size) }
 
-// The items to work on in parallel next, where each may come up to the limit.
-pub fn next_round<T: Any>(items: [T], done: Size) -> [T] {
-  require done <= items.size
+// Maps items in parallel, where the work on each may come up to the limit on memory.
+//
+// A failure is only noticed between rounds, so short ones refuse a plan sooner. Longer ones leave
+// the cores less time waiting for each other, which matters when the items are many and small.
+pub fn map_in_rounds<T: Any, U: Owned, E>(
+  items: [T],
+  work: pure fn(T) -> U fails E,
+  round_size: Size = most_at_once,
+) -> List<U> fails E {
+  require round_size > 0 or items.is_empty()
+  claim if succeeds { result.size == items.size }
+  claim if succeeds {
+    every at, item in items { work(item) returns value and identical(result[at], value) }
+  }
 
-  items[done..min(done + most_at_once, items.size)]
+  var results = List<U>()
+  while results.size < items.size {
+    invariant results.size <= items.size
+    invariant every done in 0..results.size {
+      work(items[done]) returns value and identical(results[done], value)
+    }
+
+    results.append(map_in_shares(items[results.size..].first_items(round_size), work))
+  }
+
+  results
 }
 
-// Works through many items, any of which may come up to the limit, without waiting after each
-// round.
-pub fn map_in_shares<T: Any, U: Owned, E>(items: [T], work: pure fn(T) -> U fails E) -> List<U>
+// Cuts the items into `most_at_once` shares, each of which is worked through one item at a time.
+fn map_in_shares<T: Any, U: Owned, E>(items: [T], work: pure fn(T) -> U fails E) -> List<U>
     fails E {
   claim if succeeds { result.size == items.size }
   claim if succeeds {
-    every at, item in items { identical(result[at], work(item)) }
+    every at, item in items { work(item) returns value and identical(result[at], value) }
   }
 
   shares = parallel.filled_by(most_at_once, share => {
@@ -62,7 +82,9 @@ pub fn map_in_shares<T: Any, U: Owned, E>(items: [T], work: pure fn(T) -> U fail
   var results = List<U>()
   for at, share in take shares {
     invariant results.size == at * items.size / most_at_once
-    invariant every done in 0..results.size { identical(results[done], work(items[done])) }
+    invariant every done in 0..results.size {
+      work(items[done]) returns value and identical(results[done], value)
+    }
 
     results.append(share)
   }

@@ -99,9 +99,11 @@ fn work_out(exam: Exam, sittings: [Sitting]) -> List<Fraction> {
     every at, sitting in sittings { result[at] == sitting.chance(exam) }
   }
 
-  limit.map_in_shares(sittings, sitting => {
-    sitting.chance(exam) else fail TooCostly { plan: exam.plans[sitting.plan].name }
-  })
+  limit.map_in_rounds(
+    sittings,
+    sitting => sitting.chance(exam) else fail TooCostly { plan: exam.plans[sitting.plan].name },
+    round_size: sittings.size,
+  )
 }
 
 // The chances that have been worked out so far, and about how much memory they take.

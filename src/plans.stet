@@ -1,5 +1,4 @@
 // Compares exam plans by how their worst-placed groups fare.
-import parallel
 import ./exam { Exam, Group, Plan, Question }
 import ./fraction { Fraction }
 import ./limit
@@ -92,15 +91,5 @@ pub fn pass_chances(exam: Exam, plan: Plan) -> List<Fraction> {
     every at, group in exam.groups { result[at] == pass_chance(exam.bank, plan, group) }
   }
 
-  var chances = List<Fraction>()
-  while chances.size < exam.groups.size {
-    invariant every at, chance in chances {
-      chance == pass_chance(exam.bank, plan, exam.groups[at])
-    }
-
-    round = limit.next_round(exam.groups, done: chances.size)
-    chances += parallel.map(round, group => pass_chance(exam.bank, plan, group))
-  }
-
-  chances
+  limit.map_in_rounds(exam.groups, group => pass_chance(exam.bank, plan, group))
 }

@@ -1,5 +1,4 @@
 // Puts the results into words and tables.
-import parallel
 import unicode
 import ./courses
 import ./exam { Exam, Group, Hours, Plan, Question }
@@ -88,15 +87,6 @@ const luck_legend = """
   Draw's share: how much of the score's variance comes from which paper is drawn.
   """
 
-fn for_each_group<T: Owned, E>(exam: Exam, work: pure fn(Group) -> T fails E) -> List<T> fails E {
-  var results = List<T>()
-  while results.size < exam.groups.size {
-    results.append(parallel.map(limit.next_round(exam.groups, done: results.size), work))
-  }
-
-  results
-}
-
 fn luck_row(exam: Exam, plan: Plan, group: Group, numbers: Numbers) -> List<Text> {
   extremes = summarize_plan<Extremes>(exam.bank, plan, group)
   chances = [
@@ -110,7 +100,7 @@ fn luck_row(exam: Exam, plan: Plan, group: Group, numbers: Numbers) -> List<Text
 }
 
 fn luck_table(exam: Exam, plan: Plan, numbers: Numbers) -> Text {
-  var rows = for_each_group(exam, group => luck_row(exam, plan, group, numbers))
+  var rows = limit.map_in_rounds(exam.groups, group => luck_row(exam, plan, group, numbers))
   rows.insert(0, [
     "Group", "Unluckiest", "Overall", "Luckiest", "Too little taught", "Draw's share",
   ])
@@ -293,7 +283,7 @@ pub fn write(
   spec last = parts.size - 1
   if course is some(advice) { parts.push(advice) }
   if shows_scores {
-    parts += for_each_group(exam, group => score_table(exam, plan, group, numbers))
+    parts += limit.map_in_rounds(exam.groups, group => score_table(exam, plan, group, numbers))
   }
 
   prove parts[last] == lesson_advice(exam, plan, numbers)
