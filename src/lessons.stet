@@ -1,20 +1,15 @@
 // Finds the catch-up lesson that helps most. A lesson is one topic, taught to all who missed it and
 // have its needs.
-import ./exam { Exam, Group, Plan }
+import ./exam { Exam, Plan }
 import ./fraction { Fraction }
-import ./limit { TooCostly }
-import ./plans { Outlook }
+import ./limit
+import ./plans { Outlook, is_pass_chance }
 
 pub data Lesson { topic: Text, after: Outlook }
 
 // How a class fares under one plan now, and after each lesson that it could be given.
 pub type CatchUp { pub readonly before: Outlook, pub readonly lessons: List<Lesson> }
   claim every lesson in @lessons { lesson.after.chances.size == @before.chances.size }
-
-// This is none where `pass_chance` fails, so that claims needn't show that it succeeds.
-pub fn chance_for(exam: Exam, plan: Plan, group: Group) -> Fraction? {
-  plans.pass_chance(exam.bank, plan, group) catch TooCostly(_) { none }
-}
 
 fn try_lesson(exam: Exam, plan: Plan, before: Outlook, topic: Str) -> Lesson {
   require before.chances.size == exam.groups.size
@@ -25,9 +20,9 @@ fn try_lesson(exam: Exam, plan: Plan, before: Outlook, topic: Str) -> Lesson {
 
   claim if succeeds {
     every at, group in exam.groups {
-      if before.chances[at] == chance_for(exam, plan, group) {
-        result.after.chances[at]
-          == chance_for(exam, plan, group.after_lesson(topic, exam.needs_of(topic)))
+      if is_pass_chance(before.chances[at], exam.bank, plan, group) {
+        after = group.after_lesson(topic, exam.needs_of(topic))
+        is_pass_chance(result.after.chances[at], exam.bank, plan, after)
       }
     }
   }
@@ -36,7 +31,7 @@ fn try_lesson(exam: Exam, plan: Plan, before: Outlook, topic: Str) -> Lesson {
   chances = List.filled_by(exam.groups.size, at => {
     group = exam.groups[at]
     if not group.gains_from_lesson(topic, needs) { return copy before.chances[at] }
-    chance_for(exam, plan, group.after_lesson(topic, needs)) else fail TooCostly { plan: plan.name }
+    plans.pass_chance(exam.bank, plan, group.after_lesson(topic, needs))
   })
 
   Lesson { topic, after: Outlook(exam.groups, chances) }
@@ -55,8 +50,8 @@ pub fn CatchUp.new(exam: Exam, plan: Plan) -> CatchUp {
   claim if succeeds {
     every lesson in result.lessons {
       lesson.after.chances.size == exam.groups.size and every at, group in exam.groups {
-        lesson.after.chances[at]
-          == chance_for(exam, plan, group.after_lesson(lesson.topic, exam.needs_of(lesson.topic)))
+        after = group.after_lesson(lesson.topic, exam.needs_of(lesson.topic))
+        is_pass_chance(lesson.after.chances[at], exam.bank, plan, after)
       }
     }
   }

@@ -1,4 +1,4 @@
-import ./exam { Hundredths }
+import ./exam { Group, Hundredths }
 import ./exam_file
 import ./fraction { Fraction }
 import ./model

@@ -4,36 +4,39 @@
 // topics is worked out once and kept.
 import parallel
 import ./courses { Course, gains, is_course_of, teaching_order }
-import ./exam { Exam, Hours }
+import ./exam { Exam, Group, Hours }
 import ./fraction { Fraction }
-import ./lessons { chance_for }
-import ./limit { TooCostly, list_bytes, nat_bytes }
-import ./plans { Outlook }
+import ./limit { list_bytes, nat_bytes }
+import ./plans { Outlook, is_pass_chance }
 
 // `plan` is a position in the exam's plans.
 pub data Pairing { course: Course, hours: Int, plan: Int, after: Outlook }
 
-// What the plan gives a group, with the topics that it gains written into its covered list. Claims
-// compare the search with this, which uses no cache.
-fn chance_after(exam: Exam, plan: Int, course: Course, at: Int) -> Fraction? {
+// The group at `at`, with the topics that it gains written into its covered list. Claims compare
+// the search with this group's own pass chance, which uses no cache.
+fn group_after(exam: Exam, course: Course, at: Int) -> Group {
   group = exam.groups[at]
-  chance_for(
-    exam,
-    exam.plans[plan],
-    group.with_covered(gains(exam, group, teaching_order(exam, course))),
-  )
+  group.with_covered(gains(exam, group, teaching_order(exam, course)))
+}
+
+spec fn is_chance_after(chance: Fraction, exam: Exam, plan: Int, course: Course, at: Int) -> Bool {
+  0 <= plan < exam.plans.size
+    and group_after(exam, course, at) returns _
+    and is_pass_chance(chance, exam.bank, exam.plans[plan], group_after(exam, course, at))
 }
 
 spec fn is_outlook_after(exam: Exam, plan: Int, course: Course, after: Outlook) -> Bool {
   after.chances.size == exam.groups.size
     and after.counts_pupils_of(exam.groups)
-    and every at, chance in after.chances { chance == chance_after(exam, plan, course, at) }
+    and every at, chance in after.chances { is_chance_after(chance, exam, plan, course, at) }
 }
 
 // True if some group does no better after that course, under that plan, than `worst`.
 spec fn is_no_fairer(exam: Exam, plan: Int, course: Course, worst: Fraction) -> Bool {
   any at in 0..exam.groups.size {
-    chance_after(exam, plan, course, at) is some(chance) and chance.is_at_most(worst)
+    any chance: Fraction {
+      is_chance_after(chance, exam, plan, course, at) and chance.is_at_most(worst)
+    }
   }
 }
 
@@ -80,7 +83,9 @@ data Sitting { plan: Int, group: Int, gained: List<Text> }
 fn sittings_after(exam: Exam, plan: Int, course: Course) -> List<Sitting> {
   claim result.size == exam.groups.size
   claim every at, sitting in result {
-    if sitting.chance(exam) is some(chance) { chance == chance_after(exam, plan, course, at) }
+    every chance: Fraction {
+      if sitting.has_chance(chance, exam) { is_chance_after(chance, exam, plan, course, at) }
+    }
   }
 
   order = teaching_order(exam, course)
@@ -89,28 +94,34 @@ fn sittings_after(exam: Exam, plan: Int, course: Course) -> List<Sitting> {
   })
 }
 
-fn Sitting.chance(self, exam: Exam) -> Fraction? {
-  chance_for(exam, exam.plans[@plan], exam.groups[@group].with_covered(@gained))
+fn Sitting.pupils(self, exam: Exam) -> Group { exam.groups[@group].with_covered(@gained) }
+
+spec fn Sitting.has_chance(self, chance: Fraction, exam: Exam) -> Bool {
+  0 <= @plan < exam.plans.size
+    and @pupils(exam) returns _
+    and is_pass_chance(chance, exam.bank, exam.plans[@plan], @pupils(exam))
+}
+
+fn Sitting.chance(self, exam: Exam) -> Fraction {
+  claim if succeeds { @has_chance(result, exam) }
+
+  plans.pass_chance(exam.bank, exam.plans[@plan], @pupils(exam))
 }
 
 fn work_out(exam: Exam, sittings: [Sitting]) -> List<Fraction> {
   claim if succeeds { result.size == sittings.size }
   claim if succeeds {
-    every at, sitting in sittings { result[at] == sitting.chance(exam) }
+    every at, sitting in sittings { sitting.has_chance(result[at], exam) }
   }
 
-  limit.map_in_rounds(
-    sittings,
-    sitting => sitting.chance(exam) else fail TooCostly { plan: exam.plans[sitting.plan].name },
-    round_size: sittings.size,
-  )
+  limit.map_in_rounds(sittings, sitting => sitting.chance(exam), round_size: sittings.size)
 }
 
 // The chances that have been worked out so far, and about how much memory they take.
 data Cache { chances: Map<Sitting, Fraction> = Map(), bytes: Int = 0 }
 
 spec fn Cache.is_right_for(self, exam: Exam) -> Bool {
-  every sitting, chance in @chances { chance == sitting.chance(exam) }
+  every sitting, chance in @chances { sitting.has_chance(chance, exam) }
 }
 
 fn entry_bytes(sitting: Sitting, chance: Fraction) -> Int {

@@ -48,5 +48,5 @@ test "a cache that has grown too large starts again, and still has the chances t
   cache.bytes = limit.max_bytes + 1
   cache.fill(small, [[sittings[1]], [sittings[2]]])
   expect cache.chances.keys() == sittings[1..]
-  expect cache.chances.all((sitting, chance) => sitting.chance(small) == chance)
+  for sitting, chance in cache.chances { expect sitting.chance(small) == chance }
 }

@@ -16,6 +16,12 @@ pub fn pass_chance(bank: [Question], plan: Plan, group: Group) -> Fraction {
   papers.summarize_plan<Scores>(bank, plan, group).chance_of_at_least(plan.pass_mark)
 }
 
+// True if `pass_chance` gives this, and so doesn't find the plan too costly.
+pub spec fn is_pass_chance(chance: Fraction, bank: [Question], plan: Plan, group: Group) -> Bool {
+  pass_chance(bank, plan, group) returns _
+    and if pass_chance(bank, plan, group) returns found { found == chance }
+}
+
 // How a class fares under one plan.
 pub type Outlook {
   pub readonly chances: List<Fraction>,  // Each group's chance of passing.
