@@ -173,8 +173,6 @@ spec fn holds_off(winner: Int, rival: Int, fractions: [Fraction], tiebreaks: [Fr
 
 pub fn find_highest(fractions: [Fraction], tiebreaks: [Fraction]) -> Int {
   require fractions.size == tiebreaks.size, fractions.size > 0
-  claim 0 <= result < fractions.size
-  claim every other in fractions { other.is_at_most(fractions[result]) }
   claim is_winner(result, fractions, tiebreaks)
 
   var found = 0

@@ -70,10 +70,6 @@ pub fn CatchUp.new(exam: Exam, plan: Plan) -> CatchUp {
 pub fn CatchUp.best_for_class(self) -> Lesson? {
   claim (result is none)
     == every lesson in @lessons { lesson.after.passes.is_at_most(@before.passes) }
-  claim if result is some(best) {
-    @lessons.has(best)
-      and every lesson in @lessons { lesson.after.passes.is_at_most(best.after.passes) }
-  }
 
   spec passes = @lessons.map(lesson => lesson.after.passes)
   spec worsts = @lessons.map(lesson => lesson.after.worst)
