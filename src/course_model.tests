@@ -70,7 +70,9 @@ fn trial(exam: Exam, course: [Text], plan: Int) -> Trial {
   }
 }
 
-// The ticket's five rules, in turn. The higher of two trials' merits wins.
+// The higher of two trials' merits wins. They go by the worst-placed group's chance, then expected
+// passes, then fewer hours, then the first topic on which the courses differ, then the earlier
+// plan.
 fn merit(exam: Exam, ours: Trial, theirs: Trial) -> List<Int> {
   differing = exam.topics.first_where(topic => ours.course.has(topic) != theirs.course.has(topic))
   has_it = differing is some(topic) and ours.course.has(topic)

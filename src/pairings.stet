@@ -52,6 +52,7 @@ spec fn Pairing.is_sound(self, exam: Exam, chosen_plan: Int?, hours: Int) -> Boo
     and is_outlook_after(exam, @plan, @course, @after)
 }
 
+// True if none of the listed courses, under that plan, is fairer than `best`.
 spec fn holds_off(best: Pairing?, exam: Exam, plan: Int, listed: [Course]) -> Bool {
   every course in listed {
     best is some(held) and is_no_fairer(exam, plan, course, held.after.worst)
@@ -218,7 +219,8 @@ fn keep_better(edit best: Pairing?, take rival: Pairing) {
   best = rival
 }
 
-// The same, under every plan that's compared, for the courses of less than `end` hours.
+// True if no course of less than `end` hours, under any plan that's compared, is fairer than
+// `best`.
 spec fn holds_off_all(
   best: Pairing?,
   exam: Exam,

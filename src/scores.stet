@@ -63,7 +63,8 @@ pub Scores is Summary {
   }
 }
 
-// No weight is longer than the total. The total itself and the map count as two more.
+// Reckons each score as a number that's as long as the total, which no weight exceeds, and allows
+// two more for the total and the rest of the record. Changing this changes which plans are refused.
 fn bytes_for(scores: Int, limbs: Size) -> Int { (scores + 2) * list_bytes(limbs) }
 
 fn Scores.highest(self) -> Int { @weights.scores.last() else panic("some score can occur") }
