@@ -1,4 +1,6 @@
 // What it means to count papers without repeats. Only claims use this, so it's never run.
+import ./exam { Question, Section }
+
 part proofs/counting
 
 // How many ways there are to pick `count` different items. The last is either left or picked.
@@ -54,6 +56,25 @@ pub spec fn without(id: Int, demands: [Demand]) -> [Demand] {
     ..demand,
     candidates: range_list(0, demand.candidates.size).map(at => at != id and demand.accepts(at)),
   })
+}
+
+spec fn demand_of(bank: [Question], section: Section) -> Demand {
+  Demand { wanted: section.draw, candidates: bank.map(question => section.suits(question)) }
+}
+
+pub spec fn demands_of(bank: [Question], sections: [Section]) -> [Demand] {
+  sections.map(section => demand_of(bank, section))
+}
+
+// How many ways there are to fill the sections from the bank, using no question twice.
+pub spec fn papers_without_repeats(bank: [Question], sections: [Section]) -> Int {
+  ways(bank.size, demands_of(bank, sections))
+}
+
+pub spec fn answers_in(sections: [Section]) -> Int {
+  claim result >= 0
+
+  sections.sum(section => section.answer)
 }
 
 // A check on `ways`. If papers could repeat a question, they could be larger than the

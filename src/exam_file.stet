@@ -1,9 +1,10 @@
 // Reads an exam from the file that a teacher writes, and refuses anything that looks like a slip.
 import graph
+import ./counting { papers_without_repeats }
 import ./entries { Entry, Field, Fields, Keyword, Line, Mistake, entries_of, name_key }
 import ./exam { Exam, Group, LessonLine, Percent, Plan, Question, Rates, Section, usual_hours }
 import ./limit { OverLimit, TooCostly }
-import ./papers { papers_without_repeats }
+import ./papers
 import ./scores { certainty }
 import ./tally { Tally }
 

@@ -3,7 +3,7 @@ import big { Nat }
 import ./exam { Group, Percent, Plan, Question, Rates }
 import ./fraction { Fraction, nat }
 import ./limit { nat_bytes }
-import ./papers { Extent, PaperCount, Summary }
+import ./summary { Extent, PaperCount, Summary }
 import ./plans
 import ./scores { Scores, certainty }
 

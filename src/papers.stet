@@ -8,90 +8,13 @@
 // `summarize` claims to count just the papers that repeat no question. Its proof is in the parts
 // below in proofs/, which are best read in the order that they're listed.
 import big { Nat }
-import ./counting { Demand, binomial, ways }
+import ./counting { Demand, answers_in, binomial, demands_of, papers_without_repeats, ways }
 import ./exam { Group, Percent, Plan, Question, Section }
 import ./fraction { nat, quotient }
 import ./limit { OverLimit, TooCostly, list_bytes }
+import ./summary { Extent, Summary }
 
 part choices, piles, proofs/batches, proofs/drafts, proofs/steps, proofs/choices
-
-pub type PaperCount = Nat where not it.is_zero()
-
-// What a summary stands for: some papers, on each of which as many questions are answered.
-pub spec data Extent { papers: Int, answers: Int } where papers > 0, answers >= 0
-
-pub spec fn Extent.followed_by(self, other: Extent) -> Extent {
-  Extent { papers: @papers * other.papers, answers: @answers + other.answers }
-}
-
-pub spec fn Extent.merged(self, other: Extent, times: Nat) -> Extent {
-  Extent { ..self, papers: @papers + other.papers * times.value() }
-}
-
-// Something that's known about a set of equally likely papers, such as the score distribution.
-pub trait Summary {
-  spec extent(self) -> Extent
-
-  // Some papers on which nothing is answered.
-  blank(count: PaperCount) -> Self
-    claim result.extent() == Extent { papers: count.value(), answers: 0 }
-
-  // One paper with one answer.
-  of_answer(marks: Int, rate: Percent) -> Self
-    claim result.extent() == Extent { papers: 1, answers: 1 }
-
-  // Each of these papers joined to each of the others.
-  followed_by(self, other: Self) -> Self
-    claim result.extent() == @extent().followed_by(other.extent())
-
-  // Takes in other papers, each of them `times` over.
-  merge(edit self, other: Self, times: PaperCount)
-    proved require @extent().answers == other.extent().answers
-    claim @extent() == (old self).extent().merged(other.extent(), times)
-
-  // About how much memory it takes, and the most that `followed_by` would.
-  bytes(self) -> Int
-  bytes_followed_by(self, other: Self) -> Int
-}
-
-spec fn demand_of(bank: [Question], section: Section) -> Demand {
-  Demand { wanted: section.draw, candidates: bank.map(question => section.suits(question)) }
-}
-
-spec fn demands_of(bank: [Question], sections: [Section]) -> [Demand] {
-  sections.map(section => demand_of(bank, section))
-}
-
-// How many ways there are to fill the sections from the bank, using no question twice.
-pub spec fn papers_without_repeats(bank: [Question], sections: [Section]) -> Int {
-  ways(bank.size, demands_of(bank, sections))
-}
-
-// How many of those papers have the question at `id` in the bank.
-spec fn papers_with(id: Int, bank: [Question], sections: [Section]) -> Int {
-  papers_without_repeats(bank, sections)
-    - ways(bank.size, counting.without(id, demands_of(bank, sections)))
-}
-
-pub fn left_out(bank: [Question], sections: [Section]) -> List<Question> {
-  // It lists just the questions that no paper can contain.
-  claim every question in result { bank.has(question) }
-  claim every id, question in bank {
-    if papers_without_repeats(bank, sections) > 0 {
-      result.has(question) == (papers_with(id, bank, sections) == 0)
-    }
-  } by {
-    counting.a_wanted_question_is_on_some_paper(bank.size, demands_of(bank, sections), id)
-  }
-
-  bank.filter(question => not sections.any(section => section.can_draw(question)))
-}
-
-pub spec fn answers_in(sections: [Section]) -> Int {
-  claim result >= 0
-
-  sections.sum(section => section.answer)
-}
 
 // `sections` lists the sections that have yet to draw from these questions, in order.
 data Kind { rate: Percent, sections: List<Int> }

@@ -1,4 +1,5 @@
 // Compares exam plans by how their worst-placed groups fare.
+import ./counting
 import ./exam { Exam, Group, Plan, Question }
 import ./fraction { Fraction }
 import ./limit
@@ -9,8 +10,8 @@ pub fn pass_chance(bank: [Question], plan: Plan, group: Group) -> Fraction {
   // It's out of the papers that repeat no question, times the outcomes of each one's answers.
   claim if succeeds {
     result.denominator.value()
-      == papers.papers_without_repeats(bank, plan.sections)
-        * certainty.power(papers.answers_in(plan.sections))
+      == counting.papers_without_repeats(bank, plan.sections)
+        * certainty.power(counting.answers_in(plan.sections))
   }
 
   papers.summarize_plan<Scores>(bank, plan, group).chance_of_at_least(plan.pass_mark)

@@ -3,6 +3,7 @@ import unicode
 import ./courses
 import ./exam { Exam, Group, Hours, Plan, Question }
 import ./fraction { Fraction }
+import ./left_out
 import ./lessons { CatchUp, Lesson }
 import ./limit
 import ./luck { Extremes, Moments }
@@ -47,7 +48,7 @@ fn plan_table(exam: Exam, comparison: Comparison, numbers: Numbers) -> Text {
 
 fn left_out_lines(bank: [Question], plan: Plan) -> Text {
   var lines = ""
-  for _, alike in papers.left_out(bank, plan.sections)
+  for _, alike in left_out.questions(bank, plan.sections)
       .group_by(question => (question.marks, copy question.pool)) {
     pool = if alike[0].pool_as_typed is some(name) { "pool {name}" } else { "no pool" }
     names = alike.map(question => question.name).join(", ")
@@ -273,8 +274,8 @@ pub fn write(
   comparison = plans.compare(exam)
   plan = exam.plans[chosen_plan else comparison.recommended]
   var parts: List<Text> = [plan_table(exam, comparison, numbers)]
-  left_out = exam.plans.map(each => left_out_lines(exam.bank, each)).join("")
-  if left_out != "" { parts.push(left_out) }
+  unused = exam.plans.map(each => left_out_lines(exam.bank, each)).join("")
+  if unused != "" { parts.push(unused) }
   parts += [
     recommendation(exam, comparison, numbers),
     luck_table(exam, plan, numbers),

@@ -3,7 +3,7 @@ import big { Nat }
 import ./exam { Percent }
 import ./fraction { Fraction, nat }
 import ./limit { list_bytes }
-import ./papers { Extent, PaperCount, Summary }
+import ./summary { Extent, PaperCount, Summary }
 import ./weights { Weights }
 
 // A success rate of 100%, in a Percent's units.

@@ -3,7 +3,7 @@ import big { Nat }
 import ./exam { Percent }
 import ./fraction { nat }
 import ./limit { nat_bytes }
-import ./papers { Extent, PaperCount, Summary }
+import ./summary { Extent, PaperCount, Summary }
 
 pub type Tally { count: Nat, stands_for: ProofOnly<Extent> }
   claim @count.value() == @stands_for.papers
