@@ -8,6 +8,7 @@
 // `summarize` claims to count just the papers that repeat no question. Its proof is in the parts
 // below in proofs/, which are best read in the order that they're listed.
 import big { Nat }
+import ./clusters { papers_from_clusters }
 import ./counting { Demand, answers_in, binomial, demands_of, papers_without_repeats, ways }
 import ./exam { Group, Percent, Plan, Question, Section }
 import ./fraction { nat, quotient }
@@ -702,74 +703,6 @@ fn summarize_cluster<S: Summary + Copy + Owned>(
   found
 }
 
-spec fn is_open_to(question: Question, sections: [Section]) -> Bool {
-  any section in sections { section.suits(question) }
-}
-
-spec fn are_apart(bank: [Question], these: [Section], those: [Section]) -> Bool {
-  every question in bank {
-    not (is_open_to(question, these) and is_open_to(question, those))
-  }
-}
-
-// True if each section is in one cluster, and no question is open to two clusters.
-spec fn are_clusters_of(bank: [Question], found: [List<Section>], sections: [Section]) -> Bool {
-  is_permutation(found.flat_map(cluster => cluster), sections) and every later in 0..found.size {
-    every earlier in 0..later { are_apart(bank, found[earlier], found[later]) }
-  }
-}
-
-// Adds a section, which joins up all the clusters that it shares a question with.
-fn with_section(bank: [Question], found: [List<Section>], section: Section) -> List<List<Section>> {
-  spec placed = found.flat_map(cluster => cluster)
-  proved require are_clusters_of(bank, found, placed)
-  claim are_clusters_of(bank, result, placed + [section])
-
-  own = bank.filter(question => section.can_draw(question))
-  var joined = List<Section>(), apart = List<List<Section>>()
-  for at, cluster in found {
-    invariant is_permutation(
-      apart.flat_map(each => each) + joined,
-      found[..at].flat_map(each => each),
-    )
-    invariant every later in 0..apart.size {
-      every earlier in 0..later { are_apart(bank, apart[earlier], apart[later]) }
-    }
-
-    invariant every other in apart {
-      are_apart(bank, other, joined) and are_apart(bank, other, [section])
-    }
-
-    invariant every later in at..found.size {
-      are_apart(bank, joined, found[later])
-        and every other in apart { are_apart(bank, other, found[later]) }
-    }
-
-    is_shared = cluster.any(other => own.any(question => other.can_draw(question)))
-    prove is_shared or are_apart(bank, cluster, [section])
-    if is_shared { joined += cluster } else { apart.push(cluster) }
-  }
-
-  joined.push(section)
-  apart + [joined]
-}
-
-// Splits the sections into clusters that share no question, and so are drawn independently. Within
-// one, the widest sections come last, by when it no longer matters which pool a question was in.
-fn clusters(bank: [Question], sections: [Section]) -> List<List<Section>> {
-  claim are_clusters_of(bank, result, sections)
-
-  var found = List<List<Section>>()
-  by_width = sections.sorted_by(each => bank.count(question => each.can_draw(question)))
-  for at, section in by_width {
-    invariant are_clusters_of(bank, found, by_width[..at])
-
-    found = with_section(bank, found, section)
-  }
-
-  found
-}
-
 // Returns none if the bank can't fill the sections without repeating a question, and fails with
 // OverLimit if finding out would take too much memory.
 pub fn summarize<S: Summary + Copy + Owned>(
@@ -786,21 +719,21 @@ pub fn summarize<S: Summary + Copy + Owned>(
     if result is some(papers) { papers.extent().answers == answers_in(sections) }
   }
 
-  found = clusters(bank, sections)
-  proof clusters_give_every_paper(bank, found, sections)
+  found = clusters.split(bank, sections)
+  proof clusters.clusters_give_every_paper(bank, found, sections)
   var whole = S.blank(nat(1))
   for at, cluster in found {
     invariant whole.extent().papers == papers_from_clusters(bank, found[..at])
     invariant whole.extent().answers == answers_in(found[..at].flat_map(each => each))
 
-    proof one_more_cluster(bank, found, sections, at)
+    proof clusters.one_more_cluster(bank, found, sections, at)
     (route, spare) = routes(bank, cluster, group)
     drawn = summarize_cluster<S>(bank, cluster, group, route) catch OverLimit(over) {
       summarize_cluster<S>(bank, cluster, group, spare else fail over)
     }
 
     summary = drawn else {
-      proof an_unfilled_cluster_leaves_no_paper(bank, found, sections, at + 1)
+      proof clusters.an_unfilled_cluster_leaves_no_paper(bank, found, sections, at + 1)
       return none
     }
 
