@@ -56,3 +56,77 @@ fn Pile.settled<S: Summary + Copy + Owned>(take self, answers: [S]) -> S {
   if @owed == 0 { return take @papers }
   @papers.followed_by(answers[@owed])
 }
+
+// Puts some papers, with each of the `ways` to pick from a batch and `answered` of the picks
+// answered, with any others that have made the same progress. It counts the bytes held.
+fn gather<S: Summary + Copy + Owned>(
+  edit partial: Map<Progress, Pile<S>>,
+  edit bytes: Int,
+  take progress: Progress,
+  papers: S,
+  picks: Picks,
+  answers: [S],
+  turn: ProofOnly<Turn>,
+) {
+  spec added = papers.extent().followed_by(picks.extent())
+  proved require turn.admits(progress, added), are_runs(answers)
+  proved require every other, pile in partial { turn.admits(other, pile.extent()) }
+  claim if succeeds {
+    every other, pile in partial { turn.admits(other, pile.extent()) }
+  }
+
+  claim if succeeds {
+    turn.piled_ahead(partial.entry_list())
+      == turn.piled_ahead((old partial).entry_list()) + added.papers * turn.kept(progress)
+  }
+
+  if edit partial.get(progress) is some(pile) {
+    spec had = pile.extent().papers
+    bytes -= pile.papers.bytes()
+    pile.add(papers, picks, answers)
+    bytes += pile.papers.bytes()
+    prove pile.extent().papers * turn.kept(progress)
+      == had * turn.kept(progress) + added.papers * turn.kept(progress)
+  } else {
+    pile = pile_of(papers, picks)
+    bytes += progress.bytes() + pile.papers.bytes()
+    partial[progress] = pile
+  }
+
+  limit.check(bytes)
+}
+
+// Follows each pile by the answers that it still owes.
+fn settle<S: Summary + Copy + Owned>(
+  take piles: Map<Progress, Pile<S>>,
+  held: Int,
+  answers: [S],
+  turn: ProofOnly<Turn>,
+) -> Map<Progress, S> {
+  proved require are_runs(answers)
+  proved require every progress, pile in piles { turn.admits(progress, pile.extent()) }
+  claim if succeeds {
+    every progress, summary in result { turn.admits(progress, summary.extent()) }
+  }
+
+  claim if succeeds {
+    turn.papers_ahead(result.entry_list()) == turn.piled_ahead((old piles).entry_list())
+  }
+
+  var settled = Map<Progress, S>(), bytes = held
+  settled.reserve(piles.size)
+  spec entries = piles.entry_list()
+  waiting = piles.into_list()
+  for done, (progress, pile) in take waiting {
+    invariant turn.papers_ahead(settled.entry_list()) == turn.piled_ahead(entries[..done])
+    invariant every later in done..entries.size { not settled.has(entries[later].key) }
+
+    bytes -= pile.papers.bytes()
+    summary = pile.settled(answers)
+    bytes += summary.bytes()
+    limit.check(bytes)
+    settled[progress] = summary
+  }
+
+  settled
+}
