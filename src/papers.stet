@@ -23,25 +23,22 @@ part proofs/batches, proofs/drafts, proofs/steps, proofs/choices
 
 fn summarize_cluster<S: Summary + Copy + Owned>(
   bank: [Question],
-  cluster: [Section],
+  take route: Route,
   group: Group,
-  route: Route,
 ) -> S? {
+  proved require route.is_right(bank, group)
   claim if succeeds {
-    (result?.extent().papers else 0) == papers_without_repeats(bank, cluster)
+    (result?.extent().papers else 0) == papers_without_repeats(bank, (old route).sections)
   }
 
   claim if succeeds {
-    if result is some(papers) { papers.extent().answers == answers_in(cluster) }
+    if result is some(papers) { papers.extent().answers == answers_in((old route).sections) }
   }
 
-  is_by_pool = route is :widest_first_by_pool
-  sections: List<Section> = if is_by_pool { cluster.reversed() } else { copy cluster }
-  proof order_changes_no_count(bank, sections, cluster)
-  schedule = make_schedule(bank, sections, group, prefers_pools: is_by_pool)
-  if schedule.order is :by_cutoff(section) { return draw_by_cutoff<S>(schedule, sections, section) }
+  schedule = make_schedule(bank, route, group)
+  if schedule.order is :by_cutoff(section) { return draw_by_cutoff<S>(schedule, section) }
   var found: S? = none
-  draw_papers(edit found, schedule, sections, none)
+  draw_papers(edit found, schedule, none)
   found
 }
 
@@ -70,8 +67,8 @@ pub fn summarize<S: Summary + Copy + Owned>(
 
     proof clusters.one_more_cluster(bank, found, sections, at)
     (route, spare) = routes(bank, cluster, group)
-    drawn = summarize_cluster<S>(bank, cluster, group, route) catch OverLimit(over) {
-      summarize_cluster<S>(bank, cluster, group, spare else fail over)
+    drawn = summarize_cluster<S>(bank, route, group) catch OverLimit(over) {
+      summarize_cluster<S>(bank, spare else fail over, group)
     }
 
     summary = drawn else {

@@ -261,14 +261,19 @@ test "either route matches the second model, even where it isn't the quicker" {
   medium = walk_model.medium_exam(each(0..60))
   (sections, group) = (medium.plans[0].sections, medium.groups[0])
   expected = walk_model.score_weights(medium.bank, sections, group)
-  for route in Route.all {
-    expect_weights(summarize_cluster<Scores>(medium.bank, sections, group, route), expected)
+  turned = sections.reversed()
+  for route in [
+    cheapest_route(medium.bank, sections, group),
+    route_by_pool(medium.bank, turned, group) else cheapest_route(medium.bank, turned, group),
+  ] {
+    expect_weights(summarize_cluster<Scores>(medium.bank, route, group), expected)
   }
 }
 
 fn by_cutoff<S: Summary + Copy + Owned>(bank: [Question], sections: [Section]) -> S? {
-  expect make_schedule(bank, sections, anyone).order is :by_cutoff(_)
-  summarize_cluster<S>(bank, sections.reversed(), anyone, :widest_first_by_pool)
+  route = cheapest_route(bank, sections, anyone)
+  expect route.cost.order is :by_cutoff(_)
+  summarize_cluster<S>(bank, route, anyone)
 }
 
 // Six pools of two to four questions at a dozen rates, and perhaps some questions in no pool. The
@@ -302,14 +307,14 @@ test "drawing by cutoff matches the second model" {
 
 test "the luck of the draw is the same by cutoff as when every section meets its rates in order" {
   (bank, sections) = crowded_exam(each(0..25))
-  widest_last = sections.reversed()
-  expect make_schedule(bank, widest_last, anyone).order is not :by_cutoff(_)
+  widest_last = cheapest_route(bank, sections.reversed(), anyone)
+  expect widest_last.cost.order is not :by_cutoff(_)
 
-  moments = summarize_cluster<Moments>(bank, widest_last, anyone, :widest_last)
+  moments = summarize_cluster<Moments>(bank, widest_last, anyone)
   expect by_cutoff<Moments>(bank, sections).map(it => it.share_of_draw())
     == moments.map(it => it.share_of_draw())
 
-  expected = summarize_cluster<Extremes>(bank, widest_last, anyone, :widest_last) else return
+  expected = summarize_cluster<Extremes>(bank, widest_last, anyone) else return
   found = by_cutoff<Extremes>(bank, sections) else panic("there are papers")
   for mark in 0..=sections.sum(section => section.answer) {
     expect found.lowest_chance(mark) == expected.lowest_chance(mark)

@@ -56,20 +56,16 @@ fn Schedule.lowest_rate(self, section: Int, floor: Int) -> Percent? {
     .min()
 }
 
-fn draw_by_cutoff<S: Summary + Copy + Owned>(
-  schedule: Schedule,
-  sections: [Section],
-  section: Int,
-) -> S? {
+fn draw_by_cutoff<S: Summary + Copy + Owned>(schedule: Schedule, section: Int) -> S? {
   spec start = schedule.turn(0)
   spec empty = schedule.empty_draft()
-  proved require schedule.agenda.sections == sections, start.can_have(empty)
+  proved require start.can_have(empty)
   proved require schedule.order == :by_cutoff(section)
   claim if succeeds {
-    papers_in(result) == start.completions(empty) and answers_all(result, sections)
+    papers_in(result) == start.completions(empty) and answers_all(result, schedule.sections)
   }
 
-  spec all = Quota { section, floor: 0, needed: sections[section].answer }
+  spec all = Quota { section, floor: 0, needed: schedule.sections[section].answer }
   proof some_completions_fill(start, empty, all)
   var found: S? = none, floor = 0
   while schedule.lowest_rate(section, floor) is some(cutoff) {
@@ -83,7 +79,7 @@ fn draw_by_cutoff<S: Summary + Copy + Owned>(
       Quota { ..all, floor },
       Quota { ..all, floor: cutoff.units },
     )
-    draw_papers(edit found, schedule, sections, Choice { section, cutoff })
+    draw_papers(edit found, schedule, Choice { section, cutoff })
     floor = cutoff.units + 1
   }
 

@@ -84,12 +84,7 @@ spec fn answers_all<S: Summary>(found: S?, sections: [Section]) -> Bool {
 }
 
 // Adds the papers that `choice` keeps to those that have been found, or all papers if it's none.
-fn draw_papers<S: Summary + Copy + Owned>(
-  edit found: S?,
-  schedule: Schedule,
-  sections: [Section],
-  choice: Choice?,
-) {
+fn draw_papers<S: Summary + Copy + Owned>(edit found: S?, schedule: Schedule, choice: Choice?) {
   spec start = schedule.turn(0)
   spec wanted = if choice is some(it) {
     start.kept_by(schedule.empty_draft(), it)
@@ -97,15 +92,15 @@ fn draw_papers<S: Summary + Copy + Owned>(
     start.completions(schedule.empty_draft())
   }
 
-  proved require schedule.agenda.sections == sections, start.can_have(schedule.empty_draft())
+  proved require start.can_have(schedule.empty_draft())
   proved require schedule.can_make(choice),
     (choice?.answered else 0) == 0,
-    answers_all(found, sections)
+    answers_all(found, schedule.sections)
   claim if succeeds {
-    papers_in(found) == papers_in(old found) + wanted and answers_all(found, sections)
+    papers_in(found) == papers_in(old found) + wanted and answers_all(found, schedule.sections)
   }
 
-  empty = Progress { drawn: List.filled(sections.size, 0), used: [], choice }
+  empty = Progress { drawn: List.filled(schedule.sections.size, 0), used: [], choice }
   prove schedule.draft(empty) == schedule.empty_draft()
   var partial = Map<Progress, S>()
   partial[empty] = S.blank(nat(1))
@@ -116,17 +111,17 @@ fn draw_papers<S: Summary + Copy + Owned>(
 
     invariant schedule.turn(position).papers_ahead(partial.entry_list()) == wanted
 
-    partial = draw_batch(partial, sections[batch.section], schedule, position)
+    partial = draw_batch(partial, schedule.sections[batch.section], schedule, position)
   }
 
   spec end = schedule.turn(schedule.batches.size)
   for progress, summary in partial {
     invariant papers_in(found) + end.papers_ahead(_rest.entry_list())
       == papers_in(old found) + wanted
-    invariant answers_all(found, sections)
+    invariant answers_all(found, schedule.sections)
 
     proof only_full_papers_count(end, progress)
-    if not progress.is_finished(sections) { continue }
+    if not progress.is_finished(schedule.sections) { continue }
     if edit found is some(others) {
       others.merge(summary, nat(1))
       limit.check(others.bytes())

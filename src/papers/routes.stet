@@ -23,6 +23,7 @@ spec fn Order.suits(self, kinds: [Kind], sections: [Section]) -> Bool {
   }
 }
 
+// `states` is an estimate.
 data Cost { order: Order, states: Nat }
 
 fn Cost.is_below(self, other: Cost) -> Bool { @states.compare(other.states) < 0 }
@@ -84,24 +85,56 @@ fn cost_by_pool(kinds: [Kind], sections: [Section]) -> Cost? {
   Cost { order: :by_cutoff(at), states }
 }
 
-// The numbers of states are estimates.
-fn cheapest_order(kinds: [Kind], sections: [Section]) -> Cost {
-  claim result.order.suits(kinds, sections)
+// The cheaper of the two orders that suit any sections.
+fn cost_by_section_or_rate(kinds: [Kind], sections: [Section]) -> Cost {
+  claim result.order is :by_section | :by_rate
 
   rates = count_rates(kinds)
   if rates == 0 { return Cost { order: :by_section, states: nat(1) } }
 
   drawn_early = sections[..sections.size - 1].sum(section => section.draw)
-  var best = Cost { order: :by_section, states: choose(drawn_early + rates - 1, rates - 1) }
+  by_section = Cost { order: :by_section, states: choose(drawn_early + rates - 1, rates - 1) }
   by_rate = Cost { order: :by_rate, states: fillings(sections) }
-  if by_rate.is_below(best) { best = by_rate }
+  if by_rate.is_below(by_section) { by_rate } else { by_section }
+}
 
+fn cheapest_order(kinds: [Kind], sections: [Section]) -> Cost {
+  claim result.order.suits(kinds, sections)
+
+  best = cost_by_section_or_rate(kinds, sections)
   by_pool = cost_by_pool(kinds, sections) else return best
   if by_pool.is_below(best) { by_pool } else { best }
 }
 
-// A cluster has its widest sections last, but they have to come first for it to be drawn by pool.
-type Route = widest_last | widest_first_by_pool
+// A way to draw a cluster: its sections in turn, the kinds that they meet, and an order for those.
+data Route { sections: List<Section>, sizes: Map<Kind, Int>, cost: Cost }
+
+spec fn Route.is_right(self, bank: [Question], group: Group) -> Bool {
+  are_kinds_of(@sizes.keys(), bank, @sections, group)
+    and @cost.order.suits(@sizes.keys(), @sections)
+    and every kind: Kind {
+      (@sizes.get(kind) else 0) == bank.count(question => kind.includes(question, @sections, group))
+    }
+}
+
+fn cheapest_route(bank: [Question], sections: [Section], group: Group) -> Route {
+  claim if succeeds { result.sections == sections and result.is_right(bank, group) }
+
+  sizes = count_kinds(bank, sections, group)
+  cost = cheapest_order(sizes.keys(), sections)
+  Route { sections, sizes, cost }
+}
+
+// This is none if more than one section has a choice across pools.
+fn route_by_pool(bank: [Question], sections: [Section], group: Group) -> Route? {
+  claim if succeeds {
+    if result is some(route) { route.sections == sections and route.is_right(bank, group) }
+  }
+
+  sizes = count_kinds(bank, sections, group)
+  cost = try cost_by_pool(sizes.keys(), sections)
+  Route { sections, sizes, cost }
+}
 
 // A section that meets few of the rates may be full before another has begun. Going by rate then
 // has far fewer states than its estimate.
@@ -110,25 +143,42 @@ fn all_meet_most_rates(kinds: [Kind]) -> Bool {
   kinds.group_by(kind => kind.sections[0]).all((_, own) => 3 * count_rates(own) > 2 * rates)
 }
 
-// The route that's likely to be quicker, and any other to try if that takes too much memory.
-fn routes(bank: [Question], cluster: [Section], group: Group) -> (Route, Route?) {
-  if cluster.size < 3 { return (:widest_last, none) }
-
-  usual = cheapest_order(count_kinds(bank, cluster, group).keys(), cluster)
-  widest_first = cluster.reversed()
-  kinds = count_kinds(bank, widest_first, group).keys()
-  by_pool = cost_by_pool(kinds, widest_first) else return (:widest_last, none)
-  has_fewest_states = by_pool == cheapest_order(kinds, widest_first) and by_pool.is_below(usual)
+fn is_quicker_by_pool(by_pool: Route, usual: Cost) -> Bool {
+  (kinds, cost) = (by_pool.sizes.keys(), by_pool.cost)
+  if cost.is_below(usual) and cost.is_below(cost_by_section_or_rate(kinds, by_pool.sections)) {
+    return true
+  }
 
   // A cutoff reaches only some of its states, and holds none of another's. In timings, that made up
   // for about four times as many.
-  is_quicker = by_pool.order is :by_cutoff(_)
+  cost.order is :by_cutoff(_)
     and usual.order is :by_section | :by_rate
     and all_meet_most_rates(kinds)
-    and by_pool.states.compare(usual.states.mul(nat(4))) < 0
-  if has_fewest_states or is_quicker {
-    (:widest_first_by_pool, :widest_last)
-  } else {
-    (:widest_last, :widest_first_by_pool)
+    and cost.states.compare(usual.states.mul(nat(4))) < 0
+}
+
+spec fn Route.is_for(self, bank: [Question], cluster: [Section], group: Group) -> Bool {
+  @is_right(bank, group)
+    and papers_without_repeats(bank, @sections) == papers_without_repeats(bank, cluster)
+    and answers_in(@sections) == answers_in(cluster)
+}
+
+// The route that's likely to be quicker, and any other to try if that takes too much memory.
+fn routes(bank: [Question], cluster: [Section], group: Group) -> (Route, Route?) {
+  claim if succeeds {
+    result.0.is_for(bank, cluster, group)
+      and if result.1 is some(spare) { spare.is_for(bank, cluster, group) }
   }
+
+  usual = cheapest_route(bank, cluster, group)
+
+  // Going by pool saves states by keeping some sections from being part full together. One section
+  // has no other, and two are both part full at the pool that they share.
+  if cluster.size < 3 { return (usual, none) }
+
+  // A cluster has its widest sections last, but they have to come first for it to be drawn by pool.
+  widest_first = cluster.reversed()
+  proof order_changes_no_count(bank, widest_first, cluster)
+  by_pool = route_by_pool(bank, widest_first, group) else return (usual, none)
+  if is_quicker_by_pool(by_pool, usual.cost) { (by_pool, usual) } else { (usual, by_pool) }
 }

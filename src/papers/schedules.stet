@@ -14,8 +14,13 @@ data Batch {
 }
 
 // The batches in the order that they're drawn. Only proofs know which questions are in each.
-type Schedule { batches: List<Batch>, order: Order, agenda: ProofOnly<Agenda> }
-  claim @agenda.meetings.size == @batches.size
+type Schedule {
+  sections: List<Section>,
+  batches: List<Batch>,
+  order: Order,
+  agenda: ProofOnly<Agenda>,
+}
+  claim @agenda.sections == @sections and @agenda.meetings.size == @batches.size
   claim every position, batch in @batches { @agenda.matches(batch, position) }
   // A section that has a cutoff is known by its place, so it mustn't swap with a twin.
   claim if @order is :by_cutoff(section) {
@@ -45,21 +50,15 @@ fn in_order(kinds: [Kind], sections: [Section], order: Order) -> List<Kind> {
   }
 }
 
-fn make_schedule(
-  bank: [Question],
-  sections: [Section],
-  group: Group,
-  prefers_pools: Bool = false,
-) -> Schedule {
-  claim if succeeds { result.agenda.sections == sections }
-  claim if succeeds { result.turn(0).can_have(result.empty_draft()) }
-  claim if succeeds {
-    result.turn(0).completions(result.empty_draft()) == papers_without_repeats(bank, sections)
-  }
+fn make_schedule(bank: [Question], take route: Route, group: Group) -> Schedule {
+  proved require route.is_right(bank, group)
+  claim result.sections == (old route).sections
+  claim result.turn(0).can_have(result.empty_draft())
+  claim result.turn(0).completions(result.empty_draft())
+    == papers_without_repeats(bank, result.sections)
 
-  sizes = count_kinds(bank, sections, group)
-  by_pool = if prefers_pools { cost_by_pool(sizes.keys(), sections) } else { none }
-  order = (by_pool else cheapest_order(sizes.keys(), sections)).order
+  Route { sections, sizes, cost } = take route
+  order = cost.order
   kinds = in_order(sizes.keys(), sections, order)
   spec sorting = Sorting { bank, sections, group, kinds }
   spec agenda = sorting.agenda()
@@ -101,7 +100,7 @@ fn make_schedule(
     batches.push(batch)
   }
 
-  schedule = Schedule { batches, order, agenda: proof_only(agenda) }
+  schedule = Schedule { sections, batches, order, agenda: proof_only(agenda) }
   proof every_paper_completes_the_empty_one(schedule)
   schedule
 }
