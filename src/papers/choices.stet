@@ -41,6 +41,57 @@ fn Choice.can_be_finished(self, section: Section, drawn: Int, later: [Batch]) ->
     and later.any(batch => batch.section == @section and batch.rate == @cutoff)
 }
 
+// Gathers papers that have just drawn `count` questions for the section with the cutoff, in any of
+// some `ways`, once for each choice of answers that could still be finished.
+fn gather_each_choice<S: Summary + Copy + Owned>(
+  edit piles: Piles<S>,
+  after: Progress,
+  papers: S,
+  ways: Nat,
+  count: Int,
+  step: Step<S>,
+) {
+  spec turn = step.turn()
+  spec each = papers.extent().papers * ways.value()
+  proved require count >= 0, not ways.is_zero(), after.choice?.section == turn.batch().section
+  proved require turn.next().admits(after, papers.extent()), are_runs(step.answers)
+  proved require piles.suit(turn.next())
+  claim if succeeds { piles.suit(turn.next()) }
+  claim if succeeds {
+    piles.ahead(turn.next())
+      == (old piles).ahead(turn.next()) + each * turn.kept_after(after, count)
+  }
+
+  choice = after.choice else panic("these papers are drawn by cutoff")
+  section = step.schedule.sections[choice.section]
+  later = step.schedule.batches[step.position + 1..]
+  choices = choice.after_drawing(count, step.schedule.batches[step.position].rate)
+  proof choices_share_out_the_papers(turn, after, count, choice, choices, choices.size)
+  for at, next in choices {
+    invariant piles.suit(turn.next())
+    invariant piles.ahead(turn.next())
+      == (old piles).ahead(turn.next()) + each * turn.next().kept_by_all(after, choices[..at])
+
+    prove turn.next().kept_by_all(after, choices[..at + 1])
+      == turn.next().kept_by_all(after, choices[..at])
+        + turn.next().kept_by(step.schedule.draft(after), next)
+    if not next.can_be_finished(section, after.drawn[choice.section], later) {
+      proof a_hopeless_choice_keeps_nothing(turn.next(), after, next)
+      continue
+    }
+
+    chosen = Progress { ..after, choice: next }
+    proof a_choice_changes_no_draft(turn.next(), after, chosen, next)
+    gather(
+      edit piles,
+      chosen,
+      papers,
+      Picks { ways, answered: next.answered - choice.answered },
+      step,
+    )
+  }
+}
+
 // The lowest rate that a section meets, of those that are at least `floor` units.
 fn Schedule.lowest_rate(self, section: Int, floor: Int) -> Percent? {
   claim if result is some(lowest) { lowest.units >= floor }

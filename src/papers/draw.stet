@@ -104,14 +104,14 @@ fn draw_papers<S: Summary + Copy + Owned>(edit found: S?, schedule: Schedule, ch
   prove schedule.draft(empty) == schedule.empty_draft()
   var partial = Map<Progress, S>()
   partial[empty] = S.blank(nat(1))
-  for position, batch in schedule.batches {
+  for position in 0..schedule.batches.size {
     invariant every progress, summary in partial {
       schedule.turn(position).admits(progress, summary.extent())
     }
 
     invariant schedule.turn(position).papers_ahead(partial.entry_list()) == wanted
 
-    partial = draw_batch(partial, schedule.sections[batch.section], schedule, position)
+    partial = draw_batch(partial, schedule, position)
   }
 
   spec end = schedule.turn(schedule.batches.size)
@@ -131,26 +131,31 @@ fn draw_papers<S: Summary + Copy + Owned>(edit found: S?, schedule: Schedule, ch
   }
 }
 
+// The drawing of the batch at `position`. `answers[n]` is for answering n of its questions.
+data Step<S> { schedule: read Schedule, position: Int, answers: [S] }
+  where 0 <= position < schedule.batches.size
+
+spec fn Step.turn<S: Summary>(self) -> Turn { @schedule.turn(@position) }
+
 // Extends each partly drawn paper by every number of questions that it could take from a batch.
 fn draw_batch<S: Summary + Copy + Owned>(
   take partial: Map<Progress, S>,
-  section: Section,
   schedule: Schedule,
   position: Int,
 ) -> Map<Progress, S> {
   require 0 <= position < schedule.batches.size
-  spec now = schedule.turn(position)
-  proved require schedule.agenda.sections.get(now.batch().section) == section
-  proved require every progress, summary in partial { now.admits(progress, summary.extent()) }
+  spec turn = schedule.turn(position)
+  proved require every progress, summary in partial { turn.admits(progress, summary.extent()) }
   claim if succeeds {
-    every progress, summary in result { now.next().admits(progress, summary.extent()) }
+    every progress, summary in result { turn.next().admits(progress, summary.extent()) }
   }
 
   claim if succeeds {
-    now.next().papers_ahead(result.entry_list()) == now.papers_ahead((old partial).entry_list())
+    turn.next().papers_ahead(result.entry_list()) == turn.papers_ahead((old partial).entry_list())
   }
 
   batch = schedule.batches[position]
+  section = schedule.sections[batch.section]
   var bytes = partial.map((progress, summary) => progress.bytes() + summary.bytes()).sum()
   var answers: List<S> = [S.blank(nat(1))]
   for count in 0..min(batch.size, section.answer) {
@@ -159,108 +164,61 @@ fn draw_batch<S: Summary + Copy + Owned>(
     limit.check(bytes)
   }
 
-  spec turn = schedule.turn(position)
-  var extended = Map<Progress, Pile<S>>()
+  step = Step { schedule, position, answers }
+  var piles = Piles { by_progress: Map<Progress, Pile<S>>(), bytes }
   spec entries = partial.entry_list()
   waiting = partial.into_list()
 
   // Each is dropped once it's been extended, which leaves more of the limit for the rest.
   for done, (progress, summary) in take waiting {
-    invariant turn.next().piled_ahead(extended.entry_list()) == turn.papers_ahead(entries[..done])
+    invariant piles.suit(turn.next())
+    invariant piles.ahead(turn.next()) == turn.papers_ahead(entries[..done])
 
-    extend(
-      edit extended,
-      edit bytes,
-      progress,
-      summary,
-      section,
-      schedule,
-      position,
-      answers,
-      proof_only(turn),
-    )
-    bytes -= progress.bytes() + summary.bytes()
+    extend(edit piles, progress, summary, step)
+    piles.bytes -= progress.bytes() + summary.bytes()
   }
 
-  settle(extended, bytes, answers, proof_only(turn.next()))
+  settle(piles, step)
 }
 
-// Does that for the papers that have made one `progress`. `answers[n]` is for answering n
-// questions.
+// Extends the papers that have made one `progress` by every number of questions that they could
+// take from the step's batch, and puts the results on the piles.
 fn extend<S: Summary + Copy + Owned>(
-  edit extended: Map<Progress, Pile<S>>,
-  edit bytes: Int,
+  edit piles: Piles<S>,
   progress: Progress,
   summary: S,
-  section: Section,
-  schedule: Schedule,
-  position: Int,
-  answers: [S],
-  turn: ProofOnly<Turn>,
+  step: Step<S>,
 ) {
-  proved require turn.left() > 0, turn.position == position, identical(turn.schedule, schedule)
-  proved require turn.agenda().sections.get(turn.batch().section) == section
-  proved require turn.admits(progress, summary.extent()), are_runs(answers)
-  proved require every later, pile in extended { turn.next().admits(later, pile.extent()) }
+  spec turn = step.turn()
+  proved require turn.admits(progress, summary.extent()), are_runs(step.answers)
+  proved require piles.suit(turn.next())
+  claim if succeeds { piles.suit(turn.next()) }
   claim if succeeds {
-    every later, pile in extended { turn.next().admits(later, pile.extent()) }
+    piles.ahead(turn.next())
+      == (old piles).ahead(turn.next()) + summary.extent().papers * turn.kept(progress)
   }
 
-  claim if succeeds {
-    turn.next().piled_ahead(extended.entry_list())
-      == turn.next().piled_ahead((old extended).entry_list())
-        + summary.extent().papers * turn.kept(progress)
-  }
-
-  batch = schedule.batches[position]
-  available = batch.size - progress.used.count(at => at == position)
+  batch = step.schedule.batches[step.position]
+  section = step.schedule.sections[batch.section]
+  available = batch.size - progress.used.count(at => at == step.position)
   to_draw = section.draw - progress.drawn[batch.section]
   to_answer = max(section.answer - progress.drawn[batch.section], 0)
   fewest = max(to_draw - batch.still_to_come, 0)
   most = min(to_draw, available)
   proof skipped_counts_keep_nothing(turn, progress, fewest, max(fewest, most + 1))
   for count in fewest..most + 1 {
-    invariant every later, pile in extended { turn.next().admits(later, pile.extent()) }
-    invariant turn.next().piled_ahead(extended.entry_list())
-      == turn.next().piled_ahead((old extended).entry_list())
-        + summary.extent().papers * turn.kept_below(progress, count)
+    invariant piles.suit(turn.next())
+    invariant piles.ahead(turn.next())
+      == (old piles).ahead(turn.next()) + summary.extent().papers * turn.kept_below(progress, count)
 
     ways = choose(available, count)
-    after = progress.after_drawing(count, batch, position)
+    after = progress.after_drawing(count, batch, step.position)
     proof a_step_keeps_its_choices(turn, progress, count, after)
     proof a_step_adds_its_answers(turn, progress, count, after)
-    if progress.choice is some(choice) and choice.section == batch.section {
-      choices = choice.after_drawing(count, batch.rate)
-      proof choices_share_out_the_papers(turn, after, count, choice, choices, choices.size)
-      spec earlier = turn.next().piled_ahead(extended.entry_list())
-      spec each = summary.extent().papers * ways.value()
-      for at, next in choices {
-        invariant every later, pile in extended { turn.next().admits(later, pile.extent()) }
-        invariant turn.next().piled_ahead(extended.entry_list())
-          == earlier + each * turn.next().kept_by_all(after, choices[..at])
-
-        prove turn.next().kept_by_all(after, choices[..at + 1])
-          == turn.next().kept_by_all(after, choices[..at])
-            + turn.next().kept_by(schedule.draft(after), next)
-        if not next.can_be_finished(
-          section,
-          after.drawn[batch.section],
-          schedule.batches[position + 1..],
-        ) {
-          proof a_hopeless_choice_keeps_nothing(turn.next(), after, next)
-          continue
-        }
-
-        chosen = Progress { ..after, choice: next }
-        proof a_choice_changes_no_draft(turn.next(), after, chosen, next)
-        picks = Picks { ways, answered: next.answered - choice.answered }
-        gather(edit extended, edit bytes, chosen, summary, picks, answers, proof_only(turn.next()))
-      }
-
-      continue
+    if progress.choice?.section == batch.section {
+      gather_each_choice(edit piles, after, summary, ways, count, step)
+    } else {
+      gather(edit piles, after, summary, Picks { ways, answered: min(count, to_answer) }, step)
     }
-
-    picks = Picks { ways, answered: min(count, to_answer) }
-    gather(edit extended, edit bytes, after, summary, picks, answers, proof_only(turn.next()))
   }
 }

@@ -57,72 +57,77 @@ fn Pile.settled<S: Summary + Copy + Owned>(take self, answers: [S]) -> S {
   @papers.followed_by(answers[@owed])
 }
 
-// Puts some papers, with each of the `ways` to pick from a batch and `answered` of the picks
-// answered, with any others that have made the same progress. It counts the bytes held.
+// A pile for each progress that's been made in a step. `bytes` is all that the step holds.
+data Piles<S> { by_progress: Map<Progress, Pile<S>>, bytes: Int }
+
+spec fn Piles.suit<S: Summary>(self, turn: Turn) -> Bool {
+  every progress, pile in @by_progress { turn.admits(progress, pile.extent()) }
+}
+
+// How many complete papers can grow out of them.
+spec fn Piles.ahead<S: Summary>(self, turn: Turn) -> Int {
+  turn.piled_ahead(@by_progress.entry_list())
+}
+
+// Puts some papers, each followed by the picks, on the pile for the progress that they've then
+// made.
 fn gather<S: Summary + Copy + Owned>(
-  edit partial: Map<Progress, Pile<S>>,
-  edit bytes: Int,
+  edit piles: Piles<S>,
   take progress: Progress,
   papers: S,
   picks: Picks,
-  answers: [S],
-  turn: ProofOnly<Turn>,
+  step: Step<S>,
 ) {
+  spec turn = step.turn().next()
   spec added = papers.extent().followed_by(picks.extent())
-  proved require turn.admits(progress, added), are_runs(answers)
-  proved require every other, pile in partial { turn.admits(other, pile.extent()) }
+  proved require turn.admits(progress, added), are_runs(step.answers), piles.suit(turn)
+  claim if succeeds { piles.suit(turn) }
   claim if succeeds {
-    every other, pile in partial { turn.admits(other, pile.extent()) }
+    piles.ahead(turn) == (old piles).ahead(turn) + added.papers * turn.kept(progress)
   }
 
-  claim if succeeds {
-    turn.piled_ahead(partial.entry_list())
-      == turn.piled_ahead((old partial).entry_list()) + added.papers * turn.kept(progress)
-  }
-
-  if edit partial.get(progress) is some(pile) {
+  spec earlier = piles.ahead(turn)
+  spec kept = turn.kept(progress)
+  if edit piles.by_progress.get(progress) is some(pile) {
     spec had = pile.extent().papers
-    bytes -= pile.papers.bytes()
-    pile.add(papers, picks, answers)
-    bytes += pile.papers.bytes()
-    prove pile.extent().papers * turn.kept(progress)
-      == had * turn.kept(progress) + added.papers * turn.kept(progress)
+    piles.bytes -= pile.papers.bytes()
+    pile.add(papers, picks, step.answers)
+    piles.bytes += pile.papers.bytes()
+    prove pile.extent().papers * kept == had * kept + added.papers * kept
+    prove piles.ahead(turn) == earlier + added.papers * kept
   } else {
     pile = pile_of(papers, picks)
-    bytes += progress.bytes() + pile.papers.bytes()
-    partial[progress] = pile
+    piles.bytes += progress.bytes() + pile.papers.bytes()
+    prove pile.extent().papers * kept == added.papers * kept
+    piles.by_progress[progress] = pile
+    prove piles.ahead(turn) == earlier + added.papers * kept
   }
 
-  limit.check(bytes)
+  limit.check(piles.bytes)
 }
 
 // Follows each pile by the answers that it still owes.
-fn settle<S: Summary + Copy + Owned>(
-  take piles: Map<Progress, Pile<S>>,
-  held: Int,
-  answers: [S],
-  turn: ProofOnly<Turn>,
-) -> Map<Progress, S> {
-  proved require are_runs(answers)
-  proved require every progress, pile in piles { turn.admits(progress, pile.extent()) }
+fn settle<S: Summary + Copy + Owned>(take piles: Piles<S>, step: Step<S>) -> Map<Progress, S> {
+  spec turn = step.turn().next()
+  proved require are_runs(step.answers), piles.suit(turn)
   claim if succeeds {
     every progress, summary in result { turn.admits(progress, summary.extent()) }
   }
 
   claim if succeeds {
-    turn.papers_ahead(result.entry_list()) == turn.piled_ahead((old piles).entry_list())
+    turn.papers_ahead(result.entry_list()) == (old piles).ahead(turn)
   }
 
-  var settled = Map<Progress, S>(), bytes = held
-  settled.reserve(piles.size)
-  spec entries = piles.entry_list()
-  waiting = piles.into_list()
+  var settled = Map<Progress, S>(), bytes = piles.bytes
+  settled.reserve(piles.by_progress.size)
+  spec entries = piles.by_progress.entry_list()
+  waiting = (take piles.by_progress).into_list()
   for done, (progress, pile) in take waiting {
     invariant turn.papers_ahead(settled.entry_list()) == turn.piled_ahead(entries[..done])
     invariant every later in done..entries.size { not settled.has(entries[later].key) }
 
     bytes -= pile.papers.bytes()
-    summary = pile.settled(answers)
+    summary = pile.settled(step.answers)
     bytes += summary.bytes()
     limit.check(bytes)
     settled[progress] = summary
