@@ -3,7 +3,7 @@ import graph
 import ./counting { papers_without_repeats }
 import ./entries { Entry, Field, Fields, Keyword, Line, Mistake, entries_of, name_key }
 import ./exam { Exam, Group, LessonLine, Percent, Plan, Question, Rates, Section, usual_hours }
-import ./limit { OverLimit, TooCostly }
+import ./limit { TooCostly }
 import ./papers
 import ./scores { certainty }
 import ./tally { Tally }
@@ -193,10 +193,10 @@ fn read_pass_mark(field: Field, full_marks: Int) -> Int {
 
 // Any group gives the same answer, but its rates decide the cost. With one of the exam's own, this
 // is only too costly if that group's chances are. Giving all questions one rate can cost far more.
-fn can_be_filled(bank: [Question], sections: [Section], group: Group) -> Bool {
+fn can_be_filled(bank: [Question], sections: [Section], group: Group, plan_name: Str) -> Bool {
   claim if succeeds { result == (papers_without_repeats(bank, sections) > 0) }
 
-  papers.summarize<Tally>(bank, sections, group) is not none
+  papers.summarize<Tally>(bank, sections, group, plan_name) is not none
 }
 
 fn read_plan(entry: Entry, section_lines: [Entry], bank: [Question], group: Group) -> Plan {
@@ -216,8 +216,8 @@ fn read_plan(entry: Entry, section_lines: [Entry], bank: [Question], group: Grou
       else fail entry.mistake("this plan has too many marks to count")
   }
 
-  has_papers = can_be_filled(bank, sections, group) catch OverLimit(_) {
-    fail entry.mistake(TooCostly { plan: entry.name }.message())
+  has_papers = can_be_filled(bank, sections, group, entry.name) catch TooCostly(refusal) {
+    fail entry.mistake(refusal.message())
   }
 
   if not has_papers {

@@ -29,7 +29,7 @@ test "on larger exams, no lesson lowers the chance of reaching any mark" {
   medium = walk_model.medium_exam(seed)
   plan = medium.plans[0]
   group = Group { ..medium.groups[0], setback: Hundredths.units(each(0, 1 + 101 * seed)) }
-  before = summarize<Scores>(medium.bank, plan.sections, group) else return
+  before = summarize<Scores>(medium.bank, plan.sections, group, "P") else return
   for topic in medium.topics {
     after = papers.summarize_plan<Scores>(medium.bank, plan, group.after_lesson(topic, needs: []))
     for mark in 0..=plan.full_marks() {

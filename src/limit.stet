@@ -13,7 +13,7 @@ const most_at_once = 8
 // How many catch-up courses may fit into the hours. README.md gives this too.
 pub const max_courses = 200_000
 
-pub data OverLimit {}
+// Working out the plan with this name would go over `max_bytes`.
 pub data TooCostly { plan: Text }
 
 pub fn TooCostly.message(self) -> Text {
@@ -28,10 +28,10 @@ pub fn TooManyCourses.message(self) -> Text {
     + "{@hours.with_noun("hour", "hours")}. Try fewer hours"
 }
 
-pub fn check(bytes: Int) {
+pub fn check(bytes: Int, plan_name: Str) {
   claim succeeds == (bytes <= max_bytes)
 
-  if bytes > max_bytes { fail OverLimit {} }
+  if bytes > max_bytes { fail TooCostly { plan: plan_name } }
 }
 
 // About what a list of numbers takes, with its header and its spare room.

@@ -19,7 +19,7 @@ test "the unluckiest and luckiest papers match the model, at every mark" {
   seed = each(seeds)
   small = model.small_exam(seed)
   plan = small.plans[0]
-  extremes = summarize<Extremes>(small.bank, plan.sections, small.groups[0]) else return
+  extremes = summarize<Extremes>(small.bank, plan.sections, small.groups[0], "P") else return
   if rare_seeds.has(seed) { expect extremes.worst.size > 1 }
 
   expect_model_agrees(extremes, small.bank, plan, small.groups[0])
@@ -70,7 +70,7 @@ test "joining or merging papers keeps each one that's the luckiest at some mark"
 test "the draw's share of the variance matches the model" {
   small = model.small_exam(each(0..300))
   sections = small.plans[0].sections
-  moments = summarize<Moments>(small.bank, sections, small.groups[0]) else return
+  moments = summarize<Moments>(small.bank, sections, small.groups[0], "P") else return
 
   (between, overall) = model.variances(small.bank, sections, small.groups[0])
   expected = if overall == 0 { Fraction(0) } else { Fraction(between, overall) }

@@ -15,7 +15,7 @@ import ./clusters { papers_from_clusters }
 import ./counting { Demand, answers_in, binomial, demands_of, papers_without_repeats, ways }
 import ./exam { Group, Percent, Plan, Question, Section }
 import ./fraction { nat, quotient }
-import ./limit { OverLimit, TooCostly, list_bytes }
+import ./limit { TooCostly, list_bytes }
 import ./summary { Extent, Summary }
 
 part papers/kinds, papers/routes, papers/schedules, papers/draw, papers/piles, papers/choices
@@ -43,11 +43,12 @@ fn summarize_cluster<S: Summary + Copy + Owned>(
 }
 
 // Returns none if the bank can't fill the sections without repeating a question, and fails with
-// OverLimit if finding out would take too much memory.
+// TooCostly if finding out would take too much memory.
 pub fn summarize<S: Summary + Copy + Owned>(
   bank: [Question],
   sections: [Section],
   group: Group,
+  plan_name: Str,
 ) -> S? {
   // It stands for exactly as many papers as there are that repeat no question.
   claim if succeeds {
@@ -66,9 +67,9 @@ pub fn summarize<S: Summary + Copy + Owned>(
     invariant whole.extent().answers == answers_in(found[..at].flat_map(each => each))
 
     proof clusters.one_more_cluster(bank, found, sections, at)
-    (route, spare) = routes(bank, cluster, group)
-    drawn = summarize_cluster<S>(bank, route, group) catch OverLimit(over) {
-      summarize_cluster<S>(bank, spare else fail over, group)
+    (route, spare) = routes(bank, cluster, group, plan_name)
+    drawn = summarize_cluster<S>(bank, route, group) catch TooCostly(refusal) {
+      summarize_cluster<S>(bank, spare else fail refusal, group)
     }
 
     summary = drawn else {
@@ -76,7 +77,7 @@ pub fn summarize<S: Summary + Copy + Owned>(
       return none
     }
 
-    limit.check(whole.bytes_followed_by(summary))
+    limit.check(whole.bytes_followed_by(summary), plan_name)
     whole = whole.followed_by(summary)
   }
 
@@ -84,9 +85,6 @@ pub fn summarize<S: Summary + Copy + Owned>(
 }
 
 pub fn summarize_plan<S: Summary + Copy + Owned>(bank: [Question], plan: Plan, group: Group) -> S {
-  found = summarize<S>(bank, plan.sections, group) catch OverLimit(_) {
-    fail TooCostly { plan: plan.name }
-  }
-
-  found else panic("a plan with no papers is refused as it's read")
+  summarize<S>(bank, plan.sections, group, plan.name)
+    else panic("a plan with no papers is refused as it's read")
 }

@@ -15,7 +15,7 @@ fn question(rate: Percent) -> Question {
 }
 
 fn listed(bank: [Question], sections: [Section]) -> Text? {
-  found = try summarize<Scores>(bank, sections, anyone)
+  found = try summarize<Scores>(bank, sections, anyone, "P")
   found.chances().map(row => "{row.score}: {row.chance}").join(", ")
 }
 
@@ -33,7 +33,7 @@ fn expect_weights(found: Scores?, expected: [(Int, Nat)]) {
 
 fn expect_walk_agrees(bank: [Question], sections: [Section], group: Group) {
   expect_weights(
-    summarize<Scores>(bank, sections, group),
+    summarize<Scores>(bank, sections, group, "P"),
     walk_model.score_weights(bank, sections, group),
   )
 }
@@ -59,7 +59,7 @@ test "counts of papers can outgrow an Int" {
 test "a shared pool may have many rates, or many sections" {
   many_rates = List.filled_by(101, at => question(Hundredths.units(100 * at)))
   five = Section { ..one_question, draw: 5, answer: 5 }
-  expect summarize<Scores>(many_rates, [five, five], anyone)?.chances().size == 11
+  expect summarize<Scores>(many_rates, [five, five], anyone, "P")?.chances().size == 11
 
   two_rates = List.filled_by(30, at => question(if at < 10 { 100 } else { 0 }))
   expect listed(two_rates, List.filled(30, one_question)) == "10: 1"
@@ -78,7 +78,7 @@ test "six questions out of 49 have a lottery's odds, however they're split into 
 // The first model, which lists every paper
 
 fn expect_model_agrees(bank: [Question], plan: Plan, group: Group) {
-  result = summarize<Scores>(bank, plan.sections, group)
+  result = summarize<Scores>(bank, plan.sections, group, "P")
   expect (result is none) == model.all_papers(bank, plan.sections).is_empty()
 
   found = result else return
@@ -126,7 +126,7 @@ test "many of the second model's exams have four sections that compete for a que
   competing = List.filled_by(200, seed => walk_model.medium_exam(seed)).count(medium => {
     sections = medium.plans[0].sections
     medium.bank.any(entry => sections.count(section => section.can_draw(entry)) >= 4)
-      and summarize<Scores>(medium.bank, sections, anyone) is not none
+      and summarize<Scores>(medium.bank, sections, anyone, "P") is not none
   })
 
   expect competing >= 20
@@ -152,7 +152,7 @@ test "a larger setback matches the second model, and never raises the chance of 
   medium = walk_model.medium_exam(seed)
   plan = medium.plans[0]
   var group = copy medium.groups[0]
-  var before = summarize<Scores>(medium.bank, plan.sections, group) else return
+  var before = summarize<Scores>(medium.bank, plan.sections, group, "P") else return
   for units in [1, 1500 + seed, 4000 + 71 * seed, 10_000] {
     group.setback = Hundredths.units(units)
     after = summarize_plan<Scores>(medium.bank, plan, group)
@@ -176,7 +176,7 @@ fn pools_of(count: Int, rates: Int) -> List<Question> {
 }
 
 fn mean_score(bank: [Question], sections: [Section]) -> Text? {
-  found = try summarize<Scores>(bank, sections, anyone)
+  found = try summarize<Scores>(bank, sections, anyone, "P")
   "{fraction.total(found.chances().map(row => row.chance.times(row.score)))}"
 }
 
@@ -211,7 +211,7 @@ test "a plan may have many pools and rates, if the sections that span pools offe
   var rng = random.new(each(0..6))
   pools = 10 + rng.below(5)
   sections = narrow_and_wide(edit rng, pools, spare: 0)
-  found = summarize<Scores>(pools_of(pools, rates: 10 + rng.below(5)), sections, anyone)
+  found = summarize<Scores>(pools_of(pools, rates: 10 + rng.below(5)), sections, anyone, "P")
   expect found?.chances().size == sections.sum(section => section.answer) + 1
 }
 
@@ -250,7 +250,7 @@ test "many pools with a section each, and a choice that spans them, match the th
   rng.shuffle(edit sections)
   expected = pool_model.weights(bank, own, free, anyone)
   expect_weights(
-    summarize<Scores>(bank, sections, anyone),
+    summarize<Scores>(bank, sections, anyone, "P"),
     List.filled_by(expected.size, score => (score, copy expected[score])),
   )
 }
@@ -263,15 +263,16 @@ test "either route matches the second model, even where it isn't the quicker" {
   expected = walk_model.score_weights(medium.bank, sections, group)
   turned = sections.reversed()
   for route in [
-    cheapest_route(medium.bank, sections, group),
-    route_by_pool(medium.bank, turned, group) else cheapest_route(medium.bank, turned, group),
+    cheapest_route(medium.bank, sections, group, "P"),
+    route_by_pool(medium.bank, turned, group, "P")
+      else cheapest_route(medium.bank, turned, group, "P"),
   ] {
     expect_weights(summarize_cluster<Scores>(medium.bank, route, group), expected)
   }
 }
 
 fn by_cutoff<S: Summary + Copy + Owned>(bank: [Question], sections: [Section]) -> S? {
-  route = cheapest_route(bank, sections, anyone)
+  route = cheapest_route(bank, sections, anyone, "P")
   expect route.cost.order is :by_cutoff(_)
   summarize_cluster<S>(bank, route, anyone)
 }
@@ -307,7 +308,7 @@ test "drawing by cutoff matches the second model" {
 
 test "the luck of the draw is the same by cutoff as when every section meets its rates in order" {
   (bank, sections) = crowded_exam(each(0..25))
-  widest_last = cheapest_route(bank, sections.reversed(), anyone)
+  widest_last = cheapest_route(bank, sections.reversed(), anyone, "P")
   expect widest_last.cost.order is not :by_cutoff(_)
 
   moments = summarize_cluster<Moments>(bank, widest_last, anyone)

@@ -124,7 +124,7 @@ fn draw_papers<S: Summary + Copy + Owned>(edit found: S?, schedule: Schedule, ch
     if not progress.is_finished(schedule.sections) { continue }
     if edit found is some(others) {
       others.merge(summary, nat(1))
-      limit.check(others.bytes())
+      limit.check(others.bytes(), schedule.plan_name)
     } else {
       found = copy summary
     }
@@ -161,7 +161,7 @@ fn draw_batch<S: Summary + Copy + Owned>(
   for count in 0..min(batch.size, section.answer) {
     answers.push(answers[count].followed_by(S.of_answer(section.marks, batch.rate)))
     bytes += answers[count + 1].bytes()
-    limit.check(bytes)
+    limit.check(bytes, schedule.plan_name)
   }
 
   step = Step { schedule, position, answers }

@@ -55,7 +55,12 @@ fn count_question(
   }
 }
 
-fn count_kinds(bank: [Question], sections: [Section], group: Group) -> Map<Kind, Int> {
+fn count_kinds(
+  bank: [Question],
+  sections: [Section],
+  group: Group,
+  plan_name: Str,
+) -> Map<Kind, Int> {
   claim if succeeds { are_kinds_of(result.keys(), bank, sections, group) }
   claim if succeeds {
     every kind: Kind {
@@ -78,7 +83,7 @@ fn count_kinds(bank: [Question], sections: [Section], group: Group) -> Map<Kind,
     }
 
     count_question(edit sizes, question, sections, group)
-    limit.check(sizes.size * list_bytes(sections.size))
+    limit.check(sizes.size * list_bytes(sections.size), plan_name)
   }
 
   sizes

@@ -103,7 +103,7 @@ fn gather<S: Summary + Copy + Owned>(
     prove piles.ahead(turn) == earlier + added.papers * kept
   }
 
-  limit.check(piles.bytes)
+  limit.check(piles.bytes, step.schedule.plan_name)
 }
 
 // Follows each pile by the answers that it still owes.
@@ -129,7 +129,7 @@ fn settle<S: Summary + Copy + Owned>(take piles: Piles<S>, step: Step<S>) -> Map
     bytes -= pile.papers.bytes()
     summary = pile.settled(step.answers)
     bytes += summary.bytes()
-    limit.check(bytes)
+    limit.check(bytes, step.schedule.plan_name)
     settled[progress] = summary
   }
 

@@ -107,7 +107,7 @@ fn cheapest_order(kinds: [Kind], sections: [Section]) -> Cost {
 }
 
 // A way to draw a cluster: its sections in turn, the kinds that they meet, and an order for those.
-data Route { sections: List<Section>, sizes: Map<Kind, Int>, cost: Cost }
+data Route { plan_name: Text, sections: List<Section>, sizes: Map<Kind, Int>, cost: Cost }
 
 spec fn Route.is_right(self, bank: [Question], group: Group) -> Bool {
   are_kinds_of(@sizes.keys(), bank, @sections, group)
@@ -117,23 +117,23 @@ spec fn Route.is_right(self, bank: [Question], group: Group) -> Bool {
     }
 }
 
-fn cheapest_route(bank: [Question], sections: [Section], group: Group) -> Route {
+fn cheapest_route(bank: [Question], sections: [Section], group: Group, plan_name: Str) -> Route {
   claim if succeeds { result.sections == sections and result.is_right(bank, group) }
 
-  sizes = count_kinds(bank, sections, group)
+  sizes = count_kinds(bank, sections, group, plan_name)
   cost = cheapest_order(sizes.keys(), sections)
-  Route { sections, sizes, cost }
+  Route { plan_name, sections, sizes, cost }
 }
 
 // This is none if more than one section has a choice across pools.
-fn route_by_pool(bank: [Question], sections: [Section], group: Group) -> Route? {
+fn route_by_pool(bank: [Question], sections: [Section], group: Group, plan_name: Str) -> Route? {
   claim if succeeds {
     if result is some(route) { route.sections == sections and route.is_right(bank, group) }
   }
 
-  sizes = count_kinds(bank, sections, group)
+  sizes = count_kinds(bank, sections, group, plan_name)
   cost = try cost_by_pool(sizes.keys(), sections)
-  Route { sections, sizes, cost }
+  Route { plan_name, sections, sizes, cost }
 }
 
 // A section that meets few of the rates may be full before another has begun. Going by rate then
@@ -164,13 +164,13 @@ spec fn Route.is_for(self, bank: [Question], cluster: [Section], group: Group) -
 }
 
 // The route that's likely to be quicker, and any other to try if that takes too much memory.
-fn routes(bank: [Question], cluster: [Section], group: Group) -> (Route, Route?) {
+fn routes(bank: [Question], cluster: [Section], group: Group, plan_name: Str) -> (Route, Route?) {
   claim if succeeds {
     result.0.is_for(bank, cluster, group)
       and if result.1 is some(spare) { spare.is_for(bank, cluster, group) }
   }
 
-  usual = cheapest_route(bank, cluster, group)
+  usual = cheapest_route(bank, cluster, group, plan_name)
 
   // Going by pool saves states by keeping some sections from being part full together. One section
   // has no other, and two are both part full at the pool that they share.
@@ -179,6 +179,6 @@ fn routes(bank: [Question], cluster: [Section], group: Group) -> (Route, Route?)
   // A cluster has its widest sections last, but they have to come first for it to be drawn by pool.
   widest_first = cluster.reversed()
   proof order_changes_no_count(bank, widest_first, cluster)
-  by_pool = route_by_pool(bank, widest_first, group) else return (usual, none)
+  by_pool = route_by_pool(bank, widest_first, group, plan_name) else return (usual, none)
   if is_quicker_by_pool(by_pool, usual.cost) { (by_pool, usual) } else { (usual, by_pool) }
 }

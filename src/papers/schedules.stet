@@ -15,6 +15,7 @@ data Batch {
 
 // The batches in the order that they're drawn. Only proofs know which questions are in each.
 type Schedule {
+  plan_name: Text,  // For the refusal, if drawing takes too much memory.
   sections: List<Section>,
   batches: List<Batch>,
   order: Order,
@@ -57,7 +58,7 @@ fn make_schedule(bank: [Question], take route: Route, group: Group) -> Schedule 
   claim result.turn(0).completions(result.empty_draft())
     == papers_without_repeats(bank, result.sections)
 
-  Route { sections, sizes, cost } = take route
+  Route { plan_name, sections, sizes, cost } = take route
   order = cost.order
   kinds = in_order(sizes.keys(), sections, order)
   spec sorting = Sorting { bank, sections, group, kinds }
@@ -100,7 +101,7 @@ fn make_schedule(bank: [Question], take route: Route, group: Group) -> Schedule 
     batches.push(batch)
   }
 
-  schedule = Schedule { sections, batches, order, agenda: proof_only(agenda) }
+  schedule = Schedule { plan_name, sections, batches, order, agenda: proof_only(agenda) }
   proof every_paper_completes_the_empty_one(schedule)
   schedule
 }
