@@ -43,7 +43,8 @@ fn Choice.can_be_finished(self, section: Section, drawn: Int, later: [Batch]) ->
 
 // Gathers papers that have just drawn `count` questions for the section with the cutoff, in any of
 // some `ways`, once for each choice of answers that could still be finished.
-fn gather_each_choice<S: Summary + Copy + Owned>(
+// It's inline because a call here was measured to add an allocation for each choice.
+inline fn gather_each_choice<S: Summary + Copy + Owned>(
   edit piles: Piles<S>,
   after: Progress,
   papers: S,
