@@ -75,6 +75,9 @@ fn map_in_shares<T: Any, U: Owned, E>(items: [T], work: pure fn(T) -> U fails E)
     every at, item in items { work(item) returns value and identical(result[at], value) }
   }
 
+  // This few need no shares, which would take a list each.
+  if items.size <= most_at_once { return parallel.map(items, work) }
+
   shares = parallel.filled_by(most_at_once, share => {
     items[share * items.size / most_at_once..(share + 1) * items.size / most_at_once].map(work)
   })
