@@ -1,43 +1,78 @@
 # fair-exams
 
-Works out exact pass chances on a randomly assembled exam, for pupils who were taught different
-parts of the syllabus. It compares exam plans, recommends the one that's best for the worst-placed
-group, shows how much depends on the draw, and names the catch-up lesson that would help most. Given
-some hours, it also finds the best catch-up course that fits into them.
+This program is for a teacher whose pupils were taught different parts of the syllabus, and who sets
+an exam by drawing questions at random from a bank. It works out each group's exact chance of passing
+under each plan for the exam, and recommends the plan that's best for the worst-placed group. It also
+shows how much depends on the luck of the draw, and names the catch-up lesson that would help most.
 
-## Running it
+## A first report
 
-Build it with `stet release -o out/fair-exams`, and then try:
+In this folder, build the program, and run it on the example exam:
 
-    out/fair-exams examples/form-9.exam
-    out/fair-exams examples/form-9.exam --plan "No choice" --scores --exact
-    out/fair-exams examples/form-9.exam --hours 2
+```sh
+stet release -o out/fair-exams
+out/fair-exams examples/form-9.exam
+```
 
-`--scores` adds each group's whole score distribution, `--exact` prints fractions in place of
-rounded numbers, and `--plan` gives the details of another plan than the recommended one.
-`--hours` adds a catch-up course. The exit code is 1 for a mistake in the file, a plan that's too
-costly or too many courses, and 2 for a wrong command or a file that can't be read.
+That exam has four groups of pupils and three plans. This is its whole report:
 
-The first command's report includes:
+```text
+PASS CHANCES
 
-    Group (pupils)   No choice  Choice by part  Free choice
-    Stayed (12)          97.1%           97.9%        97.9%
-    Abroad (7)           55.8%           58.6%        81.2%
-    Online (6)           47.9%           71.6%        73.1%
-    Moved twice (3)      45.4%           65.0%        66.7%
+Group (pupils)   No choice  Choice by part  Free choice
+Stayed (12)          97.1%           97.9%        97.9%
+Abroad (7)           55.8%           58.6%        81.2%
+Online (6)           47.9%           71.6%        73.1%
+Moved twice (3)      45.4%           65.0%        66.7%
 
-    Recommended plan: Free choice
+Worst-placed         45.4%           58.6%        66.7%
+Expected passes       19.8            22.1         23.8
+Pass mark          6 of 12         6 of 12      6 of 12
 
-    Group        Unluckiest  Overall  Luckiest  Too little taught  Draw's share
-    Stayed            97.9%    97.9%     97.9%               0.0%          0.0%
-    Abroad             3.1%    81.2%     97.9%               3.1%         32.2%
+Recommended plan: Free choice
+Worst placed under it: Moved twice, at 66.7%
 
-    Best catch-up lesson: vectors
+LUCK OF THE DRAW (Free choice)
 
-## Writing an exam
+Group        Unluckiest  Overall  Luckiest  Too little taught  Draw's share
+Stayed            97.9%    97.9%     97.9%               0.0%          0.0%
+Abroad             3.1%    81.2%     97.9%               3.1%         32.2%
+Online             0.5%    73.1%     97.9%              10.1%         39.8%
+Moved twice        0.5%    66.7%     97.9%              15.1%         37.3%
+
+Unluckiest, luckiest: the pass chance on the group's worst and best paper.
+Too little taught: papers on which taught questions alone can't earn a pass.
+Draw's share: how much of the score's variance comes from which paper is drawn.
+
+CATCH-UP LESSONS (Free choice)
+
+Lesson       Expected passes  Worst-placed
+vectors                 25.6         81.2%
+circles                 25.5         66.7%
+triangles               24.8         66.7%
+quadratics              24.7         70.3%
+functions               24.7         70.3%
+equations               24.5         73.1%
+(no lesson)             23.8         66.7%
+
+Group          Now  After vectors  Its own best lesson  After that
+Stayed       97.9%          97.9%
+Abroad       81.2%          90.3%            triangles       95.1%
+Online       73.1%          85.6%              circles       90.3%
+Moved twice  66.7%          81.2%            equations       90.3%
+
+Best catch-up lesson: vectors
+```
+
+The first table has each group's chance of passing under each plan. "Free choice" is recommended
+because its worst-placed group has 66.7%, which the other plans can't match. The rest of the report
+is about that plan. It shows that a pupil who was abroad has anything from 3.1% to 97.9%, depending
+on which paper is drawn, and that one lesson on vectors would do the class the most good.
+
+## A first exam file
 
 An exam is a UTF-8 text file. Names may be in any language, and case doesn't matter. No pupil needs
-to be named.
+to be named. Save this as `my.exam`:
 
 ```text
 # A line that starts with # is a comment.
@@ -59,6 +94,33 @@ plan З вибором: pass 50%
   section: marks 2; draw 2; answer 1
 ```
 
+It lists three topics, and assumes that a pupil gets a question right 80% of the time if all that it
+needs was taught, and 10% of the time if not. Then come four questions, two groups, a line about one
+catch-up lesson, and one plan. That plan draws one question from the pool алгебра, and then two more
+from the whole bank, of which a pupil answers one. Group Б has a setback, which takes 15 points off
+its chance on what it was taught.
+
+Run `out/fair-exams my.exam`. Its report begins like this, and goes on to the luck of the draw and
+the lessons:
+
+```text
+PASS CHANCES
+
+Group (pupils)   З вибором
+А (12)               94.0%
+Б (5)                68.5%
+
+Worst-placed         68.5%
+Expected passes       14.7
+Pass mark           2 of 4
+
+Recommended plan: З вибором
+Worst placed under it: Б, at 68.5%
+```
+
+To compare plans, add another `plan` line, with its sections below it. The table below has every kind
+of line. Semicolons separate a line's fields, and commas separate the names in a list.
+
 | Line | Must have | May have |
 |-|-|-|
 | `topics:` | the syllabus, on one such line or several | |
@@ -69,15 +131,52 @@ plan З вибором: pass 50%
 | `plan NAME:` | `pass`, as a mark or as a percentage, which is rounded up to a mark | |
 | `section:`, below its plan | how many questions to `draw`, and the `marks` that each carries | pools to draw `from` (else the whole bank), and how many to `answer` (else all) |
 
-**A question's, group's, plan's or pool's name is refused if any word of it names a field that its
-line may have but lacks.** A word is a run of letters, in any case. That catches slips such as
-`group Abroad (setback 15%):` and `pool needs vectors`, but it also means that `group New pupils:`
-needs its `pupils` field. A pool's line is that of each question in it. Topics' names are free.
+## Options
 
-To set a plan aside, comment out its sections as well as its line. **A file is refused if a
-commented-out plan line stands between two sections that would go to the same plan.** That's a comment
-that, after its # signs and any spaces, starts with the word `plan`, and has `pass` as the first word
-after its first colon, in any case. Other comments are ignored.
+- `--plan NAME` gives the details of that plan, in place of the recommended one.
+- `--scores` adds each group's whole score distribution.
+- `--exact` prints fractions in place of rounded numbers.
+- `--hours N` adds the best catch-up course that fits into N hours, for N from 1 to 100.
+
+The exit code is 1 for a mistake in the file, a plan that's too costly or too many courses. It's 2
+for a wrong command or a file that can't be read.
+
+## Planning a catch-up course
+
+Without `--hours`, lessons are tried one at a time, so two topics that only help together aren't
+suggested. A course is a set of lessons for the whole class. `--hours N` tries every course of at
+most N hours under every plan, or under the one that `--plan` names, and shows what each amount of
+time would buy. `out/fair-exams examples/form-9.exam --hours 2` adds this to the first report:
+
+```text
+CATCH-UP COURSE (hours: 2)
+
+Course              Hours         Plan  Worst-placed  Expected passes
+(none)                  0  Free choice         66.7%             23.8
+vectors                 1  Free choice         81.2%             25.6
+equations, circles      2  Free choice         90.3%             26.2
+
+Group          Now  After the course
+Stayed       97.9%             97.9%
+Abroad       81.2%             90.3%
+Online       73.1%             90.3%
+Moved twice  66.7%             90.3%
+
+Best course: equations, circles
+Plan after it: Free choice
+```
+
+The best pairing of a course and a plan gives the highest chance to whichever group is then worst
+placed. A tie goes to the most expected passes, then the fewest hours, then the course that has the
+first syllabus topic on which the two differ, and then the earlier plan. If the plan changes, some
+groups' chances may fall, as the second table will show.
+
+A course is taught in the order that it's listed: each time, the first remaining lesson in the
+syllabus that needs no other remaining one. A group gains a lesson's topic only if it has all that
+the lesson needs, from what it covered or from earlier in the course. The advice on single lessons
+follows needs too, but ignores hours.
+
+## What the chances assume
 
 Every paper that fits a plan without repeating a question is equally likely. Pupils choose the
 questions that they're likeliest to get right. Each answer earns all its marks or none,
@@ -92,6 +191,8 @@ through a lesson or a course. Untaught questions and "Too little taught" stay as
 stops at the question's untaught rate,** so that covering a topic never does harm. On a question that
 needs no topic, it stops at 0%.
 
+## Slips that the program catches
+
 A bank may serve other exams, so a question that fits none of a plan's sections isn't refused. It's
 listed below the first table, where a mistyped pool or mark will show:
 
@@ -100,26 +201,15 @@ listed below the first table, where a mistyped pool or mark will show:
 A mistyped question that still fits another section of the plan, such as one that draws from the
 whole bank, isn't listed.
 
-## Planning a catch-up course
+**A question's, group's, plan's or pool's name is refused if any word of it names a field that its
+line may have but lacks.** A word is a run of letters, in any case. That catches slips such as
+`group Abroad (setback 15%):` and `pool needs vectors`, but it also means that `group New pupils:`
+needs its `pupils` field. A pool's line is that of each question in it. Topics' names are free.
 
-A course is a set of lessons for the whole class. `--hours N`, for N from 1 to 100, tries every
-course of at most N hours under every plan, or under the one that `--plan` names. It shows what
-each amount of time would buy:
-
-    Course              Hours         Plan  Worst-placed  Expected passes
-    (none)                  0  Free choice         66.7%             23.8
-    vectors                 1  Free choice         81.2%             25.6
-    equations, circles      2  Free choice         90.3%             26.2
-
-The best pairing gives the highest chance to whichever group is then worst placed. A tie goes to
-the most expected passes, then the fewest hours, then the course that has the first syllabus topic
-on which the two differ, and then the earlier plan. If the plan changes, some groups' chances may
-fall, as the second table will show.
-
-A course is taught in the order that it's listed: each time, the first remaining lesson in the
-syllabus that needs no other remaining one. A group gains a lesson's topic only if it has all that
-the lesson needs, from what it covered or from earlier in the course. The advice on single lessons
-follows needs too, but ignores hours.
+To set a plan aside, comment out its sections as well as its line. **A file is refused if a
+commented-out plan line stands between two sections that would go to the same plan.** That's a comment
+that, after its # signs and any spaces, starts with the word `plan`, and has `pass` as the first word
+after its first colon, in any case. Other comments are ignored.
 
 ## Time and memory
 
@@ -139,6 +229,11 @@ chance. This happens when many sections compete for questions that have many dif
 when two sections with a choice span many pools. It helps to give such sections pools of their own,
 or to use fewer different rates.
 
+The order of overlapping sections can decide whether a plan is too costly, so it helps to list each
+next to those that it shares pools with. Take a chain of 30 sections, each drawing 3 from two
+neighboring pools of five, with a dozen rates. It takes a tenth of a second in order, and is refused
+in some shuffled orders.
+
 Each core works on one group at a time, and no more than eight do at once. So the whole program
 takes up to about 1 GB on four cores, and about 2 GB on eight or more. Time has no limit, and a
 plan that fits in that memory can still take minutes.
@@ -157,7 +252,7 @@ fewer hours. A plan that's too costly after some course also refuses the file.
 out the report. The proofs below start from the exam as it was read, and go by the chances as they
 were computed.
 
-Proved, for every exam that gets a report:
+These are proved, for every exam that gets a report:
 - **Taught questions.** A question counts as taught exactly when all its prerequisites were covered.
   Before any setback, it has the taught rate if so, and the untaught rate if not.
 - **Setbacks.** A setback comes off just the taught rates. It stops at the question's untaught rate, or
@@ -192,28 +287,39 @@ Proved, for every exam that gets a report:
   best lesson under the plan that's detailed, or else the report says that none would help. That
   "Best course:" and "Plan after it:" name the course and the plan that were picked is only tested.
 
-Only tested:
-- That the chances themselves are right, including which questions a pupil chooses to answer.
-  They're compared with:
-  - a model that lists every paper, choice and outcome, on hundreds of small exams;
-  - a second model, on 200 exams with three to six sections and any rates, and on banks of 300
-    questions;
-  - a third model, on plans with ten to twelve pools and a choice that spans them;
-  - answers that were worked out separately, for a lottery's odds, for ten pools with a free choice
-    and for a bank of 600 questions.
-- The unluckiest and luckiest papers, "Too little taught", the draw's share, the order of the lesson
-  table, and the rest of the report. On small exams, every line that `--exact --scores` prints is
-  compared with the first model.
-- Ties between courses, and the course's two tables. They're compared with a model that tries every
+These are only tested:
+- **The chances themselves,** including which questions a pupil chooses to answer, are compared with
+  three models. The first lists every paper, choice and outcome, on hundreds of small exams. The
+  second takes 200 exams with three to six sections and any rates, and banks of 300 questions. The
+  third takes plans with ten to twelve pools and a choice that spans them. The chances also match
+  answers that were worked out separately, for a lottery's odds, for ten pools with a free choice
+  and for a bank of 600 questions.
+- **The rest of the report** includes the unluckiest and luckiest papers, "Too little taught", the
+  draw's share and the order of the lesson table. On small exams, every line that `--exact --scores`
+  prints is compared with the first model.
+- **Ties between courses, and the course's two tables,** are compared with a model that tries every
   set of topics, on small exams, and with an answer that was worked out separately for 24 topics.
-- That just the searches with over 200,000 courses are refused.
-- Which plans are refused as too costly, and how long the others take, on a few examples. The memory
-  that they really take was measured by hand.
-- That rates which apply to no group change neither the report nor whether a plan is too costly. An
+- **The limits** are tried on a few examples, which show that just the searches with over 200,000
+  courses are refused, which plans are too costly, and how long the others take. The memory that they
+  really take was measured by hand, and the shuffled chain was tried by hand.
+- **Rates that apply to no group** change neither the report nor whether a plan is too costly. An
   untaught rate does apply to a group whose setback stops at it.
-- That a lesson never lowers a group's pass chance, and that a setback never raises it.
-- Reading the file and its other refusals, such as of a field in a name or a commented-out plan line.
-- Writing out rounded numbers, and putting fractions in lowest terms.
+- **A lesson never lowers a group's pass chance,** and a setback never raises it.
+- **Reading the file** is tested along with its other refusals, such as of a field in a name or a
+  commented-out plan line.
+- **Writing out numbers** is tested, both rounded and as fractions in lowest terms.
 
 Nothing proves that the program finishes, or that it never stops with a panic. Its arithmetic and
 indexes are checked as it runs, where the compiler couldn't prove them safe.
+
+## For programmers
+
+NOTES.md has the rules that must always hold. A change has to pass `stet prove --thorough` and
+`stet test --thorough --scripts`.
+
+In src/, exam_file.stet reads an exam, and papers.stet, with its parts in papers/, works out what
+all of a plan's papers add up to. The advice comes from plans.stet, lessons.stet and pairings.stet,
+and report.stet writes it out. The lemmas are in src/proofs/, and the slow models are the `.tests`
+files with "model" in their names. Each module's tests are beside it, and those of the whole command
+are in src/command/, with a file for each subject. The scripts in test/ run the built program on
+large exams.

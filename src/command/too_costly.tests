@@ -31,6 +31,19 @@ test "a plan with 31 overlapping sections is refused" with scenarios {
   })
 }
 
+test "a chain of 30 overlapping sections gets its report, if they're in order" with scenarios {
+  var text = "topics: t\nrates: taught 80%; untaught 10%\ngroup All:\nplan Chain: pass 70%\n"
+  for at in 0..155 {
+    text += "question {at}: marks 1; pool u{at / 5}; taught {95 - at % 12 * 5}%\n"
+  }
+
+  for at in 0..30 { text += "section: marks 1; from u{at}, u{at + 1}; draw 3\n" }
+  with_tool(() => {
+    write_file("exam", text)
+    expect run_command("exam").exit_code == 0
+  })
+}
+
 // The first plan is always cheap. The last group was taught the questions only if it has `covered`.
 fn expect_second_plan_refused(
   questions: [Text],
