@@ -71,10 +71,6 @@ pub fn that_fit(exam: Exam, hours: Hours) -> List<List<Course>> {
       if count > max_courses { fail TooManyCourses { hours } }
       by_hours[total].append(longer)
     }
-
-    prove every total, listed in by_hours { lists(listed, total, exam, place + 1) } by {
-      if total < own { an_unusable_topic_adds_no_course(listed, total, exam, place) }
-    }
   }
 
   prove every total, listed in by_hours {

@@ -57,6 +57,8 @@ pub fn map_in_rounds<T: Any, U: Owned, E>(
   var results = List<U>()
   while results.size < items.size {
     invariant results.size <= items.size
+
+    // The rounds so far have given each of their items its own result.
     invariant every done in 0..results.size {
       work(items[done]) returns value and identical(results[done], value)
     }
@@ -75,12 +77,17 @@ fn map_in_shares<T: Any, U: Owned, E>(items: [T], work: pure fn(T) -> U fails E)
     every at, item in items { work(item) returns value and identical(result[at], value) }
   }
 
-  // This few need no shares, which would take a list each.
+  // A few items need no shares, each of which would allocate a list.
   if items.size <= most_at_once { return parallel.map(items, work) }
 
   shares = parallel.filled_by(most_at_once, share => {
     items[share * items.size / most_at_once..(share + 1) * items.size / most_at_once].map(work)
   })
+
+  // Each share ends where the next begins.
+  prove every at, share in shares {
+    share.size == (at + 1) * items.size / most_at_once - at * items.size / most_at_once
+  }
 
   var results = List<U>()
   for at, share in take shares {

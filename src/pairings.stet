@@ -190,13 +190,12 @@ fn best_among(exam: Exam, plan: Int, hours: Int, listed: [Course], edit cache: C
   batch_size = sittings_in_a_batch.ceil_div(exam.groups.size)
   var best: Pairing? = none, done = 0
   while done < listed.size {
-    invariant 0 <= done <= listed.size and cache.is_right_for(exam)
+    // `best` is one of the courses that have been tried, and none of those is fairer.
     invariant is_among(best, exam, plan, hours, listed)
-    invariant holds_off(best, exam, plan, listed[..done])
+      and holds_off(best, exam, plan, listed[..done])
 
     batch = listed[done..].first_items(batch_size)
     for at, after in take outlooks_after(exam, plan, batch, edit cache) {
-      invariant is_among(best, exam, plan, hours, listed)
       invariant holds_off(best, exam, plan, listed[..done + at])
 
       prove is_no_fairer(exam, plan, batch[at], after.worst)
@@ -271,7 +270,6 @@ pub fn best_by_hours(exam: Exam, chosen_plan: Int?, hours: Hours) -> List<Pairin
     }
 
     for plan in 0..exam.plans.size {
-      invariant cache.is_right_for(exam)
       invariant if best is some(held) { held.is_sound(exam, chosen_plan, total) }
       invariant holds_off_all(best, exam, chosen_plan, by_hours, total)
       invariant every earlier in 0..plan {

@@ -69,7 +69,6 @@ inline fn gather_each_choice<S: Summary + Copy + Owned>(
   choices = choice.after_drawing(count, step.schedule.batches[step.position].rate)
   proof choices_share_out_the_papers(turn, after, count, choice, choices, choices.size)
   for at, next in choices {
-    invariant piles.suit(turn.next())
     invariant piles.ahead(turn.next())
       == (old piles).ahead(turn.next()) + each * turn.next().kept_by_all(after, choices[..at])
 

@@ -191,7 +191,6 @@ proof fn sections_meet_a_question_in_turn(sorting: Sorting, a: Int, b: Int, id: 
   // Both kinds end with the last section that can draw the question, so they're in one pool.
   takers_end_at_the_last(sorting.sections, sorting.bank[id], sorting.kinds[a].first())
   takers_end_at_the_last(sorting.sections, sorting.bank[id], sorting.kinds[b].first())
-  prove sorting.kinds[a].sections.last() == sorting.kinds[b].sections.last()
 }
 
 // Where a section meets a question that it can draw.

@@ -362,7 +362,6 @@ proof fn a_section_can_give_one_up(questions: Int, demands: [Demand], section: I
     if at != section and ways_giving(id, demands, at) > 0 { ways_giving(id, fewer, at) > 0 }
   } by {
     a_section_can_give_one_up(id, after_giving(demands, at), section)
-    prove after_giving(after_giving(demands, at), section) == after_giving(fewer, at)
   }
 }
 
